@@ -1,0 +1,3 @@
+# wakesteer
+
+Finds the turbine angles that steer a wind farm's wakes aside. SPEC.md describes it.
