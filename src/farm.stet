@@ -12,7 +12,8 @@ pub type Limit = Int where 0 <= it <= max_limit
 pub type Step = Int where it >= 1
 
 // Whole tenths keep the curve's slopes finite, and let it be read from an even grid exactly.
-pub type CurveSpeed = Decimal(1) where 0 <= it <= max_wind_speed
+pub type Tenths = Decimal(1)
+type CurveSpeed = Tenths where 0 <= it <= max_wind_speed
 
 type Name = Text where not it.is_blank(), "can't be blank"
 type Coordinate = F64 where -1e8 <= it <= 1e8, "must be within 100,000 km of the origin"
