@@ -79,11 +79,8 @@ pub fn Farm.parse(source: [u8]) -> Farm {
   farm
 }
 
-pub fn Farm.peak_kw(self) -> F64 {
-  var peak = 0.0
-  for point in @curve { peak = max(peak, point.power_kw) }
-  peak
-}
+pub fn Farm.peak_kw(self) -> F64 { peak(@curve, point => point.power_kw) }
+pub fn Farm.peak_thrust(self) -> F64 { peak(@curve, point => point.thrust) }
 
 // In a stronger wind than this, the whole farm stops.
 pub fn Farm.cut_out_ms(self) -> F64 { F64(@curve[@curve.size - 1].speed_ms.units) / 10.0 }
@@ -92,6 +89,12 @@ pub fn Farm.cut_out_ms(self) -> F64 { F64(@curve[@curve.size - 1].speed_ms.units
 pub fn Farm.lowest_speed(self) -> Int { @curve[0].speed_ms.units / 10 + 1 }
 pub fn Farm.highest_speed(self) -> Int { @curve[@curve.size - 1].speed_ms.units / 10 }
 pub fn Farm.speed_count(self) -> Size { @highest_speed() - @lowest_speed() + 1 }
+
+fn peak(curve: [CurvePoint], column: fn(CurvePoint) -> F64) -> F64 {
+  var highest = 0.0
+  for point in curve { highest = max(highest, column(point)) }
+  highest
+}
 
 fn rises(curve: [CurvePoint]) -> Bool {
   every i in 1..curve.size { curve[i - 1].speed_ms < curve[i].speed_ms }

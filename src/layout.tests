@@ -1,0 +1,20 @@
+import ./plain { farm_at }
+
+fn Layout.sources(self) -> List<List<u32>> { @links.map(links => links.map(link => link.source)) }
+
+test "a row is followed from its upwind end" {
+  farm = farm_at([(0.0, 0.0), (2000.0, 0.0), (1000.0, 0.0)])
+  (west, east) = (Layout(farm, 270, 1e-6), Layout(farm, 90, 1e-6))
+  expect west.order == [0, 2, 1] and west.sources() == [[], [0, 2], [0]]
+  expect east.order == [1, 2, 0] and east.sources() == [[1, 2], [], [1]]
+}
+
+test "turbines that stand side by side don't wake each other, however close" {
+  farm = farm_at([(0.0, 0.0), (167.0, 0.0)])
+  expect Layout(farm, each(0, 180), 1e-6).sources() == [[], []]
+}
+
+test "a wake that only steering could bring is kept, and one that nothing could is left out" {
+  farm = farm_at([(0.0, 0.0), (1000.0, 330.0), (1000.0, -900.0)])
+  expect Layout(farm, 270, 1e-2).sources() == [[], [0], []]
+}
