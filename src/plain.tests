@@ -20,7 +20,7 @@ fn read_curve(farm: Farm, speed: F64, column: fn(CurvePoint) -> F64) -> F64 {
 // Returns the fraction of the free wind that one wake takes away, x diameters behind the rotor that
 // made it and y diameters to the left.
 fn deficit(wake: Wake, thrust: F64, yaw: F64, x: F64, y: F64) -> F64 {
-  width = wake.expansion * x + 1.0 / F64(8).sqrt()
+  width = wake.expansion * x + F64(0.125).sqrt()
   depth = 1.0 - (1.0 - thrust / (8.0 * width * width)).sqrt()
   center = 0.5 * thrust * yaw.sin() * x / (1.0 + 2.0 * wake.deflection_decay * x)
   variance = width * width + if wake.rotor_average { 1.0 / 16.0 } else { 0.0 }

@@ -1,0 +1,53 @@
+import sim
+import ./farm { Angle, Farm }
+import ./lanes { block_size, free_wind, idle, lane_count }
+import ./plain
+import ./samples
+
+// Gives each lane its own angles, and returns the worst difference from the plain version in any
+// turbine's power.
+fn worst_difference_kw(farm: Farm, direction: Int, error: Int, angles: [List<Int>]) -> F64 {
+  (machine, layout) = (Machine(farm), Layout(farm, direction + error, 1e-7))
+  var rows = farm.turbines.map(_ => [Angle(0); lane_count])
+  for k, lane in angles {
+    for turbine, angle in lane { rows[turbine][k] = i32(angle) }
+  }
+
+  var rotors = List.filled(farm.turbines.size, idle), worst = 0.0
+  for block in 0..farm.speed_count().ceil_div(block_size) {
+    inflow = Inflow { layout, free: free_wind(farm, block), error: i32(error) }
+    follow(machine, inflow, rows, layout.order, edit rotors)
+    for k, lane in angles {
+      speed = F64(farm.lowest_speed() + block * block_size + k % block_size)
+      if speed > farm.cut_out_ms() { continue }
+      for turbine, rotor in plain.rotors(
+        farm,
+        F64(direction + error),
+        speed,
+        lane.map(a => a - error),
+      ) {
+        difference = (F64(rotors[turbine].power[k]) - rotor.power_kw).abs()
+        expect difference.is_finite()
+        worst = max(worst, difference)
+      }
+    }
+  }
+
+  worst
+}
+
+test "each turbine of the example is within a tenth of a kW of the plain version" {
+  farm = plain.example_farm()
+  angles = List.filled_by(lane_count, k => List.filled_by(12, t => (7 * k + 11 * t) % 51 - 25))
+  for direction in 0..360 by 15 {
+    expect worst_difference_kw(farm, direction, -2, angles) < 0.1
+  }
+}
+
+test "each turbine of any farm is within tolerance of the plain version" (size: u8) {
+  farm = samples.any_farm(1 + size % 12)
+  trace(farm)
+  angles = List.filled_by(lane_count, _ => samples.any_angles(farm))
+  (direction, error) = (samples.any_direction(), [0, 3, -45, 45][Sim.below(4)])
+  expect worst_difference_kw(farm, direction - error, error, angles) <= 1e-3 * farm.peak_kw()
+}

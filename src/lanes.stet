@@ -1,0 +1,134 @@
+// One turbine and one wake, in sixteen winds at once. A row's lanes are eight wind speeds under one
+// choice of angles, and then the same eight under another.
+import ./farm { Angle, Farm, max_limit, max_wind_speed }
+import ./layout { Link }
+
+pub const block_size = 8
+pub const lane_count = 2 * block_size
+
+pub type Row = [F32; lane_count]
+pub type AngleRow = [Angle; lane_count]
+
+// What a turbine does in each lane. `skew` is the slope at which its wake leaves, to the left.
+pub data Rotor { thrust: Row, skew: Row, power: Row }
+
+pub const zeros: Row = [0.0; lane_count]
+pub const idle = Rotor { thrust: zeros, skew: zeros, power: zeros }
+
+// The curves over one tenth of a m/s. Like a Yaw it has four floats, so that one load reads it.
+data Segment { power: F32, power_slope: F32, thrust: F32, thrust_slope: F32 }
+
+// What a rotor's angle to the true wind does to the speed that it feels, its thrust and its wake.
+data Yaw { speed_factor: F32, thrust_factor: F32, skew_factor: F32, padding: F32 = 0.0 }
+
+const last_segment = 10 * max_wind_speed
+const max_yaw = 2 * max_limit
+
+// The farm's model of turbine, as tables that the lanes can read.
+pub type Machine { segments: [Segment; last_segment + 1], yaws: [Yaw; 2 * max_yaw + 1] }
+
+pub fn Machine.new(farm: Farm) -> Machine {
+  var segments =
+    [Segment { power: 0.0, power_slope: 0.0, thrust: 0.0, thrust_slope: 0.0 }; last_segment + 1]
+  for i in 1..farm.curve.size {
+    (low, high) = (farm.curve[i - 1], farm.curve[i])
+    span = high.speed_ms.units - low.speed_ms.units
+    power_slope = (high.power_kw - low.power_kw) / F64(span)
+    thrust_slope = (high.thrust - low.thrust) / F64(span)
+
+    // The extra segment at the end is for a wind of exactly the cut-out speed.
+    for step in 0..=span {
+      segments[low.speed_ms.units + step] = Segment {
+        power: F32(low.power_kw + power_slope * F64(step)),
+        power_slope: F32(power_slope),
+        thrust: F32(low.thrust + thrust_slope * F64(step)),
+        thrust_slope: F32(thrust_slope),
+      }
+    }
+  }
+
+  var yaws = [Yaw { speed_factor: 0.0, thrust_factor: 0.0, skew_factor: 0.0 }; 2 * max_yaw + 1]
+  for i, edit yaw in yaws {
+    radians = F64(i - max_yaw).to_radians()
+    yaw.speed_factor = F32(radians.cos().pow(farm.wake.yaw_loss_exponent / 3.0))
+    yaw.thrust_factor = F32(radians.cos().powi(2))
+    yaw.skew_factor = F32(0.5 * radians.sin())
+  }
+
+  Machine { segments, yaws }
+}
+
+// Returns the free wind for one block of the table's speeds, in tenths of a m/s. Lanes past the
+// table's end are calm.
+pub fn free_wind(farm: Farm, block: Size) -> Row {
+  var tenths = zeros
+  for k in 0..lane_count {
+    speed = farm.lowest_speed() + block * block_size + k % block_size
+    if speed <= farm.highest_speed() { tenths[k] = F32(10 * speed) }
+  }
+
+  tenths
+}
+
+// Adds the square of one wake's deficit to each lane.
+pub inline fn add_wake(edit squares: Row, link: Link, source: Rotor) {
+  for k in 0..lane_count {
+    depth = 1.0 - (-source.thrust[k]).mul_add(link.choke, 1.0).sqrt()
+    miss = (-source.skew[k]).mul_add(link.reach, link.offset)
+    squares[k] = (depth * depth).mul_add(exp2((-miss).mul_add(miss, link.level)), squares[k])
+  }
+}
+
+// Returns what a turbine does under these wakes, when it's set to `angles` from a measured
+// direction and the true wind is `error` degrees clockwise of that.
+pub inline fn Machine.rotor(
+  self,
+  free: Row,
+  squares: Row,
+  angles: AngleRow,
+  error: Angle,
+) -> Rotor {
+  var speed_factor = zeros, thrust_factor = zeros, skew_factor = zeros
+  for k in 0..lane_count {
+    yaw = @yaws[angles[k] - error + max_yaw]
+    speed_factor[k] = yaw.speed_factor
+    thrust_factor[k] = yaw.thrust_factor
+    skew_factor[k] = yaw.skew_factor
+  }
+
+  var segment_at = [i32(0); lane_count], fraction = zeros
+  for k in 0..lane_count {
+    left = 1.0 - squares[k].sqrt()
+    tenths = free[k] * speed_factor[k] * if left > 0.0 { left } else { 0.0 }
+    segment_at[k] = i32(tenths.to_int_clamped(0, last_segment))
+    fraction[k] = tenths - F32(segment_at[k])
+  }
+
+  var thrust = zeros, skew = zeros, power = zeros
+  for k in 0..lane_count {
+    segment = @segments[Int(segment_at[k])]
+    power[k] = segment.power_slope.mul_add(fraction[k], segment.power)
+    thrust[k] = segment.thrust_slope.mul_add(fraction[k], segment.thrust) * thrust_factor[k]
+  }
+
+  for k in 0..lane_count {
+    // A thrust that was rounded up past 1 would put a negative number under add_wake's root.
+    thrust[k] = if thrust[k] < 1.0 { thrust[k] } else { 1.0 }
+    skew[k] = thrust[k] * skew_factor[k]
+  }
+
+  Rotor { thrust, skew, power }
+}
+
+// Returns 2^x for x <= 0, to about three parts in a million. A wake costs a third of what it does
+// with F32.exp2. It stops at 2^-60, well before the slow subnormal numbers.
+inline fn exp2(x: F32) -> F32 {
+  // Adding 1.5 * 2^23 + 127 rounds to a whole number, and leaves its exponent field in the low
+  // bits.
+  rounder = F32(12_583_039.0)
+  bounded = if x > -60.0 { x } else { F32(-60.0) }
+  rounded = bounded + rounder
+  f = bounded - (rounded - rounder)
+  series = f.mul_add(0.009582853, 0.055906426).mul_add(f, 0.24024099).mul_add(f, 0.69312419)
+  series.mul_add(f, 1.0) * F32.from_bits(rounded.bits() <<% 23)
+}

@@ -1,0 +1,51 @@
+// Generated farms, which lean toward crowded rows and the ends of each setting's range.
+import sim
+import ./farm { CurvePoint, Farm, Turbine, Wake }
+import ./plain { example_farm, point }
+
+fn any_curve() -> List<CurvePoint> {
+  if Sim.below(2) == 0 { return example_farm().curve }
+  var tenths = Sim.below(50), curve: List<CurvePoint> = [point(tenths, 0.0, 0.0)]
+  while curve.size < 4 or tenths < 60 {
+    tenths += sim.one_of([1, 5, 10, 37, 80])
+    curve.push(point(tenths, 1000.0 * F64(Sim.below(9)), F64(Sim.below(11)) / 10.0))
+  }
+
+  curve
+}
+
+pub fn any_farm(max_turbines: Int) -> Farm {
+  var turbines = List<Turbine>()
+  spacing = sim.one_of([167.0, 500.0, 1100.0])
+  for i in 0..1 + Sim.below(max_turbines) {
+    turbines.push(Turbine {
+      name: "T{i + 1}",
+      east_m: 480_000.0 + spacing * F64(i / 2),
+      north_m: 6_790_000.0 + (spacing + 100.0) * F64(i % 2) + 50.0 * F64(Sim.below(3)),
+      limit_deg: sim.one_of([25, 0, 1, 12, 45]),
+    })
+  }
+
+  Farm {
+    rotor_diameter_m: 167.0,
+    direction_error_deg: sim.one_of([1.0, 0.0, 0.3, 2.5, 15.0]),
+    max_step_deg: sim.one_of([5, 1, 3, 90]),
+    wake: Wake {
+      expansion: sim.one_of([0.03, 0.0, 0.01, 0.08, 1.0]),
+      deflection_decay: sim.one_of([0.05, 0.0, 1.0]),
+      yaw_loss_exponent: sim.one_of([1.88, 0.0, 3.0, 5.0]),
+      rotor_average: Sim.below(2) == 0,
+    },
+    curve: any_curve(),
+    turbines,
+  }
+}
+
+// Half of these run along the rows, where wakes pile up.
+pub fn any_direction() -> Int {
+  if Sim.below(2) == 0 { 262 + Sim.below(17) } else { Sim.below(360) }
+}
+
+pub fn any_angles(farm: Farm) -> List<Int> {
+  farm.turbines.map(turbine => Sim.below(2 * turbine.limit_deg + 1) - turbine.limit_deg)
+}
