@@ -1,0 +1,59 @@
+import sim
+import ./plain
+import ./samples
+
+fn facing(farm: Farm) -> List<Entry> {
+  List.filled(farm.speed_count(), farm.turbines.map(_ => Angle(0)))
+}
+
+test "the misses are even on both sides, and add up to certainty" {
+  misses = normal_misses(each(0.0, 1e-300, 0.3, 3.0, 15.0))
+  expect (misses.sum(miss => miss.weight) - 1.0).abs() < 1e-12
+  expect misses.reversed().map(miss => Miss { ..miss, error: -miss.error }) == misses
+}
+
+test "facing the wind gains exactly nothing" {
+  farm = plain.example_farm()
+  powers = Model.exact(farm).powers(270, facing(farm))
+  expect powers.size == 22 and powers.all(power => power.gain_kw == 0.0)
+  expect (powers[21].facing_kw - 12.0 * 8000.0).abs() < 1e-6
+}
+
+test "a gain that needs the exact direction is lost when the direction is uncertain" {
+  gains = [0.0, 15.0].map(direction_error_deg => {
+    farm = Farm { ..plain.farm_at([(0.0, 0.0), (40.0, -1000.0)]), direction_error_deg }
+    Model.exact(farm).powers(0, List.filled(22, [-20, 0]))[4].gain_kw
+  })
+
+  expect gains[0] > 100.0 and gains[1] < -100.0
+}
+
+test "the example's powers are within a tenth of a kW of the plain version" {
+  farm = plain.example_farm()
+  direction = each(0, 195, 272)
+  angles = List.filled_by(22, i => List.filled_by(12, t => (7 * i + 11 * t) % 31 - 15))
+  powers = Model.exact(farm).powers(direction, angles.map(entry => entry.map(a => Angle(a))))
+  for i, power in powers {
+    expect (power.facing_kw - plain.expected_kw(farm, direction, 4 + i, [0; 12])).abs() < 0.1
+    steered_kw = plain.expected_kw(farm, direction, 4 + i, angles[i])
+    expect (power.facing_kw + power.gain_kw - steered_kw).abs() < 0.1
+  }
+}
+
+test "any entry's power is within tolerance of the plain version" (size: u8) {
+  farm = samples.any_farm(1 + size % 6)
+  trace(farm)
+  direction = if Sim.below(4) == 0 { sim.one_of([0, 359]) } else { samples.any_direction() }
+  angles = List.filled_by(farm.speed_count(), _ => samples.any_angles(farm))
+  powers = Model.exact(farm).powers(direction, angles.map(entry => entry.map(a => Angle(a))))
+  tolerance = 1e-3 * farm.peak_kw() * F64(farm.turbines.size)
+
+  expect powers.size == angles.size
+  for i, power in powers {
+    speed = farm.lowest_speed() + i
+    facing_kw = plain.expected_kw(farm, direction, speed, farm.turbines.map(_ => 0))
+    steered_kw = plain.expected_kw(farm, direction, speed, angles[i])
+    expect (power.facing_kw - facing_kw).abs() <= tolerance
+    expect (power.facing_kw + power.gain_kw - steered_kw).abs() <= tolerance
+  }
+}
