@@ -1,0 +1,67 @@
+import sim
+
+// Makes a table for one turbine and one speed, with an angle for each direction.
+fn ring(angles: [Angle]) -> Angles { angles.map(angle => [[angle]]) }
+
+fn judge_by(entries: [Entry], gain: fn(Entry) -> F64) -> List<Power> {
+  entries.map(entry => Power { facing_kw: 100.0, gain_kw: gain(entry) })
+}
+
+test "a peak is lowered, and its neighbors aren't raised" {
+  expect smooth(ring([0, 20, 20, 20, 20, 20, 0, 0]), 5) == ring([0, 5, 10, 15, 10, 5, 0, 0])
+}
+
+test "a change of side is shared between the two sides, and goes on across north" {
+  expect smooth(ring([20, 20, 20, -20, -20, -20]), 4) == ring([2, 6, 2, -2, -6, -2])
+}
+
+test "neighboring speeds are a step apart at most, but the slowest isn't next to the fastest" {
+  expect smooth([[[0], [20], [20], [20]]], 5) == [[[0], [5], [10], [15]]]
+}
+
+test "a step that's wider than any swing changes nothing" {
+  expect smooth(ring([45, -45]), each(90, Int.max_value())) == ring([45, -45])
+}
+
+test "an entry that loses faces the wind, and so does a neighbor that it makes lose" {
+  // Direction 0 always loses, and direction 1 only gains with more than 5 degrees.
+  table = settle(ring([20; 8]), [25], 5, (d, entries) => judge_by(entries, entry => {
+    if entry[0] == 0 { 0.0 } else if d == 0 or (d == 1 and entry[0] <= 5) { -1.0 } else { 1.0 }
+  }))
+
+  expect table.angles == ring([0, 0, 5, 10, 15, 15, 10, 5])
+  expect table.powers.map(powers => powers[0].gain_kw) == [0.0, 0.0, 1.0, 1.0, 1.0, 1.0, 1.0, 1.0]
+}
+
+test "a gain that isn't a number counts as a loss" {
+  table = settle(ring([3, 3]), [25], 5, (_, entries) => judge_by(entries, _ => F64.nan()))
+  expect table.angles == ring([0, 0])
+}
+
+// About one entry in five loses, with no pattern to which.
+fn erratic(d: Int, entries: [Entry]) -> List<Power> {
+  judge_by(entries, entry => F64((d + 3 * entry[0] + 7 * entry[1]).floor_mod(5) - 1))
+}
+
+test "any proposal becomes a table that keeps the rules" (step: Step, limits: [Limit; 2]) {
+  (directions, speeds) = (1 + Sim.below(8), 1 + Sim.below(4))
+  proposal = List.filled_by(directions, _ => List.filled_by(speeds, _ => {
+    List.filled_by(2, _ => Angle(sim.one_of([20, 45, 7, 0, -1, -20, -45])))
+  }))
+
+  table = settle(proposal, limits, step, erratic)
+  expect table.angles.size == directions
+  for d, entries in table.angles {
+    expect entries.size == speeds and table.powers[d] == erratic(d, entries)
+    for s, entry in entries {
+      expect table.powers[d][s].gain_kw >= 0.0 or entry == [0, 0]
+      for t in 0..2 {
+        expect entry[t].abs() <= limits[t]
+        expect (entry[t] - table.angles[(d + 1) % directions][s][t]).abs() <= step
+        expect s == 0 or (entry[t] - entries[s - 1][t]).abs() <= step
+      }
+    }
+  }
+
+  expect settle(table.angles, limits, step, erratic).angles == table.angles
+}
