@@ -60,3 +60,20 @@ pub fn Layout.new(farm: Farm, direction: Int, cutoff: F64) -> Layout {
 
   Layout { order, links }
 }
+
+// Returns, for each turbine, itself and then all those that its angle can affect, from upwind. That
+// includes a turbine that only feels it through another's thrust.
+pub fn Layout.downwind(self) -> List<List<u32>> {
+  var affected = List.filled(@order.size, List<u32>())
+  for rank, first in @order {
+    var is_affected = List.filled(@order.size, false)
+    for turbine in @order[rank..] {
+      if turbine == first or @links[turbine].any(link => is_affected[link.source]) {
+        is_affected[turbine] = true
+        affected[first].push(turbine)
+      }
+    }
+  }
+
+  affected
+}

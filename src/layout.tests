@@ -18,3 +18,10 @@ test "a wake that only steering could bring is kept, and one that nothing could 
   farm = farm_at([(0.0, 0.0), (1000.0, 330.0), (1000.0, -900.0)])
   expect Layout(farm, 270, 1e-2).sources() == [[], [0], []]
 }
+
+test "a turbine affects those that its wake reaches, and those that theirs reach" {
+  farm = farm_at([(0.0, 0.0), (1000.0, 330.0), (2000.0, 660.0), (500.0, -2000.0)])
+  layout = Layout(farm, 270, 1e-2)
+  expect layout.sources() == [[], [0], [1], []]
+  expect layout.downwind() == [[0, 1, 2], [1, 2], [2], [3]]
+}

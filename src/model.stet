@@ -22,7 +22,7 @@ pub type Model {
   pub readonly farm: Farm,
   pub readonly machine: Machine,
   pub readonly misses: List<Miss>,
-  layouts: List<Layout>,  // by true direction
+  pub readonly layouts: List<Layout>,  // by true direction
 }
 
 pub fn Model.exact(farm: Farm) -> Model {
@@ -54,8 +54,15 @@ fn normal_misses(deviation: F64) -> List<Miss> {
 }
 
 pub fn Model.inflow(self, direction: Direction, block: Size, error: Angle) -> Inflow {
-  layout = @layouts[(direction + error).floor_mod(direction_count)]
-  Inflow { layout, free: free_wind(@farm, block), error }
+  Inflow {
+    layout: @layouts[true_direction(direction, error)],
+    free: free_wind(@farm, block),
+    error,
+  }
+}
+
+pub fn true_direction(measured: Direction, error: Angle) -> Direction {
+  (measured + error).floor_mod(direction_count)
 }
 
 // Returns the power of each of one direction's entries, which are in order of speed.
