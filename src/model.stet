@@ -6,9 +6,6 @@ import ./lanes { AngleRow, Machine, block_size, free_wind, idle, lane_count, zer
 import ./layout { Layout }
 import ./wind { Direction, direction_count }
 
-// A wake that takes less than this part of the wind's speed is lost in an F32's rounding.
-const exact_cutoff = 1e-7
-
 // One table entry's angles, by turbine.
 pub type Entry = List<Angle>
 
@@ -25,32 +22,53 @@ pub type Model {
   pub readonly layouts: List<Layout>,  // by true direction
 }
 
-pub fn Model.exact(farm: Farm) -> Model {
+// Every power that's reported or that decides a fallback comes from this model. The wakes that it
+// leaves out are lost in an F32's rounding.
+pub fn Model.exact(farm: Farm) -> Model { Model.sampled(farm, cutoff: 1e-7, error_spacing: 1) }
+
+// The search's model leaves out faint wakes, and every other degree of a wide error.
+pub fn Model.rough(farm: Farm) -> Model {
+  Model.sampled(
+    farm,
+    cutoff: 1e-3,
+    error_spacing: if farm.direction_error_deg < 2.0 { 1 } else { 2 },
+  )
+}
+
+fn Model.sampled(farm: Farm, cutoff: F64, error_spacing: Int) -> Model {
   Model {
     farm,
     machine: Machine(farm),
-    misses: normal_misses(farm.direction_error_deg),
-    layouts: parallel.filled_by(
-      direction_count,
-      direction => Layout(farm, direction, exact_cutoff),
-    ),
+    misses: normal_misses(farm.direction_error_deg, error_spacing),
+    layouts: parallel.filled_by(direction_count, direction => Layout(farm, direction, cutoff)),
   }
 }
 
-// Samples a normal distribution at each whole degree, out to three deviations.
-fn normal_misses(deviation: F64) -> List<Miss> {
+// Samples a normal distribution at each multiple of `spacing` degrees, out to three deviations.
+fn normal_misses(deviation: F64, spacing: Int) -> List<Miss> {
   if deviation == 0.0 { return [Miss { error: 0, weight: 1.0 }] }
   reach = (3.0 * deviation).ceil().to_int() else panic("the deviation's range was checked")
   var misses = List<Miss>()
-  for error in -reach..=reach {
-    misses.push(Miss {
-      error: Angle(error),
-      weight: (-0.5 * (F64(error) / deviation).powi(2)).exp(),
-    })
+  for i in -reach / spacing..=reach / spacing {
+    error = Angle(i * spacing)
+    misses.push(Miss { error, weight: (-0.5 * (F64(error) / deviation).powi(2)).exp() })
   }
 
   total = misses.sum(miss => miss.weight)
   misses.map(miss => Miss { ..miss, weight: miss.weight / total })
+}
+
+// Returns one direction's entries, with every turbine facing the wind.
+pub fn facing(farm: Farm) -> List<Entry> {
+  List.filled(farm.speed_count(), farm.turbines.map(_ => Angle(0)))
+}
+
+// Returns what the farm would make at each speed, if its turbines left no wakes.
+pub fn Model.unwaked_kw(self) -> List<F64> {
+  lone = Farm { ..@farm, turbines: [@farm.turbines[0]] }
+  layouts = List.filled(direction_count, Layout(lone, 0, 1.0))
+  powers = Model { farm: lone, machine: @machine, misses: @misses, layouts }.powers(0, facing(lone))
+  powers.map(power => power.facing_kw * F64(@farm.turbines.size))
 }
 
 pub fn Model.inflow(self, direction: Direction, block: Size, error: Angle) -> Inflow {
@@ -71,21 +89,21 @@ pub fn Model.powers(self, direction: Direction, entries: [Entry]) -> List<Power>
   for block in 0..entries.size.ceil_div(block_size) {
     own = entries[block * block_size..].first_items(block_size)
     angles = facing_beside(own, rotors.size)
-    var facing = [0.0; block_size], gain = [0.0; block_size]
+    var facing_kw = [0.0; block_size], gain_kw = [0.0; block_size]
     for miss in @misses {
       inflow = @inflow(direction, block, miss.error)
       flow.follow(@machine, inflow, angles, inflow.layout.order, edit rotors)
       for rotor in rotors {
         // The gain is summed by itself, so that it's exactly 0 if no turbine's power changes.
         for k in 0..block_size {
-          facing[k] += miss.weight * F64(rotor.power[k])
-          gain[k] += miss.weight * F64(rotor.power[block_size + k] - rotor.power[k])
+          facing_kw[k] += miss.weight * F64(rotor.power[k])
+          gain_kw[k] += miss.weight * F64(rotor.power[block_size + k] - rotor.power[k])
         }
       }
     }
 
     for k in 0..own.size {
-      powers.push(Power { facing_kw: facing[k], gain_kw: gain[k] })
+      powers.push(Power { facing_kw: facing_kw[k], gain_kw: gain_kw[k] })
     }
   }
 

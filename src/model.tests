@@ -2,12 +2,8 @@ import sim
 import ./plain
 import ./samples
 
-fn facing(farm: Farm) -> List<Entry> {
-  List.filled(farm.speed_count(), farm.turbines.map(_ => Angle(0)))
-}
-
 test "the misses are even on both sides, and add up to certainty" {
-  misses = normal_misses(each(0.0, 1e-300, 0.3, 3.0, 15.0))
+  misses = normal_misses(each(0.0, 1e-300, 0.3, 3.0, 15.0), each(1, 2))
   expect (misses.sum(miss => miss.weight) - 1.0).abs() < 1e-12
   expect misses.reversed().map(miss => Miss { ..miss, error: -miss.error }) == misses
 }
@@ -17,6 +13,12 @@ test "facing the wind gains exactly nothing" {
   powers = Model.exact(farm).powers(270, facing(farm))
   expect powers.size == 22 and powers.all(power => power.gain_kw == 0.0)
   expect (powers[21].facing_kw - 12.0 * 8000.0).abs() < 1e-6
+}
+
+test "without wakes, each turbine makes what it would alone" {
+  unwaked_kw = Model.exact(plain.example_farm()).unwaked_kw()
+  expect (unwaked_kw[4] - 12.0 * plain.expected_kw(plain.farm_at([(0.0, 0.0)]), 0, 8, [0])).abs()
+    < 0.1
 }
 
 test "a gain that needs the exact direction is lost when the direction is uncertain" {

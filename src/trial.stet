@@ -27,6 +27,8 @@ pub type Scratch {
   run_starts: List<u32?> = [],  // by turbine, and all none between tries
 }
 
+pub fn Scratch.new() -> Scratch { Scratch {} }
+
 // `entries` are the block's own, of which the table's last block may have fewer than eight.
 pub fn Trial.new(
   model: Model,

@@ -17,7 +17,7 @@ fn check_tries(
   downwind = model.layouts.map(layout => layout.downwind())
   speeds = min(block_size, farm.speed_count() - block * block_size)
   var entries = List.filled_by(speeds, _ => farm.turbines.map(_ => Angle(pick(31) - 15)))
-  var trial = Trial(model, downwind, direction, block, entries), scratch = Scratch {}
+  var trial = Trial(model, downwind, direction, block, entries), scratch = Scratch()
   for turbine in 0..farm.turbines.size {
     choices = List.filled_by(speeds, _ => List.filled_by(pick(4), _ => Angle(pick(91) - 45)))
     gains = trial.gains(turbine, choices, edit scratch)

@@ -44,6 +44,11 @@ pub fn Wind.share(self, direction: Direction, speed: Size) -> F64 {
   F64(@counts[direction][speed]) / F64(@readings)
 }
 
+// Returns the part of the year that the wind spends at one speed, from any direction.
+pub fn Wind.speed_share(self, speed: Size) -> F64 {
+  F64(@counts.sum(row => row[speed])) / F64(@readings)
+}
+
 // Returns which of the table's speeds is nearest, or none if the turbines stand still.
 fn speed_index(farm: Farm, speed_ms: WindSpeed) -> Size? {
   if speed_ms > farm.cut_out_ms() { return none }

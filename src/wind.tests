@@ -12,6 +12,7 @@ fn complaint(record: Str) -> Text {
 test "a reading counts toward the nearest entry, and north is both 0 and 360" {
   wind = read("359.5,8.4\n360,7.5\n0.4, 8\n270.5,4\n")
   expect wind.share(0, 4) == 0.75 and wind.share(271, 0) == 0.25
+  expect wind.speed_share(4) == 0.75 and wind.speed_share(1) == 0.0
 }
 
 test "calms and storms take up time, but call for no entry" {

@@ -1,0 +1,64 @@
+import ./plain
+import ./samples
+
+fn proposal_for(farm: Farm) -> Angles {
+  propose(farm, Wind.parse("direction_deg,speed_ms\n270,8\n", farm))
+}
+
+fn pair() -> Farm {
+  Farm { ..plain.farm_at([(0.0, 0.0), (900.0, 0.0)]), direction_error_deg: 1.0 }
+}
+
+test "with a free step, the upwind turbine of a pair gets the best angle that there is" {
+  farm = Farm { ..pair(), max_step_deg: 90 }
+  angles = proposal_for(farm)
+  for direction in [264, 268, 271, 275] {
+    for speed in [6, 9, 12] {
+      powers = List.filled_by(51, i => plain.expected_kw(farm, direction, speed, [i - 25, 0]))
+      best = powers.max_by(kw => kw) else panic("there are 51")
+      entry = angles[direction][speed - 4].map(angle => Int(angle))
+      expect best > powers[25] + 1.0
+      expect plain.expected_kw(farm, direction, speed, entry) >= best - 0.1
+    }
+  }
+}
+
+test "a pair is steered to the nearer side, and only when a wake costs power" {
+  angles = proposal_for(pair())
+  expect angles[265][4][0] >= 10 and angles[275][4][0] <= -10
+  expect angles[85][4][1] >= 10 and angles[85][4][0] == 0
+  expect angles[0] == facing(pair()) and angles[265][16] == [0, 0]
+}
+
+test "a row of three does nearly as well as the best of all its angles" {
+  places = [(0.0, 0.0), (800.0, 0.0), (1600.0, 0.0)]
+  farm = Farm { ..plain.farm_at(places), direction_error_deg: 0.0, max_step_deg: 90 }
+  facing_kw = plain.expected_kw(farm, 268, 8, [0, 0, 0])
+  var best_kw = facing_kw
+  for first in -25..=25 {
+    for second in -25..=25 {
+      best_kw = max(best_kw, plain.expected_kw(farm, 268, 8, [first, second, 0]))
+    }
+  }
+
+  found_kw = plain.expected_kw(farm, 268, 8, proposal_for(farm)[268][4].map(angle => Int(angle)))
+  expect found_kw - facing_kw >= 0.99 * (best_kw - facing_kw) > 100.0
+}
+
+test "a lone turbine always faces the wind" {
+  farm = plain.farm_at([(0.0, 0.0)])
+  expect proposal_for(farm) == List.filled(360, facing(farm))
+}
+
+test "a proposal for any farm already keeps to the limits and the step" (size: u8) {
+  set_time_limit(120s)
+  farm = samples.any_farm(1 + size % 3)
+  trace(farm)
+  angles = proposal_for(farm)
+  expect smooth(angles, farm.max_step_deg) == angles
+  for entries in angles {
+    for entry in entries {
+      for t, angle in entry { expect angle.abs() <= farm.turbines[t].limit_deg }
+    }
+  }
+}
