@@ -1,19 +1,28 @@
-// wakesteer FARM WIND
+// wakesteer FARM WIND --out TABLE
 //
-// Reads a wind farm's description and its wind record, and says what they hold.
+// Finds the angles that steer a wind farm's wakes aside, saves them as a table, and prints what the
+// table gains in a year.
 import cli
 import io
 import system
 import ./farm { Farm }
+import ./model { Model }
+import ./report { Yearly }
+import ./rules
+import ./search
 import ./wind { Wind }
 
 // Finds the turbine angles that steer a wind farm's wakes aside.
-data Options { farm: cli.File, wind: cli.File }
+data Options {
+  farm: cli.File,  // the turbines, their curves and the wake constants, as JSON
+  wind: cli.File,  // the wind record, as CSV with direction_deg and speed_ms
+  out: cli.File,   // where to save the table of angles, as CSV
+}
 
-Options is cli.Cli { farm as "FARM", wind as "WIND" }
+Options is cli.Cli { farm as "FARM", wind as "WIND", out as "-o --out TABLE" }
 
 // The ways that a run can fail. Each one holds the message for the user.
-type Failure = bad_input(Text) | read_failed(Text)
+type Failure = bad_input(Text) | read_failed(Text) | out_is_input | write_failed(Text)
 
 fn read_farm(file: cli.File) -> Farm {
   source = io.read(file.path()) catch e { fail Failure.read_failed("{e}") }
@@ -25,10 +34,29 @@ fn read_wind(file: cli.File, farm: Farm) -> Wind {
   Wind.parse(record, farm) catch e { fail Failure.bad_input("{file.text()}: {e}") }
 }
 
+fn refuse_to_overwrite(input: cli.File, out: cli.File) {
+  is_input = io.is_same_file(input.path(), out.path()) catch e { fail Failure.write_failed("{e}") }
+  if is_input { fail Failure.out_is_input }
+}
+
 fn run(options: Options) {
   farm = read_farm(options.farm)
   wind = read_wind(options.wind, farm)
-  Console.print("turbines {farm.turbines.size}, wind readings {wind.readings}")
+  refuse_to_overwrite(options.farm, options.out)
+  refuse_to_overwrite(options.wind, options.out)
+
+  proposal = search.propose(farm, wind)
+  model = Model.exact(farm)
+  limits = farm.turbines.map(turbine => turbine.limit_deg)
+  table =
+    rules.settle(proposal, limits, farm.max_step_deg, (d, entries) => model.powers(d, entries))
+
+  {
+    io.save_or_print(options.out.path(), add => add(report.table_csv(table, farm)))
+    io.write_stdout(Yearly(table, model.unwaked_kw(), wind).summary())
+  } catch e {
+    fail Failure.write_failed("{e}")
+  }
 }
 
 // Prints the message on standard error, with any control characters escaped, and returns the code.
@@ -42,6 +70,8 @@ fn main() -> u8 {
     return match failure {
       :bad_input(message) => report_error(1, message)
       :read_failed(message) => report_error(2, message)
+      :out_is_input => report_error(2, "--out is one of the inputs")
+      :write_failed(message) => report_error(3, message)
     }
   }
 

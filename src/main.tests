@@ -1,23 +1,144 @@
 // These tests run the real main on a simulated machine.
-import server/scenarios { CommandResult, run_command }
+import csv
+import json
+import server/scenarios { CommandResult, check_all_or_nothing, read_file, run_command, write_file }
+import ./farm { CurvePoint }
+import ./plain
+import ./samples
 
-const example: Str = embed "../examples/farm.json"
-const record = "direction_deg,speed_ms\n270,8\n90,30\n"
+const record = "direction_deg,speed_ms\n265.2,8.3\n265,8\n86,10.6\n90,30\n"
+const command = "farm.json wind.csv --out table.csv"
 
-fn with_tool(scene: fn()) {
-  scenarios.run(
-    main,
-    autostart: false,
-    files: [("farm.json", example), ("wind.csv", record)],
-    scene,
-  )
+fn pair() -> Farm {
+  Farm { ..plain.farm_at([(0.0, 0.0), (900.0, 0.0)]), direction_error_deg: 1.0 }
 }
 
-test "the inputs are read, and a missing one is reported" with scenarios {
-  with_tool(() => {
-    expect run_command("farm.json wind.csv")
-      == CommandResult { stdout: "turbines 12, wind readings 2\n" }
-    expect run_command("farm.json x")
-      == CommandResult { exit_code: 2, stderr: "wakesteer: \"x\": no such file or folder\n" }
+fn with_tool(farm: Farm, scene: fn()) {
+  files = [("farm.json", json.encode(farm)), ("wind.csv", "{record}"), ("table.csv", "{"last"}")]
+  scenarios.run(main, autostart: false, files: files.map(file => (file.0[..], file.1[..])), scene)
+}
+
+data Line { direction: Int, speed: Int, facing_kw: F64, gain_kw: F64, angles: List<Int> }
+
+fn saved_table() -> List<Line> {
+  rows = csv.rows(read_file("table.csv") else panic("no table was saved"), ',')
+  rows[1..].map(row => Line {
+    direction: row[0].to_int() else panic("not a direction"),
+    speed: row[1].to_int() else panic("not a speed"),
+    facing_kw: row[2].to_float() else panic("not a power"),
+    gain_kw: row[3].to_float() else panic("not a gain"),
+    angles: row[4..].map(cell => cell.to_int() else panic("not a whole degree")),
   })
+}
+
+// Checks the spec's rules on the saved file, by the plain version. `tolerance` is for one power.
+fn check_saved_table(farm: Farm, tolerance: F64) {
+  (lines, speeds) = (saved_table(), farm.speed_count())
+  expect lines.size == 360 * speeds
+  for i, line in lines {
+    expect (line.direction, line.speed) == (i / speeds, farm.lowest_speed() + i % speeds)
+    expect line.angles.size == farm.turbines.size
+    for t, angle in line.angles {
+      expect angle.abs() <= farm.turbines[t].limit_deg
+      expect (angle - lines[(i + speeds) % lines.size].angles[t]).abs() <= farm.max_step_deg
+      expect i % speeds == 0 or (angle - lines[i - 1].angles[t]).abs() <= farm.max_step_deg
+    }
+
+    expect line.gain_kw >= 0.0
+    if line.angles.all(angle => angle == 0) { expect line.gain_kw == 0.0 }
+    facing_kw = plain.expected_kw(farm, line.direction, line.speed, line.angles.map(_ => 0))
+    steered_kw = plain.expected_kw(farm, line.direction, line.speed, line.angles)
+    expect (line.facing_kw - facing_kw).abs() <= tolerance
+    expect (line.facing_kw + line.gain_kw - steered_kw).abs() <= tolerance
+  }
+}
+
+test "the example's table keeps the rules" with scenarios {
+  set_time_limit(120s)
+  farm = Farm { ..plain.example_farm(), direction_error_deg: 0.6 }
+  with_tool(farm, () => {
+    expect run_command(command).exit_code == 0
+    check_saved_table(farm, 0.1)
+    expect saved_table().any(line => line.angles[5] == 15)
+  })
+}
+
+test "any farm's table keeps the rules" (size: u8) with scenarios {
+  set_time_limit(120s)
+  farm = samples.any_farm(1 + size % 3)
+  trace(farm)
+  with_tool(farm, () => {
+    expect run_command(command).exit_code == 0
+
+    // The table's two powers are each rounded to a hundredth of a kW.
+    check_saved_table(farm, 1e-3 * farm.peak_kw() * F64(farm.turbines.size) + 0.01)
+  })
+}
+
+test "the yearly figures are what the saved angles earn in the recorded wind" with scenarios {
+  farm = pair()
+  with_tool(farm, () => {
+    printed = run_command(command).stdout.lines().map(line => {
+      line[16..].words().first()?.replace(",", "").to_float() else panic("no figure")
+    })
+
+    lone = Farm { ..farm, turbines: [farm.turbines[0]] }
+    var unwaked = 0.0, facing = 0.0, steered = 0.0
+    for (direction, speed, hours) in [(265, 8, 4380.0), (86, 11, 2190.0)] {
+      angles = saved_table()[direction * 22 + speed - 4].angles
+      unwaked += hours * 2.0 * plain.expected_kw(lone, 0, speed, [0])
+      facing += hours * plain.expected_kw(farm, direction, speed, [0, 0])
+      steered += hours * plain.expected_kw(farm, direction, speed, angles)
+    }
+
+    expect steered > 1.01 * facing and printed.size == 4
+    for i, kwh in [unwaked, facing, steered, steered - facing] {
+      expect (printed[i] - kwh / 1000.0).abs() <= 0.1
+    }
+  })
+}
+
+test "the table names its turbines, and a year of calm has no percentage" with scenarios {
+  var farm = pair()
+  farm.turbines[1].name = "Sørøst, 2"
+  with_tool(farm, () => {
+    write_file("wind.csv", "direction_deg,speed_ms\n0,0\n")
+    expect run_command(command).stdout.ends_with("\nGain                      0.0 MWh a year\n")
+    header = "direction_deg,speed_ms,facing_kw,gain_kw,T1,\"Sørøst, 2\"\n"
+    expect read_file("table.csv") is some(table) and table.starts_with(header)
+  })
+}
+
+fn refusal(exit_code: u8, message: Str) -> CommandResult {
+  CommandResult { exit_code, stderr: "wakesteer: {message}\n" }
+}
+
+test "bad input is refused with its place, and the last table is kept" with scenarios {
+  with_tool(pair(), () => {
+    expect run_command("x wind.csv -o table.csv") == refusal(2, `"x": no such file or folder`)
+    write_file("wind.csv", "direction_deg,speed_ms\n400,8\n")
+    expect run_command(command)
+      == refusal(1, "wind.csv: direction_deg: must be 0 to 360, on line 2")
+    write_file("farm.json", json.encode(pair()).replace(`"T2"`, `"T1"`))
+    expect run_command(command) == refusal(1, "farm.json: two turbines are named T1")
+    expect read_file("table.csv") == "last"
+  })
+}
+
+test "the table can't replace an input, or go where there's no folder" with scenarios {
+  with_tool(pair(), () => {
+    for out in ["farm.json", "./wind.csv"] {
+      expect run_command("farm.json wind.csv -o {out}") == refusal(2, "--out is one of the inputs")
+    }
+
+    expect read_file("wind.csv") == record
+    expect run_command("farm.json wind.csv -o no/table.csv")
+      == refusal(3, `"no/table.csv": no such file or folder`)
+  })
+}
+
+test "whatever fails, the table is the old one or the new one" with scenarios {
+  set_time_limit(120s)
+  curve: List<CurvePoint> = [plain.point(30, 0.0, 0.0), plain.point(40, 100.0, 0.8)]
+  with_tool(Farm { ..pair(), curve }, () => check_all_or_nothing(command))
 }
