@@ -40,6 +40,13 @@ fn refuse_to_overwrite(input: cli.File, out: cli.File) {
 }
 
 fn run(options: Options) {
+  // The table that's written keeps this farm's rules.
+  claim before report.table_csv(written, described) {
+    rules.within_limits(written.angles, described.turbines.map(turbine => turbine.limit_deg))
+      and rules.within_step(written.angles, described.max_step_deg)
+      and rules.never_loses(written.angles, written.powers)
+  }
+
   farm = read_farm(options.farm)
   wind = read_wind(options.wind, farm)
   refuse_to_overwrite(options.farm, options.out)

@@ -16,15 +16,39 @@ pub fn settle(
   step: Step,
   judge: pure fn(Int, [Entry]) -> List<Power>,
 ) -> Table {
+  require is_rectangular(proposal)
+  claim within_limits(result.angles, limits)
+  claim within_step(result.angles, step)
+  claim never_loses(result.angles, result.powers)
+  claim every d in 0..result.angles.size { identical(result.powers[d], judge(d, result.angles[d])) }
+
+  // A table of zeros would keep those rules too, so a proposal that keeps them is left as it is.
+  spec is_sound = within_limits(proposal, limits)
+    and within_step(proposal, step)
+    and every d in 0..proposal.size { all_gain(proposal[d], judge(d, proposal[d])) }
+  claim if is_sound { result.angles == proposal }
+
+  // No rotor is turned further than was proposed, or to the other side.
+  claim turns_no_further(result.angles, proposal)
+
   var angles = smooth(limited(proposal, limits), step)
   var powers = parallel.filled_by(angles.size, d => judge(d, angles[d]))
 
   // An entry that falls back pulls its neighbors in, and then they may lose power in their turn.
   // One that faces the wind stays so, which is why this ends.
   loop {
+    invariant turns_no_further(angles, proposal)
+    invariant within_limits(angles, limits) and within_step(angles, step)
+    invariant if is_sound { angles == proposal }
+    invariant powers.size == angles.size
+    invariant every d in 0..angles.size { identical(powers[d], judge(d, angles[d])) }
+
+    prove if is_sound { never_loses(angles, powers) }
     kept = without_losers(angles, powers)
     if kept == angles { return Table { angles, powers } }
     next = smooth(kept, step)
+    proof turning_back_twice(next, kept, angles, limits)
+    proof turning_back_twice(next, angles, proposal, limits)
     powers = parallel.filled_by(next.size, d => {
       if next[d] == angles[d] { powers[d] } else { judge(d, next[d]) }
     })
@@ -34,32 +58,55 @@ pub fn settle(
 }
 
 fn limited(angles: Angles, limits: [Limit]) -> Angles {
+  claim turns_no_further(result, angles) and within_limits(result, limits)
+  claim if within_limits(angles, limits) { result == angles }
+
   angles.map(entries => entries.map(entry => {
     List.filled_by(entry.size, t => Angle(Int(entry[t]).clamp(-limits[t], limits[t])))
   }))
 }
 
 fn without_losers(angles: Angles, powers: [List<Power>]) -> Angles {
+  claim turns_no_further(result, angles)
+  claim if powers.size == angles.size { never_loses(result, powers) }
+  claim if never_loses(angles, powers) { result == angles }
+
   List.filled_by(angles.size, d => List.filled_by(angles[d].size, s => {
     if powers[d][s].gain_kw >= 0.0 { angles[d][s] } else { List.filled(angles[d][s].size, 0) }
   }))
 }
 
 // Turns rotors back toward the wind until each is within a step of all its neighbors.
-pub fn smooth(take angles: Angles, step: Step) -> Angles {
-  loop {
-    next = parallel.filled_by(angles.size, d => {
-      List.filled_by(angles[d].size, s => eased_entry(angles, d, s, step))
-    })
+pub fn smooth(start: Angles, step: Step) -> Angles {
+  require is_rectangular(start)
+  claim turns_no_further(result, start) and within_step(result, step)
+  claim if within_step(start, step) { result == start }
 
+  var angles = start
+  loop {
+    invariant turns_no_further(angles, start)
+    invariant if within_step(start, step) { angles == start }
+
+    next = eased_table(angles, step)
     if next == angles { return angles }
     angles = next
   }
 }
 
+fn eased_table(angles: Angles, step: Step) -> Angles {
+  proved require is_rectangular(angles)
+  claim turns_no_further(result, angles)
+  claim if result == angles { within_step(angles, step) }
+  claim if within_step(angles, step) { result == angles }
+
+  parallel.filled_by(angles.size, d => {
+    List.filled_by(angles[d].size, s => eased_entry(angles, d, s, step))
+  })
+}
+
 fn eased_entry(angles: Angles, d: Size, s: Size, step: Step) -> Entry {
-  (before, after) =
-    (angles[(d + angles.size - 1) % angles.size][s], angles[(d + 1) % angles.size][s])
+  before = angles[if d == 0 { angles.size - 1 } else { d - 1 }][s]
+  after = angles[if d + 1 == angles.size { 0 } else { d + 1 }][s]
 
   // At either end of the speeds, an entry stands in for its missing neighbor.
   (slower, faster) = (angles[d][max(s - 1, 0)], angles[d][min(s + 1, angles[d].size - 1)])
@@ -86,4 +133,71 @@ fn eased(angle: Angle, lowest: Angle, highest: Angle, step: Step) -> Angle {
       Angle(max(Int(angle), min(highest - step, -step / 2)))
     }
   }
+}
+
+fn is_rectangular(angles: Angles) -> Bool {
+  every d in 0..angles.size {
+    angles[d].size == angles[0].size
+      and every s in 0..angles[d].size { angles[d][s].size == angles[0][0].size }
+  }
+}
+
+// The rest defines the words of the claims above.
+
+spec fn same_shape(a: Angles, b: Angles) -> Bool {
+  a.size == b.size and every d in 0..a.size {
+    a[d].size == b[d].size and every s in 0..a[d].size { a[d][s].size == b[d][s].size }
+  }
+}
+
+// Each angle of `a` is between 0 and its counterpart in `b`.
+spec fn turns_no_further(a: Angles, b: Angles) -> Bool {
+  same_shape(a, b) and every d in 0..a.size {
+    every s in 0..a[d].size {
+      every t in 0..a[d][s].size { min(b[d][s][t], 0) <= a[d][s][t] <= max(b[d][s][t], 0) }
+    }
+  }
+}
+
+pub spec fn within_limits(angles: Angles, limits: [Limit]) -> Bool {
+  every d in 0..angles.size {
+    every s in 0..angles[d].size {
+      every t in 0..angles[d][s].size {
+        t < limits.size and -limits[t] <= angles[d][s][t] <= limits[t]
+      }
+    }
+  }
+}
+
+spec fn is_near(a: Entry, b: Entry, step: Int) -> Bool {
+  a.size == b.size and every t in 0..a.size { -step <= a[t] - b[t] <= step }
+}
+
+pub spec fn within_step(angles: Angles, step: Int) -> Bool {
+  every d in 0..angles.size {
+    next = if d + 1 == angles.size { 0 } else { d + 1 }
+    angles[d].size == angles[next].size and every s in 0..angles[d].size {
+      is_near(angles[d][s], angles[next][s], step)
+        and (s == 0 or is_near(angles[d][s], angles[d][s - 1], step))
+    }
+  }
+}
+
+pub spec fn never_loses(angles: Angles, powers: [List<Power>]) -> Bool {
+  powers.size == angles.size and every d in 0..angles.size {
+    every s in 0..angles[d].size {
+      s < powers[d].size
+        and (powers[d][s].gain_kw >= 0.0 or every angle in angles[d][s] { angle == 0 })
+    }
+  }
+}
+
+spec fn all_gain(entries: [Entry], powers: [Power]) -> Bool {
+  powers.size == entries.size and every s in 0..powers.size { powers[s].gain_kw >= 0.0 }
+}
+
+proof fn turning_back_twice(a: Angles, b: Angles, c: Angles, limits: [Limit]) {
+  require turns_no_further(a, b), turns_no_further(b, c)
+  claim turns_no_further(a, c)
+  claim if within_limits(c, limits) { within_limits(a, limits) }
 }
