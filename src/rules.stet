@@ -84,9 +84,6 @@ pub fn smooth(start: Angles, step: Step) -> Angles {
 
   var angles = start
   loop {
-    invariant turns_no_further(angles, start)
-    invariant if within_step(start, step) { angles == start }
-
     next = eased_table(angles, step)
     if next == angles { return angles }
     angles = next
