@@ -1,0 +1,51 @@
+#!/bin/sh
+# Runs the built program, $PROGRAM, on 80 turbines and 30 years of ten-minute readings, and checks
+# the whole table that it saves.
+set -eu
+
+awk 'BEGIN {
+  print "{\"rotor_diameter_m\": 167, \"direction_error_deg\": 3, \"max_step_deg\": 4,"
+  print "\"wake\": {\"expansion\": 0.03, \"deflection_decay\": 0.05, \"yaw_loss_exponent\": 1.88},"
+  print "\"curve\": [{\"speed_ms\": 3, \"power_kw\": 0, \"thrust\": 0}"
+  for (speed = 4; speed <= 25; speed++) {
+    power = speed < 11 ? 8000 * (speed / 11) ^ 3 : 8000
+    thrust = speed < 11 ? 0.8 : 0.8 * (11 / speed) ^ 3
+    printf ",{\"speed_ms\": %d, \"power_kw\": %f, \"thrust\": %f}\n", speed, power, thrust
+  }
+  print "], \"turbines\": ["
+  for (i = 0; i < 80; i++) {
+    printf "%s{\"name\": \"T%d\", \"east_m\": %d, \"north_m\": %d, \"limit_deg\": %d}\n", \
+      i ? "," : "", i, 1100 * (i % 10) + 15 * i, 1100 * int(i / 10), i % 2 ? 25 : 10
+  }
+  print "]}"
+}' > farm.json
+
+awk 'BEGIN {
+  print "direction_deg,speed_ms"
+  for (i = 0; i < 1577000; i++) printf "%d,%.1f\n", i % 360, 2 + i % 151 / 10
+}' > wind.csv
+
+"$PROGRAM" farm.json wind.csv --out table.csv > summary
+cat summary
+
+awk -F, '
+function abs(x) { return x < 0 ? -x : x }
+function refuse(why) { print why; failed = 1; exit 1 }
+NR > 1 {
+  if (NF != 84 || $4 < 0) refuse("line " NR " is short, or loses power")
+  for (t = 0; t < 80; t++) angle[$1, $2, t] = $(t + 5)
+}
+END {
+  if (failed) exit 1
+  if (NR != 1 + 360 * 22) refuse("the table has " NR " lines")
+  for (d = 0; d < 360; d++) for (s = 4; s <= 25; s++) for (t = 0; t < 80; t++) {
+    own = angle[d, s, t]
+    if (own != int(own) || abs(own) > (t % 2 ? 25 : 10)) refuse("past a limit at " d ", " s)
+    if (abs(own - angle[(d + 1) % 360, s, t]) > 4) refuse("a jump in direction at " d ", " s)
+    if (s > 4 && abs(own - angle[d, s - 1, t]) > 4) refuse("a jump in speed at " d ", " s)
+  }
+}' table.csv
+
+# A table of zeros would pass all of that.
+gain=$(sed -n 's/^Gain .*(\(.*\)%)$/\1/p' summary)
+awk -v gain="$gain" 'BEGIN { exit !(0.4 < gain && gain < 0.7) }'
