@@ -21,3 +21,21 @@
 4. The powers are those of the plain version, within tolerance.
 5. The yearly gain is what the table that I was given earns in the wind that I recorded.
 6. Bad input is refused with its place, and never costs me an input file or my last table.
+
+## Other rules
+- Each reading of the record stands for the same length of time, and a year is 8,760 hours. A
+  reading with a blank or out-of-range cell is refused, and not skipped.
+- A reading counts as the nearest whole degree and whole m/s. In a wind above the cut-out the whole
+  farm stops, even the turbines that are in a wake.
+- The table's speeds run from the first whole m/s above the curve's first point, up to its last.
+- Direction error is normal, and is sampled at each whole degree out to three deviations, rounded
+  up. So a deviation under about 0.3° acts as none. The figures without wakes and facing the wind
+  suffer from it too.
+- Directions and speeds that the record lacks still get angles. Where the step makes two speeds
+  compete, the one that blows more often counts for more.
+- The search only turns a rotor if each degree earns two millionths of a turbine's peak power, or
+  lets a neighboring speed earn more. So an entry may have small angles and a gain of 0.00.
+- Turbines need different names, and have to stand at least a rotor diameter apart. An unknown field
+  in the farm is refused.
+- A rotor is 0.1 to 1,000 m across and makes at most 1 GW, a curve ends by 100 m/s, and positions
+  are within 100,000 km of the origin.

@@ -1,3 +1,75 @@
 # wakesteer
 
-Finds the turbine angles that steer a wind farm's wakes aside. SPEC.md describes it.
+A turbine leaves a wake of slow air, which can be steered aside by turning the rotor slightly.
+wakesteer finds where giving up power upwind earns more downwind. It saves a table of angles for a
+farm, and prints what the table gains in a year, allowing for error in the measured wind direction.
+
+    $ stet build
+    $ tmp/main examples/farm.json examples/wind.csv --out tmp/table.csv
+    Without wakes       458,306.0 MWh a year
+    Facing the wind     442,638.2 MWh a year
+    With the table      444,625.3 MWh a year
+    Gain                  1,987.1 MWh a year (0.45%)
+    $ grep -E '^(direction|26[56],8,)' tmp/table.csv
+    direction_deg,speed_ms,facing_kw,gain_kw,A1,A2,A3,A4,B1,B2,B3,B4,C1,C2,C3,C4
+    265,8,29459.34,1825.16,15,15,14,0,15,15,14,0,15,15,14,0
+    266,8,28626.71,1809.53,16,16,15,0,16,15,15,0,16,16,15,0
+
+The table has a line for each whole degree of measured direction and each whole m/s of free wind. A
+direction is where the wind comes from, clockwise from north. An angle is added to it to give the
+rotor's heading, so a positive one sends the wake to the left, looking downwind.
+
+It exits with 1 for a mistake in an input, 2 for a wrong command line or a file that can't be read,
+and 3 if it can't write. The example's farm and wind are made up.
+
+## Inputs
+The wind record is CSV, with the columns `direction_deg` (0 to 360) and `speed_ms` (0 to 100, at hub
+height). Other columns are ignored. The farm is JSON, as in examples/farm.json:
+
+| Field | Meaning |
+|-|-|
+| `rotor_diameter_m` | The same for every turbine |
+| `direction_error_deg` | The standard deviation of the measured direction, 0 to 15 |
+| `max_step_deg` | The most that a turbine's angle may differ between neighboring entries, at least 1 |
+| `wake.expansion` | How fast a wake widens: k below, 0 to 1 |
+| `wake.deflection_decay` | How fast a steered wake straightens: b below, 0 to 1 |
+| `wake.yaw_loss_exponent` | How a turned rotor loses power: p below, 0 to 5 |
+| `wake.rotor_average` | Optional. With `false`, wakes are felt at the hub and not over the whole rotor |
+| `curve` | Points of `speed_ms` (to a tenth), `power_kw` and `thrust` (the coefficient, 0 to 1), joined by straight lines. The first has no power or thrust, and the last is the cut-out |
+| `turbines` | Each one's `name`, `east_m`, `north_m` and `limit_deg` (0 to 45, either way) |
+
+## The model
+A rotor at an angle γ to a wind of speed u reads both curves at u cos(γ)^(p/3), and its thrust T is
+the curve's times cos²γ. At x diameters behind it and y to the left, its wake takes this part of the
+free wind. Wakes add as the root of the sum of their squares.
+
+    w = k x + 1/√8                    the wake's width
+    v = w² + 1/16                     spread over a rotor (just w² at the hub)
+    c = ½ T sin(γ) x / (1 + 2 b x)    where its center has been steered to
+    (1 − √(1 − T / 8w²)) (w² / v) exp(−(y − c)² / 2v)
+
+The search goes through each direction's turbines from upwind, trying eight speeds and two angles in
+each vector, on all cores. It finds good angles, which may not be the best that there are. On four
+cores, 80 turbines take about 2 s, 200 take 12 s, and 500 take a minute and 270 MB. A wide direction
+error or a step under 5° takes longer: with 15° of error and a step of 1°, 80 turbines take 25 s. On
+one core, the lanes work out a table's powers over 100 times as fast as the plain version.
+
+## What's proved
+These hold for the table that's handed to the CSV writer, whatever the search proposes:
+- Every angle is a whole degree within its turbine's limit.
+- No turbine's angle differs by more than the step between neighboring speeds or directions,
+  including across north.
+- Each entry either faces the wind or has a gain of at least 0, and that gain was worked out for its
+  final angles. That the gain is the right number is only tested.
+- Applying these rules only turns rotors back toward the wind, and leaves a proposal that already
+  keeps them as it is. That it always finishes is only tested.
+
+## What's only tested
+- Powers match the plain version in src/plain.tests: within 0.1% of peak power for each turbine on
+  generated farms, and within 0.1 kW on the example. With no steering, the plain version gives the
+  published yearly energy of IEA Wind Task 37's 16-turbine case. Its steering has no outside check.
+- The search matches an exhaustive one on two turbines, and gets 99% of its gain on three.
+- Reading the inputs, writing the CSV and adding up the year.
+- A failed or killed run leaves the old table or the new one, and never overwrites an input.
+
+The inputs' ranges are checked as they're read, and most indexes and sums are checked at run time.
