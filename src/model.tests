@@ -1,6 +1,7 @@
 import sim
 import ./plain
 import ./samples
+import ./stepwise
 
 test "the misses are even on both sides, and add up to certainty" {
   misses = normal_misses(each(0.0, 1e-300, 0.3, 3.0, 15.0), each(1, 2))
@@ -57,5 +58,16 @@ test "any entry's power is within tolerance of the plain version" (size: u8) {
     steered_kw = plain.expected_kw(farm, direction, speed, angles[i])
     expect (power.facing_kw - facing_kw).abs() <= tolerance
     expect (power.facing_kw + power.gain_kw - steered_kw).abs() <= tolerance
+  }
+}
+
+test "any entry's power is the stepwise version's, to the last bit" (size: u8) {
+  set_time_limit(120s)
+  farm = samples.any_farm(1 + size % 10)
+  trace(farm)
+  (direction, entries) = (samples.any_direction(), samples.any_entries(farm))
+  expected = stepwise.exact(farm, direction)
+  for s, power in Model.exact(farm).powers(direction, entries) {
+    expect (power.facing_kw, power.gain_kw) == expected.power(s, entries[s])
   }
 }

@@ -1,6 +1,6 @@
 // Generated farms, which lean toward crowded rows and the ends of each setting's range.
 import sim
-import ./farm { CurvePoint, Farm, Turbine, Wake }
+import ./farm { Angle, CurvePoint, Farm, Turbine, Wake }
 import ./plain { example_farm, point }
 
 fn any_curve() -> List<CurvePoint> {
@@ -48,4 +48,19 @@ pub fn any_direction() -> Int {
 
 pub fn any_angles(farm: Farm) -> List<Int> {
   farm.turbines.map(turbine => Sim.below(2 * turbine.limit_deg + 1) - turbine.limit_deg)
+}
+
+// Returns one direction's entries, which keep to the limits and to the step between speeds. Most
+// are turned only a little, as the search's are.
+pub fn any_entries(farm: Farm) -> List<List<Angle>> {
+  (widest, step) = (sim.one_of([2, 0, 8, 45]), min(farm.max_step_deg, 45))
+  var entry = farm.turbines.map(_ => Angle(0))
+  List.filled_by(farm.speed_count(), _ => {
+    for t, edit angle in entry {
+      limit = min(farm.turbines[t].limit_deg, widest)
+      angle = Angle((Int(angle) + Sim.below(2 * step + 1) - step).clamp(-limit, limit))
+    }
+
+    entry
+  })
 }

@@ -1,5 +1,7 @@
+import sim
 import ./plain
 import ./samples
+import ./stepwise
 
 fn proposal_for(farm: Farm) -> Angles {
   propose(farm, Wind.parse("direction_deg,speed_ms\n270,8\n", farm))
@@ -61,4 +63,35 @@ test "a proposal for any farm already keeps to the limits and the step" (size: u
       for t, angle in entry { expect angle.abs() <= farm.turbines[t].limit_deg }
     }
   }
+}
+
+// Returns the direction's improved entries, once it has compared them with the stepwise version's.
+fn compared(
+  farm: Farm,
+  direction: Direction,
+  entries: List<Entry>,
+  moves: [Int],
+  beside: [List<Entry>],
+) -> List<Entry> {
+  search = Search(farm, Wind.parse("direction_deg,speed_ms\n270,8\n90,8\n10,11\n", farm))
+  found = search.improved(direction, entries, moves, beside)
+  expect found == stepwise.rough(farm, direction).improved(search.weights, entries, moves, beside)
+  found
+}
+
+test "the example gets the stepwise version's angles" {
+  set_time_limit(120s)
+  (farm, direction) = (plain.example_farm(), each(14, 266))
+  coarse = compared(farm, direction, facing(farm), [-5, 5, -10, 10, -15, 15, -20, 20, -25, 25], [])
+  expect facing(farm) != coarse
+    and coarse != compared(farm, direction, coarse, fine_moves, [coarse])
+}
+
+test "any farm gets the stepwise version's angles" (size: u8) {
+  set_time_limit(120s)
+  farm = samples.any_farm(1 + size % 6)
+  trace(farm)
+  moves = List.filled_by(Sim.below(7), i => sim.one_of([1, -1]) * (3 * i + 1 + Sim.below(3)))
+  beside = List.filled_by(Sim.below(3) / 2, _ => samples.any_entries(farm))
+  _ = compared(farm, samples.any_direction(), samples.any_entries(farm), moves, beside)
 }
