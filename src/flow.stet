@@ -19,6 +19,7 @@ pub simd fn follow(
   for turbine in turbines {
     var squares = zeros
     for link in inflow.layout.links[turbine] { add_wake(edit squares, link, rotors[link.source]) }
-    rotors[turbine] = machine.rotor(inflow.free, squares, angles[turbine], inflow.error)
+    rotors[turbine] =
+      machine.rotor(machine.stance(inflow.free, angles[turbine], inflow.error), squares)
   }
 }

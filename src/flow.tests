@@ -1,6 +1,6 @@
 import sim
 import ./farm { Angle, Farm }
-import ./lanes { block_size, free_wind, idle, lane_count }
+import ./lanes { free_wind, idle, lane_count }
 import ./plain
 import ./samples
 
@@ -14,11 +14,11 @@ fn worst_difference_kw(farm: Farm, direction: Int, error: Int, angles: [List<Int
   }
 
   var rotors = List.filled(farm.turbines.size, idle), worst = 0.0
-  for block in 0..farm.speed_count().ceil_div(block_size) {
-    inflow = Inflow { layout, free: free_wind(farm, block), error: i32(error) }
+  for first in 0..farm.speed_count() by 8 {
+    inflow = Inflow { layout, free: free_wind(farm, k => first + k % 8), error: i32(error) }
     follow(machine, inflow, rows, layout.order, edit rotors)
     for k, lane in angles {
-      speed = F64(farm.lowest_speed() + block * block_size + k % block_size)
+      speed = F64(farm.lowest_speed() + first + k % 8)
       if speed > farm.cut_out_ms() { continue }
       for turbine, rotor in plain.rotors(
         farm,

@@ -1,16 +1,20 @@
-// One turbine and one wake, in sixteen winds at once. A row's lanes are eight wind speeds under one
-// choice of angles, and then the same eight under another.
+// One turbine and one wake, in sixteen winds at once. Each lane of a row has its own wind speed and
+// its own choice of angles.
 import ./farm { Angle, Farm, max_limit, max_wind_speed }
 import ./layout { Link }
 
-pub const block_size = 8
-pub const lane_count = 2 * block_size
+pub const lane_count = 16
 
+pub type Lane = i32 where 0 <= it < lane_count
+pub type LaneRow = [Lane; lane_count]
 pub type Row = [F32; lane_count]
 pub type AngleRow = [Angle; lane_count]
 
 // What a turbine does in each lane. `skew` is the slope at which its wake leaves, to the left.
 pub data Rotor { thrust: Row, skew: Row, power: Row }
+
+// How a rotor meets the wind in each lane. `felt` is the speed that it would feel with no wakes.
+pub data Stance { felt: Row, thrust_factor: Row, skew_factor: Row }
 
 pub const zeros: Row = [0.0; lane_count]
 pub const idle = Rotor { thrust: zeros, skew: zeros, power: zeros }
@@ -58,16 +62,31 @@ pub fn Machine.new(farm: Farm) -> Machine {
   Machine { segments, yaws }
 }
 
-// Returns the free wind for one block of the table's speeds, in tenths of a m/s. Lanes past the
-// table's end are calm.
-pub fn free_wind(farm: Farm, block: Size) -> Row {
+// Returns the free wind in tenths of a m/s, where `speed_of` picks one of the table's speeds for
+// each lane. Lanes past the table's end are calm.
+pub fn free_wind(farm: Farm, speed_of: fn(Int) -> Int) -> Row {
   var tenths = zeros
   for k in 0..lane_count {
-    speed = farm.lowest_speed() + block * block_size + k % block_size
+    speed = farm.lowest_speed() + speed_of(k)
     if speed <= farm.highest_speed() { tenths[k] = F32(10 * speed) }
   }
 
   tenths
+}
+
+// Returns a row whose lanes are copied from the given lanes of another.
+pub inline fn picked(row: Row, lanes: LaneRow) -> Row {
+  var found = zeros
+  for k in 0..lane_count { found[k] = row[Int(lanes[k])] }
+  found
+}
+
+pub inline fn Stance.picked(self, lanes: LaneRow) -> Stance {
+  Stance {
+    felt: picked(@felt, lanes),
+    thrust_factor: picked(@thrust_factor, lanes),
+    skew_factor: picked(@skew_factor, lanes),
+  }
 }
 
 // Adds the square of one wake's deficit to each lane.
@@ -79,27 +98,27 @@ pub inline fn add_wake(edit squares: Row, link: Link, source: Rotor) {
   }
 }
 
-// Returns what a turbine does under these wakes, when it's set to `angles` from a measured
-// direction and the true wind is `error` degrees clockwise of that.
-pub inline fn Machine.rotor(
-  self,
-  free: Row,
-  squares: Row,
-  angles: AngleRow,
-  error: Angle,
-) -> Rotor {
-  var speed_factor = zeros, thrust_factor = zeros, skew_factor = zeros
+// The rotor is set to `angles` from a measured direction, and the true wind is `error` degrees
+// clockwise of that.
+pub inline fn Machine.stance(self, free: Row, angles: AngleRow, error: Angle) -> Stance {
+  var felt = zeros, thrust_factor = zeros, skew_factor = zeros
   for k in 0..lane_count {
     yaw = @yaws[angles[k] - error + max_yaw]
-    speed_factor[k] = yaw.speed_factor
+    felt[k] = yaw.speed_factor
     thrust_factor[k] = yaw.thrust_factor
     skew_factor[k] = yaw.skew_factor
   }
 
+  for k in 0..lane_count { felt[k] *= free[k] }
+  Stance { felt, thrust_factor, skew_factor }
+}
+
+// Returns what a turbine does under wakes whose squares add up to `squares`.
+pub inline fn Machine.rotor(self, stance: Stance, squares: Row) -> Rotor {
   var segment_at = [i32(0); lane_count], fraction = zeros
   for k in 0..lane_count {
     left = 1.0 - squares[k].sqrt()
-    tenths = free[k] * speed_factor[k] * if left > 0.0 { left } else { 0.0 }
+    tenths = stance.felt[k] * if left > 0.0 { left } else { 0.0 }
     segment_at[k] = i32(tenths.to_int_clamped(0, last_segment))
     fraction[k] = tenths - F32(segment_at[k])
   }
@@ -108,13 +127,13 @@ pub inline fn Machine.rotor(
   for k in 0..lane_count {
     segment = @segments[Int(segment_at[k])]
     power[k] = segment.power_slope.mul_add(fraction[k], segment.power)
-    thrust[k] = segment.thrust_slope.mul_add(fraction[k], segment.thrust) * thrust_factor[k]
+    thrust[k] = segment.thrust_slope.mul_add(fraction[k], segment.thrust) * stance.thrust_factor[k]
   }
 
   for k in 0..lane_count {
     // A thrust that was rounded up past 1 would put a negative number under add_wake's root.
     thrust[k] = if thrust[k] < 1.0 { thrust[k] } else { 1.0 }
-    skew[k] = thrust[k] * skew_factor[k]
+    skew[k] = thrust[k] * stance.skew_factor[k]
   }
 
   Rotor { thrust, skew, power }

@@ -2,9 +2,12 @@
 import parallel
 import ./farm { Angle, Farm }
 import ./flow { Inflow }
-import ./lanes { AngleRow, Machine, block_size, free_wind, idle, lane_count, zeros }
+import ./lanes { AngleRow, Machine, Row, free_wind, idle, lane_count, zeros }
 import ./layout { Layout }
 import ./wind { Direction, direction_count }
+
+// Powers are worked out for this many speeds at once, facing the wind and with their angles.
+const block_size = lane_count / 2
 
 // One table entry's angles, by turbine.
 pub type Entry = List<Angle>
@@ -71,12 +74,8 @@ pub fn Model.unwaked_kw(self) -> List<F64> {
   powers.map(power => power.facing_kw * F64(@farm.turbines.size))
 }
 
-pub fn Model.inflow(self, direction: Direction, block: Size, error: Angle) -> Inflow {
-  Inflow {
-    layout: @layouts[true_direction(direction, error)],
-    free: free_wind(@farm, block),
-    error,
-  }
+pub fn Model.inflow(self, direction: Direction, free: Row, error: Angle) -> Inflow {
+  Inflow { layout: @layouts[true_direction(direction, error)], free, error }
 }
 
 pub fn true_direction(measured: Direction, error: Angle) -> Direction {
@@ -89,9 +88,10 @@ pub fn Model.powers(self, direction: Direction, entries: [Entry]) -> List<Power>
   for block in 0..entries.size.ceil_div(block_size) {
     own = entries[block * block_size..].first_items(block_size)
     angles = facing_beside(own, rotors.size)
+    free = free_wind(@farm, k => block * block_size + k % block_size)
     var facing_kw = [0.0; block_size], gain_kw = [0.0; block_size]
     for miss in @misses {
-      inflow = @inflow(direction, block, miss.error)
+      inflow = @inflow(direction, free, miss.error)
       flow.follow(@machine, inflow, angles, inflow.layout.order, edit rotors)
       for rotor in rotors {
         // The gain is summed by itself, so that it's exactly 0 if no turbine's power changes.

@@ -3,10 +3,10 @@
 import parallel
 import ./chain { Choice, best_chain }
 import ./farm { Angle, Farm, max_limit }
-import ./lanes { block_size }
+import ./lanes { lane_count }
 import ./model { Entry, Model, Power, facing }
 import ./rules { Angles, smooth }
-import ./trial { Downwind, Scratch, Trial }
+import ./trial { Downwind, Move, Scratch, Trial }
 import ./wind { Direction, Wind, direction_count }
 
 const coarse_spacing = 5
@@ -79,35 +79,32 @@ fn Search.improved(
 ) -> List<Entry> {
   var powers = @model.powers(direction, entries)
   steered = @steered_speeds(powers)
-  blocks = List.filled_by(
-    steered.ceil_div(block_size),
-    b => (b * block_size, min((b + 1) * block_size, steered)),
-  )
-  var trials = List.filled_by(blocks.size, b => {
-    Trial(@model, @downwind, direction, b, entries[blocks[b].0..blocks[b].1])
+  var trials = List.filled_by(steered.ceil_div(lane_count), block => {
+    Trial(@model, @downwind, direction, block * lane_count, entries)
   })
 
-  var scratch = Scratch()
+  var scratch = Scratch(), tries = List<Move>()
   for turbine in @model.layouts[direction].order {
-    current = entries.map(entry => entry[turbine])
-    others = List.filled_by(steered, s => {
-      @allowed_moves(turbine, current[s], moves, beside.map(side => side[s][turbine]))
-    })
+    tries.clear()
+    for edit trial in trials {
+      start = tries.size
+      for speed in trial.first_speed..min(trial.first_speed + lane_count, steered) {
+        (low, high) = @allowed_angles(turbine, speed, beside)
+        for move in moves {
+          angle = entries[speed][turbine] + move
+          if low <= angle <= high { tries.push(Move { speed, angle: Angle(angle) }) }
+        }
+      }
 
-    var gains = List<List<F64>>()
-    for b, (from, to) in blocks {
-      gains.append(trials[b].gains(turbine, others[from..to], edit scratch))
+      trial.weigh(turbine, edit tries[start..], edit scratch)
     }
 
-    chosen = @choose(current, others, gains, powers)
-    for s, (angle, gain_kw) in chosen {
-      entries[s][turbine] = angle
-      powers[s].gain_kw += gain_kw
+    for move in @choose(entries.map(entry => entry[turbine]), tries, powers) {
+      entries[move.speed][turbine] = move.angle
+      powers[move.speed].gain_kw += move.gain_kw
     }
 
-    for b, (from, to) in blocks {
-      trials[b].turn(turbine, chosen[from..to].map(choice => choice.0))
-    }
+    for edit trial in trials { trial.turn(turbine, entries) }
   }
 
   entries
@@ -123,43 +120,35 @@ fn Search.steered_speeds(self, powers: [Power]) -> Size {
   min(last + 1 + max(widest - 1, 0) / @model.farm.max_step_deg, powers.size)
 }
 
-fn Search.allowed_moves(
-  self,
-  turbine: Size,
-  current: Angle,
-  moves: [Int],
-  beside: [Angle],
-) -> List<Angle> {
-  moves.filter_map(move => {
-    angle = current + move
-    is_allowed = angle.abs() <= @model.farm.turbines[turbine].limit_deg
-      and beside.all(other => (angle - other).abs() <= @model.farm.max_step_deg)
-    if is_allowed { Angle(angle) } else { none }
-  })
+// Returns the lowest and highest angles that are within the turbine's limit, and within a step of
+// the directions in `beside`.
+fn Search.allowed_angles(self, turbine: Size, speed: Size, beside: [List<Entry>]) -> (Int, Int) {
+  limit = @model.farm.turbines[turbine].limit_deg
+  step = min(@model.farm.max_step_deg, 2 * max_limit)
+  var low = -limit, high: Int = limit
+  for side in beside {
+    other = Int(side[speed][turbine])
+    (low, high) = (max(low, other - step), min(high, other + step))
+  }
+
+  (low, high)
 }
 
 // Returns one turbine's angle for each speed, and what it gains over the current one.
-fn Search.choose(
-  self,
-  current: [Angle],
-  others: [List<Angle>],
-  gains: [List<F64>],
-  powers: [Power],
-) -> List<(Angle, F64)> {
-  offers = List.filled_by(current.size, s => {
-    var own: List<(Angle, F64)> = [(current[s], 0.0)]
-    if s >= others.size { return own }
-    for i, gain_kw in gains[s] {
-      // An entry may give something up for the next speed's sake, but not so much that it loses.
-      if gain_kw >= 0.0 or powers[s].gain_kw + gain_kw >= 0.0 { own.push((others[s][i], gain_kw)) }
+fn Search.choose(self, current: [Angle], tries: [Move], powers: [Power]) -> List<Move> {
+  var offers =
+    List.filled_by(current.size, speed => List.filled(1, Move { speed, angle: current[speed] }))
+  for move in tries {
+    // An entry may give something up for the next speed's sake, but not so much that it loses.
+    if move.gain_kw >= 0.0 or powers[move.speed].gain_kw + move.gain_kw >= 0.0 {
+      offers[move.speed].push(move)
     }
-
-    own
-  })
+  }
 
   price_kw = price_per_degree * @model.farm.peak_kw()
-  choices = List.filled_by(offers.size, s => offers[s].map(((angle, gain_kw)) => {
-    Choice { angle, score: @weights[s] * (gain_kw - price_kw * F64(angle.abs())) }
+  choices = offers.map(own => own.map(move => Choice {
+    angle: move.angle,
+    score: @weights[move.speed] * (move.gain_kw - price_kw * F64(move.angle.abs())),
   }))
 
   chain =

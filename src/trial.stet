@@ -2,130 +2,136 @@
 // direction error, so that a try only has to follow the turbines that are downwind of the change.
 import ./farm { Angle }
 import ./flow { Inflow }
-import ./lanes { AngleRow, Machine, Rotor, Row, add_wake, block_size, idle, lane_count, zeros }
+import ./lanes {
+  AngleRow, Lane, LaneRow, Machine, Rotor, Row, add_wake, free_wind, idle, lane_count, picked,
+  zeros,
+}
 import ./model { Entry, Model, true_direction }
 import ./wind { Direction }
 
 // Each true direction's `Layout.downwind`.
 pub type Downwind = List<List<List<u32>>>
 
-// One block of speeds in one direction. Both halves of each row hold the current angles.
+// An angle for one turbine at one speed, and what the farm gains by it on average.
+pub data Move { speed: Size, angle: Angle, gain_kw: F64 = 0.0 }
+
+// Up to sixteen speeds in one direction, with a lane for each.
 pub type Trial {
   model: read Model,
   downwind: read Downwind,
   direction: Direction,
-  block: Size,
+  pub readonly first_speed: Size,
+  free: Row,
   angles: List<AngleRow>,    // by turbine
   flows: List<List<Rotor>>,  // by miss, and then by turbine
 }
 
+// Sixteen moves. `lanes` says where each one's speed is in the trial's own rows.
+data MoveRow { lanes: LaneRow, angles: AngleRow, gains: Row }
+
 // Working space, which a direction's trials share so that it stays in the cache.
 pub type Scratch {
-  // a run for each affected turbine, with a rotor for each row of choices
-  rotors: List<Rotor> = [],
-  squares: List<Row> = [],      // one for each row of choices
+  moves: List<MoveRow> = [],
+  squares: List<Row> = [],  // one for each row of moves
+  rotors: List<Rotor> = [],  // a run for each affected turbine, with a rotor for each row of moves
   run_starts: List<u32?> = [],  // by turbine, and all none between tries
 }
 
 pub fn Scratch.new() -> Scratch { Scratch {} }
 
-// `entries` are the block's own, of which the table's last block may have fewer than eight.
+// `entries` are the whole direction's.
 pub fn Trial.new(
   model: Model,
   downwind: Downwind,
   direction: Direction,
-  block: Size,
+  first_speed: Size,
   entries: [Entry],
 ) -> Trial {
   from model, downwind
 
-  angles =
-    List.filled_by(model.farm.turbines.size, t => in_both_halves(entries.map(entry => entry[t])))
+  free = free_wind(model.farm, k => first_speed + k)
+  angles = List.filled_by(model.farm.turbines.size, t => angle_row(entries[first_speed..], t))
   flows = model.misses.map(miss => {
-    inflow = model.inflow(direction, block, miss.error)
+    inflow = model.inflow(direction, free, miss.error)
     var rotors = List.filled(angles.size, idle)
     flow.follow(model.machine, inflow, angles, inflow.layout.order, edit rotors)
     rotors
   })
 
-  Trial { model, downwind, direction, block, angles, flows }
+  Trial { model, downwind, direction, first_speed, free, angles, flows }
 }
 
-// `choices` has some angles for each speed. Returns how many kW the farm would gain on average if
-// the turbine took each of them in place of its current one.
-pub fn Trial.gains(
-  self,
-  turbine: Size,
-  choices: [List<Angle>],
-  edit scratch: Scratch,
-) -> List<List<F64>> {
-  var rows = List<AngleRow>()
-  for k, angles in choices {
-    rows.grow_to(angles.size.ceil_div(2), @angles[turbine])
-    for i, angle in angles { rows[i / 2][i % 2 * block_size + k] = angle }
+// Fills in the gain of each of the turbine's moves, which have to be at this trial's speeds.
+pub fn Trial.weigh(self, turbine: Size, edit moves: [Move], edit scratch: Scratch) {
+  if moves.is_empty() { return }
+  rows = moves.size.ceil_div(lane_count)
+  scratch.moves.clear()
+  scratch.moves.grow_to(rows, MoveRow {
+    lanes: [0; lane_count],
+    angles: [0; lane_count],
+    gains: zeros,
+  })
+
+  for i, move in moves {
+    edit row = scratch.moves[i / lane_count]
+    row.lanes[i % lane_count] = Lane(move.speed - @first_speed)
+    row.angles[i % lane_count] = move.angle
   }
 
-  var gains = List.filled(rows.size, zeros)
-  scratch.rotors.grow_to(rows.size * @angles.size, idle)
-  scratch.squares.grow_to(rows.size, zeros)
+  scratch.rotors.grow_to(rows * @angles.size, idle)
+  scratch.squares.grow_to(rows, zeros)
   scratch.run_starts.grow_to(@angles.size, none)
   for m, miss in @model.misses {
-    if rows.is_empty() { break }
     current = Current { angles: @angles, rotors: @flows[m], weight: F32(miss.weight) }
     affected = @downwind[true_direction(@direction, miss.error)][turbine]
-    inflow = @model.inflow(@direction, @block, miss.error)
-    add_gains(@model.machine, inflow, current, affected, rows, edit scratch, edit gains)
+    inflow = @model.inflow(@direction, @free, miss.error)
+    add_gains(@model.machine, inflow, current, affected, edit scratch)
   }
 
-  List.filled_by(choices.size, k => {
-    List.filled_by(choices[k].size, i => F64(gains[i / 2][i % 2 * block_size + k]))
-  })
+  for i, edit move in moves {
+    move.gain_kw = F64(scratch.moves[i / lane_count].gains[i % lane_count])
+  }
 }
 
-// Gives the turbine a new angle for each speed.
-pub fn Trial.turn(edit self, turbine: Size, angles: [Angle]) {
-  row = in_both_halves(angles)
+// Gives the turbine the angles that it now has in the direction's `entries`.
+pub fn Trial.turn(edit self, turbine: Size, entries: [Entry]) {
+  row = angle_row(entries[@first_speed..], turbine)
   if row == @angles[turbine] { return }
   @angles[turbine] = row
   for m, miss in @model.misses {
     affected = @downwind[true_direction(@direction, miss.error)][turbine]
-    inflow = @model.inflow(@direction, @block, miss.error)
+    inflow = @model.inflow(@direction, @free, miss.error)
     flow.follow(@model.machine, inflow, @angles, affected, edit @flows[m])
   }
 }
 
-fn in_both_halves(angles: [Angle]) -> AngleRow {
+fn angle_row(entries: [Entry], turbine: Size) -> AngleRow {
   var row = [Angle(0); lane_count]
-  for k, angle in angles {
-    row[k] = angle
-    row[block_size + k] = angle
-  }
-
+  for k, entry in entries.first_items(lane_count) { row[k] = entry[turbine] }
   row
 }
 
 // The flow before any change, under one direction error.
 data Current { angles: [AngleRow], rotors: [Rotor], weight: F32 }
 
-// Follows each row of choices for the first of `affected` down to the last. A wake from any other
-// turbine is the same for every choice, so it's only worked out once. The rows don't depend on each
+// Follows each row of moves for the first of `affected` down to the last. A wake from any other
+// turbine is the same for every move, so it's only worked out once. The rows don't depend on each
 // other, which lets the processor overlap their square roots.
 simd fn add_gains(
   machine: Machine,
   inflow: Inflow,
   current: Current,
   affected: [u32],
-  choices: [AngleRow],
   edit scratch: Scratch,
-  edit gains: [Row],
 ) {
-  edit squares = scratch.squares[..choices.size]
+  rows = scratch.moves.size
+  edit squares = scratch.squares[..rows]
   for rank, turbine in affected {
     var unchanged = zeros
     squares.fill(zeros)
     for link in inflow.layout.links[turbine] {
       if scratch.run_starts[link.source] is some(start) {
-        for r, source in scratch.rotors[start..start + choices.size] {
+        for r, source in scratch.rotors[start..start + rows] {
           add_wake(edit squares[r], link, source)
         }
       } else {
@@ -133,18 +139,23 @@ simd fn add_gains(
       }
     }
 
-    start = rank * choices.size
+    start = rank * rows
     scratch.run_starts[turbine] = u32(start)
-    for r in 0..choices.size {
-      var total = copy squares[r]
-      for k in 0..lane_count { total[k] += unchanged[k] }
-      angles = if rank == 0 { choices[r] } else { current.angles[turbine] }
-      rotor = machine.rotor(inflow.free, total, angles, inflow.error)
+    held = machine.stance(inflow.free, current.angles[turbine], inflow.error)
+    for r, edit row in scratch.moves {
+      var total = picked(unchanged, row.lanes)
+      for k in 0..lane_count { total[k] += squares[r][k] }
+      stance = if rank == 0 {
+        machine.stance(picked(inflow.free, row.lanes), row.angles, inflow.error)
+      } else {
+        held.picked(row.lanes)
+      }
+
+      rotor = machine.rotor(stance, total)
       scratch.rotors[start + r] = rotor
-      before = current.rotors[turbine].power
-      edit gain = gains[r]
+      before = picked(current.rotors[turbine].power, row.lanes)
       for k in 0..lane_count {
-        gain[k] = (rotor.power[k] - before[k]).mul_add(current.weight, gain[k])
+        row.gains[k] = (rotor.power[k] - before[k]).mul_add(current.weight, row.gains[k])
       }
     }
   }
