@@ -20,16 +20,19 @@ pub const zeros: Row = [0.0; lane_count]
 pub const idle = Rotor { thrust: zeros, skew: zeros, power: zeros }
 
 // The curves over one tenth of a m/s. Like a Yaw it has four floats, so that one load reads it.
-data Segment { power: F32, power_slope: F32, thrust: F32, thrust_slope: F32 }
+pub data Segment { power: F32, power_slope: F32, thrust: F32, thrust_slope: F32 }
 
 // What a rotor's angle to the true wind does to the speed that it feels, its thrust and its wake.
-data Yaw { speed_factor: F32, thrust_factor: F32, skew_factor: F32, padding: F32 = 0.0 }
+pub data Yaw { speed_factor: F32, thrust_factor: F32, skew_factor: F32, padding: F32 = 0.0 }
 
 const last_segment = 10 * max_wind_speed
-const max_yaw = 2 * max_limit
+pub const max_yaw = 2 * max_limit
 
 // The farm's model of turbine, as tables that the lanes can read.
-pub type Machine { segments: [Segment; last_segment + 1], yaws: [Yaw; 2 * max_yaw + 1] }
+pub type Machine {
+  pub readonly segments: [Segment; last_segment + 1],
+  pub readonly yaws: [Yaw; 2 * max_yaw + 1],  // from -max_yaw
+}
 
 pub fn Machine.new(farm: Farm) -> Machine {
   var segments =

@@ -18,6 +18,10 @@ pub data Link { source: u32, choke: F32, level: F32, offset: F32, reach: F32 }
 pub data Layout {
   order: List<u32>,         // the turbines, from upwind to downwind
   links: List<List<Link>>,  // for each turbine, the wakes that can reach it
+
+  // No turbine loses more of its wind than this times the highest thrust in the farm. That holds
+  // because a wake's depth grows at least as fast as its thrust.
+  worst_deficit: F64,
 }
 
 // Leaves out each wake that couldn't take `cutoff` of the wind's speed, however it was steered.
@@ -30,7 +34,9 @@ pub fn Layout.new(farm: Farm, direction: Int, cutoff: F64) -> Layout {
   (peak_thrust, max_falloff) = (farm.peak_thrust(), -cutoff.ln())
   rotor_variance = if farm.wake.rotor_average { 1.0 / 16.0 } else { 0.0 }
   var links = farm.turbines.map(_ => List<Link>())
+  var worst_squares = 0.0
   for rank, target in order {
+    var squares = 0.0
     for source in order[..rank] {
       (x, y) = (along[target] - along[source], left[target] - left[source])
       if x <= abreast { break }
@@ -43,10 +49,10 @@ pub fn Layout.new(farm: Farm, direction: Int, cutoff: F64) -> Layout {
       falloff = least_miss * least_miss / (2.0 * variance)
       if falloff > max_falloff { continue }
       (choke, height) = (0.125 / width_squared, width_squared / variance)
-      if (1.0 - (1.0 - peak_thrust * choke).sqrt()) * height * (-falloff).exp() < cutoff {
-        continue
-      }
+      deepest = (1.0 - (1.0 - peak_thrust * choke).sqrt()) * height * (-falloff).exp()
+      if deepest < cutoff { continue }
 
+      squares += (deepest / peak_thrust).powi(2)
       scale = (log2_e / variance).sqrt()
       links[target].push(Link {
         source,
@@ -56,9 +62,11 @@ pub fn Layout.new(farm: Farm, direction: Int, cutoff: F64) -> Layout {
         reach: F32(reach * scale),
       })
     }
+
+    worst_squares = max(worst_squares, squares)
   }
 
-  Layout { order, links }
+  Layout { order, links, worst_deficit: worst_squares.sqrt() }
 }
 
 // Returns, for each turbine, itself and then all those that its angle can affect, from upwind. That

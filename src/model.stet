@@ -1,9 +1,10 @@
 // The farm's power on average, when the true wind may not come from the measured direction.
 import parallel
-import ./farm { Angle, Farm }
+import ./farm { Angle, Farm, max_limit }
 import ./flow { Inflow }
-import ./lanes { AngleRow, Machine, Row, free_wind, idle, lane_count, zeros }
+import ./lanes { AngleRow, Machine, Rotor, Row, free_wind, idle, lane_count, zeros }
 import ./layout { Layout }
+import ./plateau { Plateau }
 import ./wind { Direction, direction_count }
 
 // Powers are worked out for this many speeds at once, facing the wind and with their angles.
@@ -23,6 +24,7 @@ pub type Model {
   pub readonly machine: Machine,
   pub readonly misses: List<Miss>,
   pub readonly layouts: List<Layout>,  // by true direction
+  safe_yaws: List<List<i8>>,           // by true direction, and then by speed
 }
 
 // Every power that's reported or that decides a fallback comes from this model. The wakes that it
@@ -39,12 +41,16 @@ pub fn Model.rough(farm: Farm) -> Model {
 }
 
 fn Model.sampled(farm: Farm, cutoff: F64, error_spacing: Int) -> Model {
-  Model {
-    farm,
-    machine: Machine(farm),
-    misses: normal_misses(farm.direction_error_deg, error_spacing),
-    layouts: parallel.filled_by(direction_count, direction => Layout(farm, direction, cutoff)),
-  }
+  machine = Machine(farm)
+  layouts = parallel.filled_by(direction_count, direction => Layout(farm, direction, cutoff))
+  plateaus =
+    List.filled_by(farm.speed_count(), s => Plateau.at(machine, 10 * (farm.lowest_speed() + s)))
+  safe_yaws = parallel.map(layouts, layout => plateaus.map(plateau => {
+    if plateau is some(level) { i8(level.safe_yaw(machine, layout.worst_deficit)) } else { -1 }
+  }))
+
+  misses = normal_misses(farm.direction_error_deg, error_spacing)
+  Model { farm, machine, misses, layouts, safe_yaws }
 }
 
 // Samples a normal distribution at each multiple of `spacing` degrees, out to three deviations.
@@ -68,10 +74,36 @@ pub fn facing(farm: Farm) -> List<Entry> {
 
 // Returns what the farm would make at each speed, if its turbines left no wakes.
 pub fn Model.unwaked_kw(self) -> List<F64> {
-  lone = Farm { ..@farm, turbines: [@farm.turbines[0]] }
-  layouts = List.filled(direction_count, Layout(lone, 0, 1.0))
-  powers = Model { farm: lone, machine: @machine, misses: @misses, layouts }.powers(0, facing(lone))
-  powers.map(power => power.facing_kw * F64(@farm.turbines.size))
+  List.filled_by(@farm.speed_count(), speed => {
+    lone_kw = @misses.sum(
+      miss => miss.weight * F64(@lone_rotor(free_wind(@farm, _ => speed), miss.error).power[0])
+    )
+    lone_kw * F64(@farm.turbines.size)
+  })
+}
+
+fn Model.lone_rotor(self, free: Row, error: Angle) -> Rotor {
+  @machine.rotor(@machine.stance(free, [0; lane_count], error), zeros)
+}
+
+// Returns how far a turbine may be turned, under one error, and be sure to make what it would in
+// the free wind. It's negative if no angle is sure to.
+pub fn Model.safe_angle(self, direction: Direction, speed: Size, error: Angle) -> Int {
+  Int(@safe_yaws[true_direction(direction, error)][speed]) - error.abs()
+}
+
+// Returns how far a turbine may be turned, and be sure of that under every error.
+pub fn Model.always_safe_angle(self, direction: Direction, speed: Size) -> Int {
+  var safe: Int = max_limit
+  for miss in @misses { safe = min(safe, @safe_angle(direction, speed, miss.error)) }
+  safe
+}
+
+// Returns the furthest that any of an entry's turbines is turned.
+pub fn widest_angle(entry: Entry) -> Int {
+  var widest = 0
+  for angle in entry { widest = max(widest, Int(angle).abs()) }
+  widest
 }
 
 pub fn Model.inflow(self, direction: Direction, free: Row, error: Angle) -> Inflow {
@@ -87,12 +119,19 @@ pub fn Model.powers(self, direction: Direction, entries: [Entry]) -> List<Power>
   var powers = List<Power>(), rotors = List.filled(@farm.turbines.size, idle)
   for block in 0..entries.size.ceil_div(block_size) {
     own = entries[block * block_size..].first_items(block_size)
-    angles = facing_beside(own, rotors.size)
+    (angles, widest) = (facing_beside(own, rotors.size), own.map(widest_angle))
     free = free_wind(@farm, k => block * block_size + k % block_size)
     var facing_kw = [0.0; block_size], gain_kw = [0.0; block_size]
     for miss in @misses {
-      inflow = @inflow(direction, free, miss.error)
-      flow.follow(@machine, inflow, angles, inflow.layout.order, edit rotors)
+      if every k in 0..own.size {
+        widest[k] <= @safe_angle(direction, block * block_size + k, miss.error)
+      } {
+        rotors.fill(@lone_rotor(free, miss.error))
+      } else {
+        inflow = @inflow(direction, free, miss.error)
+        flow.follow(@machine, inflow, angles, inflow.layout.order, edit rotors)
+      }
+
       for rotor in rotors {
         // The gain is summed by itself, so that it's exactly 0 if no turbine's power changes.
         for k in 0..block_size {

@@ -2,7 +2,7 @@
 // angles that do most for the whole farm while the others stay as they are.
 import parallel
 import ./chain { Choice, best_chain }
-import ./farm { Angle, Farm, max_limit }
+import ./farm { Angle, Farm, Limit, max_limit }
 import ./lanes { lane_count }
 import ./model { Entry, Model, Power, facing }
 import ./rules { Angles, smooth }
@@ -27,6 +27,7 @@ type Search {
   downwind: Downwind,
   unwaked_kw: List<F64>,  // by speed
   weights: List<F64>,     // by speed
+  widest_limit: Limit,
 }
 
 pub fn propose(farm: Farm, wind: Wind) -> Angles {
@@ -53,6 +54,8 @@ fn Search.new(farm: Farm, wind: Wind) -> Search {
     downwind: parallel.map(model.layouts, layout => layout.downwind()),
     unwaked_kw: model.unwaked_kw(),
     weights: List.filled_by(farm.speed_count(), s => max(wind.speed_share(s), least_share)),
+    widest_limit: farm.turbines.map(turbine => turbine.limit_deg).max()
+      else panic("a farm has turbines"),
     model,
   }
 }
@@ -79,16 +82,16 @@ fn Search.improved(
 ) -> List<Entry> {
   var powers = @model.powers(direction, entries)
   steered = @steered_speeds(powers)
-  var trials = List.filled_by(steered.ceil_div(lane_count), block => {
+  var trials = List.filled_by(@costly_speeds(direction, steered).ceil_div(lane_count), block => {
     Trial(@model, @downwind, direction, block * lane_count, entries)
   })
 
   var scratch = Scratch(), tries = List<Move>()
   for turbine in @model.layouts[direction].order {
     tries.clear()
-    for edit trial in trials {
+    for first in 0..steered by lane_count {
       start = tries.size
-      for speed in trial.first_speed..min(trial.first_speed + lane_count, steered) {
+      for speed in first..min(first + lane_count, steered) {
         (low, high) = @allowed_angles(turbine, speed, beside)
         for move in moves {
           angle = entries[speed][turbine] + move
@@ -96,7 +99,9 @@ fn Search.improved(
         }
       }
 
-      trial.weigh(turbine, edit tries[start..], edit scratch)
+      if trials.get(first / lane_count) is some(trial) {
+        trial.weigh(turbine, edit tries[start..], edit scratch)
+      }
     }
 
     for move in @choose(entries.map(entry => entry[turbine]), tries, powers) {
@@ -115,9 +120,17 @@ fn Search.improved(
 fn Search.steered_speeds(self, powers: [Power]) -> Size {
   waked = List.filled_by(powers.size, s => powers[s].facing_kw < @unwaked_kw[s] * (1.0 - 1e-6))
   last = waked.find_last_where(is_waked => is_waked) else return 0
-  widest =
-    @model.farm.turbines.map(turbine => turbine.limit_deg).max() else panic("a farm has turbines")
-  min(last + 1 + max(widest - 1, 0) / @model.farm.max_step_deg, powers.size)
+  min(last + 1 + max(@widest_limit - 1, 0) / @model.farm.max_step_deg, powers.size)
+}
+
+// Returns how many of the steered speeds need a trial. At the rest, no angle gains or costs
+// anything.
+fn Search.costly_speeds(self, direction: Direction, steered: Size) -> Size {
+  for speed in reverse 0..steered {
+    if @model.always_safe_angle(direction, speed) < @widest_limit { return speed + 1 }
+  }
+
+  0
 }
 
 // Returns the lowest and highest angles that are within the turbine's limit, and within a step of

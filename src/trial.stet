@@ -6,7 +6,7 @@ import ./lanes {
   AngleRow, Lane, LaneRow, Machine, Rotor, Row, add_wake, free_wind, idle, lane_count, picked,
   zeros,
 }
-import ./model { Entry, Model, true_direction }
+import ./model { Entry, Model, true_direction, widest_angle }
 import ./wind { Direction }
 
 // Each true direction's `Layout.downwind`.
@@ -22,12 +22,16 @@ pub type Trial {
   direction: Direction,
   pub readonly first_speed: Size,
   free: Row,
+  safe_angles: List<Int>,    // by lane: `Model.always_safe_angle`
+  widest_angles: List<Int>,  // by lane: no turbine is turned further than this
   angles: List<AngleRow>,    // by turbine
   flows: List<List<Rotor>>,  // by miss, and then by turbine
 }
 
 // Sixteen moves. `lanes` says where each one's speed is in the trial's own rows.
 data MoveRow { lanes: LaneRow, angles: AngleRow, gains: Row }
+
+const no_moves = MoveRow { lanes: [0; lane_count], angles: [0; lane_count], gains: zeros }
 
 // Working space, which a direction's trials share so that it stays in the cache.
 pub type Scratch {
@@ -50,7 +54,10 @@ pub fn Trial.new(
   from model, downwind
 
   free = free_wind(model.farm, k => first_speed + k)
-  angles = List.filled_by(model.farm.turbines.size, t => angle_row(entries[first_speed..], t))
+  own = entries[first_speed..].first_items(lane_count)
+  safe_angles = List.filled_by(own.size, k => model.always_safe_angle(direction, first_speed + k))
+  widest_angles = own.map(widest_angle)
+  angles = List.filled_by(model.farm.turbines.size, t => angle_row(own, t))
   flows = model.misses.map(miss => {
     inflow = model.inflow(direction, free, miss.error)
     var rotors = List.filled(angles.size, idle)
@@ -58,39 +65,55 @@ pub fn Trial.new(
     rotors
   })
 
-  Trial { model, downwind, direction, first_speed, free, angles, flows }
+  Trial { model, downwind, direction, first_speed, free, safe_angles, widest_angles, angles, flows }
 }
 
-// Fills in the gain of each of the turbine's moves, which have to be at this trial's speeds.
+// Fills in the gain of each of the turbine's moves, which are at this trial's speeds and in their
+// order.
 pub fn Trial.weigh(self, turbine: Size, edit moves: [Move], edit scratch: Scratch) {
-  if moves.is_empty() { return }
-  rows = moves.size.ceil_div(lane_count)
   scratch.moves.clear()
-  scratch.moves.grow_to(rows, MoveRow {
-    lanes: [0; lane_count],
-    angles: [0; lane_count],
-    gains: zeros,
-  })
-
-  for i, move in moves {
-    edit row = scratch.moves[i / lane_count]
-    row.lanes[i % lane_count] = Lane(move.speed - @first_speed)
-    row.angles[i % lane_count] = move.angle
+  var count: Size = 0, rows_through = [Size(0); lane_count]
+  for move in moves {
+    if @is_idle(move) { continue }
+    if count % lane_count == 0 { scratch.moves.push(no_moves) }
+    lane = Lane(move.speed - @first_speed)
+    edit row = scratch.moves[count / lane_count]
+    (row.lanes[count % lane_count], row.angles[count % lane_count]) = (lane, move.angle)
+    rows_through[lane] = scratch.moves.size
+    count += 1
   }
 
-  scratch.rotors.grow_to(rows * @angles.size, idle)
-  scratch.squares.grow_to(rows, zeros)
+  if count == 0 { return }
+  scratch.rotors.grow_to(scratch.moves.size * @angles.size, idle)
+  scratch.squares.grow_to(scratch.moves.size, zeros)
   scratch.run_starts.grow_to(@angles.size, none)
   for m, miss in @model.misses {
+    // Where the others are all on the plateau, a move can only change its own turbine's power.
+    var felt_rows: Size = 0
+    for lane, widest in @widest_angles {
+      if widest > @model.safe_angle(@direction, @first_speed + lane, miss.error) {
+        felt_rows = max(felt_rows, rows_through[lane])
+      }
+    }
+
     current = Current { angles: @angles, rotors: @flows[m], weight: F32(miss.weight) }
     affected = @downwind[true_direction(@direction, miss.error)][turbine]
     inflow = @model.inflow(@direction, @free, miss.error)
-    add_gains(@model.machine, inflow, current, affected, edit scratch)
+    add_gains(@model.machine, inflow, current, affected, felt_rows, edit scratch)
   }
 
-  for i, edit move in moves {
-    move.gain_kw = F64(scratch.moves[i / lane_count].gains[i % lane_count])
+  count = 0
+  for edit move in moves {
+    if @is_idle(move) { continue }
+    move.gain_kw = F64(scratch.moves[count / lane_count].gains[count % lane_count])
+    count += 1
   }
+}
+
+// Returns whether every turbine is on the plateau both before and after the move.
+fn Trial.is_idle(self, move: Move) -> Bool {
+  lane = move.speed - @first_speed
+  max(@widest_angles[lane], Int(move.angle).abs()) <= @safe_angles[lane]
 }
 
 // Gives the turbine the angles that it now has in the direction's `entries`.
@@ -98,6 +121,7 @@ pub fn Trial.turn(edit self, turbine: Size, entries: [Entry]) {
   row = angle_row(entries[@first_speed..], turbine)
   if row == @angles[turbine] { return }
   @angles[turbine] = row
+  for k, edit widest in @widest_angles { widest = max(widest, Int(row[k]).abs()) }
   for m, miss in @model.misses {
     affected = @downwind[true_direction(@direction, miss.error)][turbine]
     inflow = @model.inflow(@direction, @free, miss.error)
@@ -122,11 +146,12 @@ simd fn add_gains(
   inflow: Inflow,
   current: Current,
   affected: [u32],
+  felt_rows: Size,
   edit scratch: Scratch,
 ) {
-  rows = scratch.moves.size
-  edit squares = scratch.squares[..rows]
   for rank, turbine in affected {
+    rows = if rank == 0 { scratch.moves.size } else { felt_rows }
+    edit squares = scratch.squares[..rows]
     var unchanged = zeros
     squares.fill(zeros)
     for link in inflow.layout.links[turbine] {
@@ -139,10 +164,10 @@ simd fn add_gains(
       }
     }
 
-    start = rank * rows
+    start = rank * felt_rows
     scratch.run_starts[turbine] = u32(start)
     held = machine.stance(inflow.free, current.angles[turbine], inflow.error)
-    for r, edit row in scratch.moves {
+    for r, edit row in scratch.moves[..rows] {
       var total = picked(unchanged, row.lanes)
       for k in 0..lane_count { total[k] += squares[r][k] }
       stance = if rank == 0 {
