@@ -16,7 +16,7 @@ fn worst_difference_kw(farm: Farm, direction: Int, error: Int, angles: [List<Int
   var rotors = List.filled(farm.turbines.size, idle), worst = 0.0
   for first in 0..farm.speed_count() by 8 {
     inflow = Inflow { layout, free: free_wind(farm, k => first + k % 8), error: i32(error) }
-    follow(machine, inflow, rows, layout.order, edit rotors)
+    follow(machine, inflow, rows, edit rotors)
     for k, lane in angles {
       speed = F64(farm.lowest_speed() + first + k % 8)
       if speed > farm.cut_out_ms() { continue }

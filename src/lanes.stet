@@ -13,10 +13,17 @@ pub type AngleRow = [Angle; lane_count]
 // What a turbine does in each lane. `skew` is the slope at which its wake leaves, to the left.
 pub data Rotor { thrust: Row, skew: Row, power: Row }
 
-// How a rotor meets the wind in each lane. `felt` is the speed that it would feel with no wakes.
-pub data Stance { felt: Row, thrust_factor: Row, skew_factor: Row }
+// How a rotor meets the wind in each lane. `unwaked` is the speed that it would feel with no wakes.
+pub data Stance { unwaked: Row, thrust_factor: Row, skew_factor: Row }
+
+// The speed that a rotor feels in each lane, as whole tenths of a m/s and the rest.
+pub data Felt { segment_at: [SegmentAt; lane_count], fraction: Row }
+
+type SegmentAt = i32 where 0 <= it <= last_segment
 
 pub const zeros: Row = [0.0; lane_count]
+pub const calm = Felt { segment_at: [0; lane_count], fraction: zeros }
+pub const stopped = Stance { unwaked: zeros, thrust_factor: zeros, skew_factor: zeros }
 pub const idle = Rotor { thrust: zeros, skew: zeros, power: zeros }
 
 // The curves over one tenth of a m/s. Like a Yaw it has four floats, so that one load reads it.
@@ -86,7 +93,7 @@ pub inline fn picked(row: Row, lanes: LaneRow) -> Row {
 
 pub inline fn Stance.picked(self, lanes: LaneRow) -> Stance {
   Stance {
-    felt: picked(@felt, lanes),
+    unwaked: picked(@unwaked, lanes),
     thrust_factor: picked(@thrust_factor, lanes),
     skew_factor: picked(@skew_factor, lanes),
   }
@@ -104,33 +111,40 @@ pub inline fn add_wake(edit squares: Row, link: Link, source: Rotor) {
 // The rotor is set to `angles` from a measured direction, and the true wind is `error` degrees
 // clockwise of that.
 pub inline fn Machine.stance(self, free: Row, angles: AngleRow, error: Angle) -> Stance {
-  var felt = zeros, thrust_factor = zeros, skew_factor = zeros
+  var unwaked = zeros, thrust_factor = zeros, skew_factor = zeros
   for k in 0..lane_count {
     yaw = @yaws[angles[k] - error + max_yaw]
-    felt[k] = yaw.speed_factor
+    unwaked[k] = yaw.speed_factor
     thrust_factor[k] = yaw.thrust_factor
     skew_factor[k] = yaw.skew_factor
   }
 
-  for k in 0..lane_count { felt[k] *= free[k] }
-  Stance { felt, thrust_factor, skew_factor }
+  for k in 0..lane_count { unwaked[k] *= free[k] }
+  Stance { unwaked, thrust_factor, skew_factor }
 }
 
-// Returns what a turbine does under wakes whose squares add up to `squares`.
-pub inline fn Machine.rotor(self, stance: Stance, squares: Row) -> Rotor {
-  var segment_at = [i32(0); lane_count], fraction = zeros
+// Returns where on its curves a rotor is, under wakes whose squares add up to `squares`.
+pub inline fn felt_speed(unwaked: Row, squares: Row) -> Felt {
+  var segment_at = [SegmentAt(0); lane_count], fraction = zeros
   for k in 0..lane_count {
     left = 1.0 - squares[k].sqrt()
-    tenths = stance.felt[k] * if left > 0.0 { left } else { 0.0 }
+    tenths = unwaked[k] * if left > 0.0 { left } else { 0.0 }
     segment_at[k] = i32(tenths.to_int_clamped(0, last_segment))
     fraction[k] = tenths - F32(segment_at[k])
   }
 
+  Felt { segment_at, fraction }
+}
+
+// Reading the curves takes sixteen loads that all wait for `felt`, so a hot loop should do other
+// work between `felt_speed` and this.
+pub inline fn Machine.rotor(self, stance: Stance, felt: Felt) -> Rotor {
   var thrust = zeros, skew = zeros, power = zeros
   for k in 0..lane_count {
-    segment = @segments[Int(segment_at[k])]
-    power[k] = segment.power_slope.mul_add(fraction[k], segment.power)
-    thrust[k] = segment.thrust_slope.mul_add(fraction[k], segment.thrust) * stance.thrust_factor[k]
+    segment = @segments[Int(felt.segment_at[k])]
+    power[k] = segment.power_slope.mul_add(felt.fraction[k], segment.power)
+    thrust[k] =
+      segment.thrust_slope.mul_add(felt.fraction[k], segment.thrust) * stance.thrust_factor[k]
   }
 
   for k in 0..lane_count {

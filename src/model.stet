@@ -2,7 +2,7 @@
 import parallel
 import ./farm { Angle, Farm, max_limit }
 import ./flow { Inflow }
-import ./lanes { AngleRow, Machine, Rotor, Row, free_wind, idle, lane_count, zeros }
+import ./lanes { AngleRow, Machine, Rotor, Row, felt_speed, free_wind, idle, lane_count, zeros }
 import ./layout { Layout }
 import ./plateau { Plateau }
 import ./wind { Direction, direction_count }
@@ -83,7 +83,8 @@ pub fn Model.unwaked_kw(self) -> List<F64> {
 }
 
 fn Model.lone_rotor(self, free: Row, error: Angle) -> Rotor {
-  @machine.rotor(@machine.stance(free, [0; lane_count], error), zeros)
+  stance = @machine.stance(free, [0; lane_count], error)
+  @machine.rotor(stance, felt_speed(stance.unwaked, zeros))
 }
 
 // Returns how far a turbine may be turned, under one error, and be sure to make what it would in
@@ -129,7 +130,7 @@ pub fn Model.powers(self, direction: Direction, entries: [Entry]) -> List<Power>
         rotors.fill(@lone_rotor(free, miss.error))
       } else {
         inflow = @inflow(direction, free, miss.error)
-        flow.follow(@machine, inflow, angles, inflow.layout.order, edit rotors)
+        flow.follow(@machine, inflow, angles, edit rotors)
       }
 
       for rotor in rotors {

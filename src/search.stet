@@ -5,8 +5,9 @@ import ./chain { Choice, best_chain }
 import ./farm { Angle, Farm, Limit, max_limit }
 import ./lanes { lane_count }
 import ./model { Entry, Model, Power, facing }
+import ./moves { Moves }
 import ./rules { Angles, smooth }
-import ./trial { Downwind, Move, Scratch, Trial }
+import ./trial { Downwind, Move, Trial }
 import ./wind { Direction, Wind, direction_count }
 
 const coarse_spacing = 5
@@ -82,12 +83,13 @@ fn Search.improved(
 ) -> List<Entry> {
   var powers = @model.powers(direction, entries)
   steered = @steered_speeds(powers)
+  order = @model.layouts[direction].order
   var trials = List.filled_by(@costly_speeds(direction, steered).ceil_div(lane_count), block => {
-    Trial(@model, @downwind, direction, block * lane_count, entries)
+    Trial(@model, @downwind, direction, block * lane_count, entries, order)
   })
 
-  var scratch = Scratch(), tries = List<Move>()
-  for turbine in @model.layouts[direction].order {
+  var packed = Moves(order.size), tries = List<Move>()
+  for turbine in order {
     tries.clear()
     for first in 0..steered by lane_count {
       start = tries.size
@@ -99,8 +101,8 @@ fn Search.improved(
         }
       }
 
-      if trials.get(first / lane_count) is some(trial) {
-        trial.weigh(turbine, edit tries[start..], edit scratch)
+      if edit trials.get(first / lane_count) is some(trial) {
+        trial.weigh(turbine, edit tries[start..], edit packed)
       }
     }
 

@@ -1,12 +1,13 @@
 // Tries other angles for one turbine at a time. It keeps the flow for the current angles under each
 // direction error, so that a try only has to follow the turbines that are downwind of the change.
 import ./farm { Angle }
-import ./flow { Inflow }
+import ./flow { Flow }
 import ./lanes {
-  AngleRow, Lane, LaneRow, Machine, Rotor, Row, add_wake, free_wind, idle, lane_count, picked,
-  zeros,
+  AngleRow, Felt, Lane, Row, Stance, calm, felt_speed, free_wind, lane_count, stopped,
 }
+import ./layout { Layout }
 import ./model { Entry, Model, true_direction, widest_angle }
+import ./moves { Moves, Visit }
 import ./wind { Direction }
 
 // Each true direction's `Layout.downwind`.
@@ -18,38 +19,37 @@ pub data Move { speed: Size, angle: Angle, gain_kw: F64 = 0.0 }
 // Up to sixteen speeds in one direction, with a lane for each.
 pub type Trial {
   model: read Model,
-  downwind: read Downwind,
   direction: Direction,
   pub readonly first_speed: Size,
   free: Row,
   safe_angles: List<Int>,    // by lane: `Model.always_safe_angle`
   widest_angles: List<Int>,  // by lane: no turbine is turned further than this
+  visits: List<u32>,         // by turbine: how many others are visited before it
   angles: List<AngleRow>,    // by turbine
-  flows: List<List<Rotor>>,  // by miss, and then by turbine
+  cases: List<Case>,         // by miss
 }
 
-// Sixteen moves. `lanes` says where each one's speed is in the trial's own rows.
-data MoveRow { lanes: LaneRow, angles: AngleRow, gains: Row }
+// The farm under one direction error.
+type Case {
+  error: Angle,
+  weight: F32,
+  layout: read Layout,
+  downwind: [List<u32>],
+  flow: Flow,
 
-const no_moves = MoveRow { lanes: [0; lane_count], angles: [0; lane_count], gains: zeros }
-
-// Working space, which a direction's trials share so that it stays in the cache.
-pub type Scratch {
-  moves: List<MoveRow> = [],
-  squares: List<Row> = [],  // one for each row of moves
-  rotors: List<Rotor> = [],  // a run for each affected turbine, with a rotor for each row of moves
-  run_starts: List<u32?> = [],  // by turbine, and all none between tries
+  // `turn` keeps a half-finished rotor here.
+  stance: Stance = stopped,
+  felt: Felt = calm,
 }
 
-pub fn Scratch.new() -> Scratch { Scratch {} }
-
-// `entries` are the whole direction's.
+// `entries` are the whole direction's. The turbines have to be visited in `order`.
 pub fn Trial.new(
   model: Model,
   downwind: Downwind,
   direction: Direction,
   first_speed: Size,
   entries: [Entry],
+  order: [u32],
 ) -> Trial {
   from model, downwind
 
@@ -57,56 +57,71 @@ pub fn Trial.new(
   own = entries[first_speed..].first_items(lane_count)
   safe_angles = List.filled_by(own.size, k => model.always_safe_angle(direction, first_speed + k))
   widest_angles = own.map(widest_angle)
-  angles = List.filled_by(model.farm.turbines.size, t => angle_row(own, t))
-  flows = model.misses.map(miss => {
-    inflow = model.inflow(direction, free, miss.error)
-    var rotors = List.filled(angles.size, idle)
-    flow.follow(model.machine, inflow, angles, inflow.layout.order, edit rotors)
-    rotors
-  })
+  var visits = List.filled(order.size, u32(0))
+  for visit, turbine in order { visits[turbine] = u32(visit) }
 
-  Trial { model, downwind, direction, first_speed, free, safe_angles, widest_angles, angles, flows }
+  angles = List.filled_by(order.size, t => angle_row(own, t))
+  var cases = List<Case>()
+  for miss in model.misses {
+    truly = true_direction(direction, miss.error)
+    cases.push(Case {
+      error: miss.error,
+      weight: F32(miss.weight),
+      layout: model.layouts[truly],
+      downwind: downwind[truly],
+      flow: Flow(model.machine, model.inflow(direction, free, miss.error), angles, visits),
+    })
+  }
+
+  Trial { model, direction, first_speed, free, safe_angles, widest_angles, visits, angles, cases }
 }
 
 // Fills in the gain of each of the turbine's moves, which are at this trial's speeds and in their
-// order.
-pub fn Trial.weigh(self, turbine: Size, edit moves: [Move], edit scratch: Scratch) {
-  scratch.moves.clear()
-  var count: Size = 0, rows_through = [Size(0); lane_count]
+// order. `packed` is working space.
+pub fn Trial.weigh(edit self, turbine: Size, edit moves: [Move], edit packed: Moves) {
+  packed.clear()
+  var ends = [Size(0); lane_count]
   for move in moves {
     if @is_idle(move) { continue }
-    if count % lane_count == 0 { scratch.moves.push(no_moves) }
     lane = Lane(move.speed - @first_speed)
-    edit row = scratch.moves[count / lane_count]
-    (row.lanes[count % lane_count], row.angles[count % lane_count]) = (lane, move.angle)
-    rows_through[lane] = scratch.moves.size
-    count += 1
+    packed.push(lane, move.angle)
+    ends[lane] = packed.count
   }
 
-  if count == 0 { return }
-  scratch.rotors.grow_to(scratch.moves.size * @angles.size, idle)
-  scratch.squares.grow_to(scratch.moves.size, zeros)
-  scratch.run_starts.grow_to(@angles.size, none)
-  for m, miss in @model.misses {
+  if packed.count == 0 { return }
+  for edit case in @cases {
     // Where the others are all on the plateau, a move can only change its own turbine's power.
-    var felt_rows: Size = 0
-    for lane, widest in @widest_angles {
-      if widest > @model.safe_angle(@direction, @first_speed + lane, miss.error) {
-        felt_rows = max(felt_rows, rows_through[lane])
+    var felt_moves: Size = 0
+    for lane in reverse 0..@widest_angles.size {
+      if ends[lane] == 0 { continue }
+      if @widest_angles[lane] > @model.safe_angle(@direction, @first_speed + lane, case.error) {
+        felt_moves = ends[lane]
+        break
       }
     }
 
-    current = Current { angles: @angles, rotors: @flows[m], weight: F32(miss.weight) }
-    affected = @downwind[true_direction(@direction, miss.error)][turbine]
-    inflow = @model.inflow(@direction, @free, miss.error)
-    add_gains(@model.machine, inflow, current, affected, felt_rows, edit scratch)
+    affected = case.downwind[turbine][..]
+    visit = Visit {
+      number: @visits[turbine],
+      affected,
+      angles: @angles,
+      weight: case.weight,
+      felt_moves,
+    }
+
+    packed.add_gains(
+      @model.machine,
+      @model.inflow(@direction, @free, case.error),
+      visit,
+      edit case.flow,
+    )
   }
 
-  count = 0
+  var at: Size = 0
   for edit move in moves {
     if @is_idle(move) { continue }
-    move.gain_kw = F64(scratch.moves[count / lane_count].gains[count % lane_count])
-    count += 1
+    move.gain_kw = F64(packed.gain_kw(at))
+    at += 1
   }
 }
 
@@ -117,15 +132,32 @@ fn Trial.is_idle(self, move: Move) -> Bool {
 }
 
 // Gives the turbine the angles that it now has in the direction's `entries`.
-pub fn Trial.turn(edit self, turbine: Size, entries: [Entry]) {
+pub simd fn Trial.turn(edit self, turbine: Size, entries: [Entry]) {
   row = angle_row(entries[@first_speed..], turbine)
   if row == @angles[turbine] { return }
   @angles[turbine] = row
   for k, edit widest in @widest_angles { widest = max(widest, Int(row[k]).abs()) }
-  for m, miss in @model.misses {
-    affected = @downwind[true_direction(@direction, miss.error)][turbine]
-    inflow = @model.inflow(@direction, @free, miss.error)
-    flow.follow(@model.machine, inflow, @angles, affected, edit @flows[m])
+
+  // Each rotor waits for those upwind of it, so the cases advance side by side to keep the
+  // processor busy. With the longest first, those that aren't finished are always at the front.
+  var longest_first = List.filled_by(@cases.size, i => i)
+  longest_first.sort_by(i => -@cases[i].downwind[turbine].size)
+  for rank in 0..@cases[longest_first[0]].downwind[turbine].size {
+    while @cases[longest_first[longest_first.size - 1]].downwind[turbine].size == rank {
+      _ = longest_first.pop()
+    }
+
+    for i in longest_first {
+      edit case = @cases[i]
+      target = case.downwind[turbine][rank]
+      case.stance = @model.machine.stance(@free, @angles[target], case.error)
+      case.felt = felt_speed(case.stance.unwaked, case.flow.squares(case.layout, target))
+    }
+
+    for i in longest_first {
+      edit case = @cases[i]
+      case.flow.rotors[case.downwind[turbine][rank]] = @model.machine.rotor(case.stance, case.felt)
+    }
   }
 }
 
@@ -133,57 +165,4 @@ fn angle_row(entries: [Entry], turbine: Size) -> AngleRow {
   var row = [Angle(0); lane_count]
   for k, entry in entries.first_items(lane_count) { row[k] = entry[turbine] }
   row
-}
-
-// The flow before any change, under one direction error.
-data Current { angles: [AngleRow], rotors: [Rotor], weight: F32 }
-
-// Follows each row of moves for the first of `affected` down to the last. A wake from any other
-// turbine is the same for every move, so it's only worked out once. The rows don't depend on each
-// other, which lets the processor overlap their square roots.
-simd fn add_gains(
-  machine: Machine,
-  inflow: Inflow,
-  current: Current,
-  affected: [u32],
-  felt_rows: Size,
-  edit scratch: Scratch,
-) {
-  for rank, turbine in affected {
-    rows = if rank == 0 { scratch.moves.size } else { felt_rows }
-    edit squares = scratch.squares[..rows]
-    var unchanged = zeros
-    squares.fill(zeros)
-    for link in inflow.layout.links[turbine] {
-      if scratch.run_starts[link.source] is some(start) {
-        for r, source in scratch.rotors[start..start + rows] {
-          add_wake(edit squares[r], link, source)
-        }
-      } else {
-        add_wake(edit unchanged, link, current.rotors[link.source])
-      }
-    }
-
-    start = rank * felt_rows
-    scratch.run_starts[turbine] = u32(start)
-    held = machine.stance(inflow.free, current.angles[turbine], inflow.error)
-    for r, edit row in scratch.moves[..rows] {
-      var total = picked(unchanged, row.lanes)
-      for k in 0..lane_count { total[k] += squares[r][k] }
-      stance = if rank == 0 {
-        machine.stance(picked(inflow.free, row.lanes), row.angles, inflow.error)
-      } else {
-        held.picked(row.lanes)
-      }
-
-      rotor = machine.rotor(stance, total)
-      scratch.rotors[start + r] = rotor
-      before = picked(current.rotors[turbine].power, row.lanes)
-      for k in 0..lane_count {
-        row.gains[k] = (rotor.power[k] - before[k]).mul_add(current.weight, row.gains[k])
-      }
-    }
-  }
-
-  for turbine in affected { scratch.run_starts[turbine] = none }
 }

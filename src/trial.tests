@@ -18,14 +18,16 @@ fn check_tries(
   downwind = model.layouts.map(layout => layout.downwind())
   speeds = min((block + 1) * lane_count, farm.speed_count())
   var entries = List.filled_by(speeds, _ => farm.turbines.map(_ => Angle(pick(31) - 15)))
-  var trial = Trial(model, downwind, direction, block * lane_count, entries), scratch = Scratch()
-  for turbine in 0..farm.turbines.size {
+  order = model.layouts[if pick(2) == 0 { direction } else { pick(360) }].order
+  var trial = Trial(model, downwind, direction, block * lane_count, entries, order)
+  var packed = Moves(order.size)
+  for turbine in order {
     var moves = List<Move>()
     for speed in trial.first_speed..speeds {
       for _ in 0..pick(4) { moves.push(Move { speed, angle: Angle(pick(91) - 45) }) }
     }
 
-    trial.weigh(turbine, edit moves, edit scratch)
+    trial.weigh(turbine, edit moves, edit packed)
     before = copy entries
     for move in moves {
       entries[move.speed][turbine] = move.angle
