@@ -11,6 +11,7 @@ import ./layout { Link }
 data MoveRow {
   lanes: LaneRow = [0; lane_count],
   angles: AngleRow = [0; lane_count],
+  ids: [u32; lane_count] = [0; lane_count],
   gains: Row = zeros,
 
   // These are for the turbine that's being worked out.
@@ -54,14 +55,20 @@ pub fn Moves.clear(edit self) {
   @rows.clear()
 }
 
-pub fn Moves.push(edit self, lane: Lane, angle: Angle) {
+pub fn Moves.push(edit self, lane: Lane, angle: Angle, id: Size) {
   if @count % lane_count == 0 { @rows.push(MoveRow {}) }
   edit row = @rows[@count / lane_count]
   (row.lanes[@count % lane_count], row.angles[@count % lane_count]) = (lane, angle)
+  row.ids[@count % lane_count] = u32(id)
   @count += 1
 }
 
-pub fn Moves.gain_kw(self, move: Size) -> F32 { @rows[move / lane_count].gains[move % lane_count] }
+// Passes on each move's id, and its gain in kW.
+pub fn Moves.each_gain(self, handle: fn(u32, F32)) {
+  for r, row in @rows {
+    for k in 0..min(@count - r * lane_count, lane_count) { handle(row.ids[k], row.gains[k]) }
+  }
+}
 
 // Adds what each move gains under one error, by following it from the visited turbine down to the
 // last that it affects. A wake from any other turbine is the same for all of a speed's moves, so

@@ -1,7 +1,7 @@
 // Proposes a table. In each direction it goes through the turbines from upwind, and gives each the
 // angles that do most for the whole farm while the others stay as they are.
 import parallel
-import ./chain { Choice, best_chain }
+import ./chain { Chain, ruled_out }
 import ./farm { Angle, Farm, Limit, max_limit }
 import ./lanes { lane_count }
 import ./model { Entry, Model, Power, facing }
@@ -29,6 +29,7 @@ type Search {
   unwaked_kw: List<F64>,  // by speed
   weights: List<F64>,     // by speed
   widest_limit: Limit,
+  price_kw: F64,  // of a degree
 }
 
 pub fn propose(farm: Farm, wind: Wind) -> Angles {
@@ -57,6 +58,7 @@ fn Search.new(farm: Farm, wind: Wind) -> Search {
     weights: List.filled_by(farm.speed_count(), s => max(wind.speed_share(s), least_share)),
     widest_limit: farm.turbines.map(turbine => turbine.limit_deg).max()
       else panic("a farm has turbines"),
+    price_kw: price_per_degree * farm.peak_kw(),
     model,
   }
 }
@@ -88,27 +90,39 @@ fn Search.improved(
     Trial(@model, @downwind, direction, block * lane_count, entries, order)
   })
 
-  var packed = Moves(order.size), tries = List<Move>()
+  var packed = Moves(order.size), chain = Chain(entries.size * (moves.size + 1))
+  var tries = List.filled(entries.size * (moves.size + 1), Move { speed: 0, angle: 0 })
+  var starts = List.filled(entries.size + 1, Size(0))
   for turbine in order {
-    tries.clear()
-    for first in 0..steered by lane_count {
-      start = tries.size
-      for speed in first..min(first + lane_count, steered) {
+    // Each speed's first try is the angle that it has.
+    var count: Size = 0
+    for speed, entry in entries {
+      current = entry[turbine]
+      tries[count] = Move { speed, angle: current }
+      count += 1
+      if speed < steered {
         (low, high) = @allowed_angles(turbine, speed, beside)
         for move in moves {
-          angle = entries[speed][turbine] + move
-          if low <= angle <= high { tries.push(Move { speed, angle: Angle(angle) }) }
+          angle = Int(current) + move
+          if low <= angle <= high {
+            tries[count] = Move { speed, angle: Angle(angle) }
+            count += 1
+          }
         }
       }
 
-      if edit trials.get(first / lane_count) is some(trial) {
-        trial.weigh(turbine, edit tries[start..], edit packed)
-      }
+      starts[speed + 1] = count
     }
 
-    for move in @choose(entries.map(entry => entry[turbine]), tries, powers) {
-      entries[move.speed][turbine] = move.angle
-      powers[move.speed].gain_kw += move.gain_kw
+    for edit trial in trials {
+      end = starts[min(trial.first_speed + lane_count, entries.size)]
+      trial.weigh(turbine, edit tries[starts[trial.first_speed]..end], edit packed)
+    }
+
+    @choose(tries, starts, powers, edit chain)
+    for speed, at in chain.chosen {
+      entries[speed][turbine] = tries[at].angle
+      powers[speed].gain_kw += tries[at].gain_kw
     }
 
     for edit trial in trials { trial.turn(turbine, entries) }
@@ -149,24 +163,19 @@ fn Search.allowed_angles(self, turbine: Size, speed: Size, beside: [List<Entry>]
   (low, high)
 }
 
-// Returns one turbine's angle for each speed, and what it gains over the current one.
-fn Search.choose(self, current: [Angle], tries: [Move], powers: [Power]) -> List<Move> {
-  var offers =
-    List.filled_by(current.size, speed => List.filled(1, Move { speed, angle: current[speed] }))
-  for move in tries {
+// Has the chain choose one of each speed's tries, which begin at its `starts`.
+fn Search.choose(self, tries: [Move], starts: [Size], powers: [Power], edit chain: Chain) {
+  chain.clear()
+  for speed, power in powers {
+    chain.start_speed()
+
     // An entry may give something up for the next speed's sake, but not so much that it loses.
-    if move.gain_kw >= 0.0 or powers[move.speed].gain_kw + move.gain_kw >= 0.0 {
-      offers[move.speed].push(move)
+    (weight, least_kw) = (@weights[speed], min(-power.gain_kw, 0.0))
+    for move in tries[starts[speed]..starts[speed + 1]] {
+      score = weight * (move.gain_kw - @price_kw * F64(move.angle).abs())
+      chain.add(move.angle, if move.gain_kw >= least_kw { score } else { ruled_out })
     }
   }
 
-  price_kw = price_per_degree * @model.farm.peak_kw()
-  choices = offers.map(own => own.map(move => Choice {
-    angle: move.angle,
-    score: @weights[move.speed] * (move.gain_kw - price_kw * F64(move.angle.abs())),
-  }))
-
-  chain =
-    best_chain(choices, @model.farm.max_step_deg) else panic("the current angles are within a step")
-  List.filled_by(offers.size, s => offers[s][chain[s]])
+  if not chain.choose(@model.farm.max_step_deg) { panic("the current angles are within a step") }
 }

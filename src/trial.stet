@@ -80,11 +80,14 @@ pub fn Trial.new(
 // order. `packed` is working space.
 pub fn Trial.weigh(edit self, turbine: Size, edit moves: [Move], edit packed: Moves) {
   packed.clear()
+  current = @angles[turbine]
   var ends = [Size(0); lane_count]
-  for move in moves {
-    if @is_idle(move) { continue }
+  for i, move in moves {
+    // The gain is 0 if nothing moves, or if every turbine is on the plateau both before and after.
     lane = Lane(move.speed - @first_speed)
-    packed.push(lane, move.angle)
+    if move.angle == current[lane] { continue }
+    if max(@widest_angles[lane], Int(move.angle).abs()) <= @safe_angles[lane] { continue }
+    packed.push(lane, move.angle, i)
     ends[lane] = packed.count
   }
 
@@ -117,18 +120,7 @@ pub fn Trial.weigh(edit self, turbine: Size, edit moves: [Move], edit packed: Mo
     )
   }
 
-  var at: Size = 0
-  for edit move in moves {
-    if @is_idle(move) { continue }
-    move.gain_kw = F64(packed.gain_kw(at))
-    at += 1
-  }
-}
-
-// Returns whether every turbine is on the plateau both before and after the move.
-fn Trial.is_idle(self, move: Move) -> Bool {
-  lane = move.speed - @first_speed
-  max(@widest_angles[lane], Int(move.angle).abs()) <= @safe_angles[lane]
+  packed.each_gain((i, gain_kw) => { moves[i].gain_kw = F64(gain_kw) })
 }
 
 // Gives the turbine the angles that it now has in the direction's `entries`.

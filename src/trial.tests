@@ -36,7 +36,12 @@ fn check_tries(
       })
 
       expect (move.gain_kw - (powers[1] - powers[0])).abs() <= tolerance
-      expect move.gain_kw == expected.gain(move.speed, before[move.speed], turbine, move.angle)
+      expect move.gain_kw
+        == if move.angle == before[move.speed][turbine] {
+          0.0
+        } else {
+          expected.gain(move.speed, before[move.speed], turbine, move.angle)
+        }
     }
 
     trial.turn(turbine, entries)
