@@ -9,7 +9,7 @@ pub const max_direction_error = 15.0
 pub const max_wind_speed = 100
 
 // Whole degrees clockwise from the measured direction, for a rotor or for the true wind.
-pub type Angle = i32 where -max_limit <= it <= max_limit
+pub type Angle = i8 where -max_limit <= it <= max_limit
 
 pub type Limit = Int where 0 <= it <= max_limit
 pub type Step = Int where it >= 1

@@ -15,7 +15,7 @@ pub simd fn follow(machine: Machine, inflow: Inflow, angles: [AngleRow], edit ro
   for turbine in inflow.layout.order[1..] {
     // Only the last wake can come from the previous turbine, so the others don't wait for its
     // rotor.
-    links = inflow.layout.links[turbine][..]
+    links = inflow.layout.wakes_at(turbine)
     last = max(links.size - 1, 0)
     var squares = zeros
     for link in links[..last] { add_wake(edit squares, link, rotors[link.source]) }
@@ -47,7 +47,7 @@ pub fn Flow.new(machine: Machine, inflow: Inflow, angles: [AngleRow], visits: [u
   follow(machine, inflow, angles, edit rotors)
   for turbine in inflow.layout.order {
     var last = last_changes[turbine]
-    for link in inflow.layout.links[turbine] { last = max(last, last_changes[link.source]) }
+    for link in inflow.layout.wakes_at(turbine) { last = max(last, last_changes[link.source]) }
     last_changes[turbine] = last
   }
 
@@ -61,7 +61,7 @@ pub fn Flow.new(machine: Machine, inflow: Inflow, angles: [AngleRow], visits: [u
 
 // Settles those of a turbine's first wakes that neither this visit nor a later one can change.
 pub inline fn Flow.settle(edit self, layout: Layout, turbine: u32, visit: u32) {
-  links = layout.links[turbine][..]
+  links = layout.wakes_at(turbine)
   var squares = @settled_squares[turbine], count: Size = @settled_counts[turbine]
   while count < links.size and @last_changes[links[count].source] < visit {
     add_wake(edit squares, links[count], @rotors[links[count].source])
@@ -78,7 +78,7 @@ pub inline fn Flow.settled(self, turbine: u32) -> Row { @settled_squares[turbine
 pub inline fn Flow.unsettled(self, layout: Layout, turbine: u32) -> [Link] {
   from layout
 
-  layout.links[turbine][@settled_counts[turbine]..]
+  layout.wakes_at(turbine)[@settled_counts[turbine]..]
 }
 
 // Returns the sum of the squares of all the wakes at a turbine.

@@ -10,12 +10,12 @@ fn worst_difference_kw(farm: Farm, direction: Int, error: Int, angles: [List<Int
   (machine, layout) = (Machine(farm), Layout(farm, direction + error, 1e-7))
   var rows = farm.turbines.map(_ => [Angle(0); lane_count])
   for k, lane in angles {
-    for turbine, angle in lane { rows[turbine][k] = i32(angle) }
+    for turbine, angle in lane { rows[turbine][k] = Angle(angle) }
   }
 
   var rotors = List.filled(farm.turbines.size, idle), worst = 0.0
   for first in 0..farm.speed_count() by 8 {
-    inflow = Inflow { layout, free: free_wind(farm, k => first + k % 8), error: i32(error) }
+    inflow = Inflow { layout, free: free_wind(farm, k => first + k % 8), error: Angle(error) }
     follow(machine, inflow, rows, edit rotors)
     for k, lane in angles {
       speed = F64(farm.lowest_speed() + first + k % 8)

@@ -113,7 +113,7 @@ pub inline fn add_wake(edit squares: Row, link: Link, source: Rotor) {
 pub inline fn Machine.stance(self, free: Row, angles: AngleRow, error: Angle) -> Stance {
   var unwaked = zeros, thrust_factor = zeros, skew_factor = zeros
   for k in 0..lane_count {
-    yaw = @yaws[angles[k] - error + max_yaw]
+    yaw = @yaws[Int(angles[k]) - Int(error) + max_yaw]
     unwaked[k] = yaw.speed_factor
     thrust_factor[k] = yaw.thrust_factor
     skew_factor[k] = yaw.skew_factor

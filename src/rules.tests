@@ -40,7 +40,7 @@ test "a gain that isn't a number counts as a loss" {
 
 // About one entry in five loses, with no pattern to which.
 fn erratic(d: Int, entries: [Entry]) -> List<Power> {
-  judge_by(entries, entry => F64((d + 3 * entry[0] + 7 * entry[1]).floor_mod(5) - 1))
+  judge_by(entries, entry => F64((d + 3 * Int(entry[0]) + 7 * Int(entry[1])).floor_mod(5) - 1))
 }
 
 test "any proposal becomes a table that keeps the rules" (step: Step, limits: [Limit; 2]) {

@@ -4,10 +4,11 @@ import parallel
 import ./chain { Chain, ruled_out }
 import ./farm { Angle, Farm, Limit, max_limit }
 import ./lanes { lane_count }
+import ./layout { Downwind }
 import ./model { Entry, Model, Power, facing }
 import ./moves { Moves }
 import ./rules { Angles, smooth }
-import ./trial { Downwind, Move, Trial }
+import ./trial { Move, Trial }
 import ./wind { Direction, Wind, direction_count }
 
 const coarse_spacing = 5
@@ -25,9 +26,9 @@ const least_share = 1e-3
 
 type Search {
   model: Model,
-  downwind: Downwind,
-  unwaked_kw: List<F64>,  // by speed
-  weights: List<F64>,     // by speed
+  downwind: List<Downwind>,  // by true direction
+  unwaked_kw: List<F64>,     // by speed
+  weights: List<F64>,        // by speed
   widest_limit: Limit,
   price_kw: F64,  // of a degree
 }
@@ -53,7 +54,7 @@ pub fn propose(farm: Farm, wind: Wind) -> Angles {
 fn Search.new(farm: Farm, wind: Wind) -> Search {
   model = Model.rough(farm)
   Search {
-    downwind: parallel.map(model.layouts, layout => layout.downwind()),
+    downwind: parallel.map(model.layouts, layout => Downwind(layout)),
     unwaked_kw: model.unwaked_kw(),
     weights: List.filled_by(farm.speed_count(), s => max(wind.speed_share(s), least_share)),
     widest_limit: farm.turbines.map(turbine => turbine.limit_deg).max()

@@ -5,13 +5,10 @@ import ./flow { Flow }
 import ./lanes {
   AngleRow, Felt, Lane, Row, Stance, calm, felt_speed, free_wind, lane_count, stopped,
 }
-import ./layout { Layout }
+import ./layout { Downwind, Layout }
 import ./model { Entry, Model, true_direction, widest_angle }
 import ./moves { Moves, Visit }
 import ./wind { Direction }
-
-// Each true direction's `Layout.downwind`.
-pub type Downwind = List<List<List<u32>>>
 
 // An angle for one turbine at one speed, and what the farm gains by it on average.
 pub data Move { speed: Size, angle: Angle, gain_kw: F64 = 0.0 }
@@ -34,18 +31,20 @@ type Case {
   error: Angle,
   weight: F32,
   layout: read Layout,
-  downwind: [List<u32>],
+  downwind: read Downwind,
   flow: Flow,
+  affected: List<u32> = [],  // by the turbine that was weighed last
 
   // `turn` keeps a half-finished rotor here.
   stance: Stance = stopped,
   felt: Felt = calm,
 }
 
-// `entries` are the whole direction's. The turbines have to be visited in `order`.
+// `downwind` is by true direction, and `entries` are the whole direction's. The turbines have to be
+// visited in `order`.
 pub fn Trial.new(
   model: Model,
-  downwind: Downwind,
+  downwind: [Downwind],
   direction: Direction,
   first_speed: Size,
   entries: [Entry],
@@ -91,8 +90,10 @@ pub fn Trial.weigh(edit self, turbine: Size, edit moves: [Move], edit packed: Mo
     ends[lane] = packed.count
   }
 
-  if packed.count == 0 { return }
   for edit case in @cases {
+    case.downwind.list(case.layout, turbine, edit case.affected)
+    if packed.count == 0 { continue }
+
     // Where the others are all on the plateau, a move can only change its own turbine's power.
     var felt_moves: Size = 0
     for lane in reverse 0..@widest_angles.size {
@@ -103,10 +104,9 @@ pub fn Trial.weigh(edit self, turbine: Size, edit moves: [Move], edit packed: Mo
       }
     }
 
-    affected = case.downwind[turbine][..]
     visit = Visit {
       number: @visits[turbine],
-      affected,
+      affected: case.affected,
       angles: @angles,
       weight: case.weight,
       felt_moves,
@@ -123,7 +123,7 @@ pub fn Trial.weigh(edit self, turbine: Size, edit moves: [Move], edit packed: Mo
   packed.each_gain((i, gain_kw) => { moves[i].gain_kw = F64(gain_kw) })
 }
 
-// Gives the turbine the angles that it now has in the direction's `entries`.
+// Gives the turbine that was just weighed the angles that it now has in the direction's `entries`.
 pub simd fn Trial.turn(edit self, turbine: Size, entries: [Entry]) {
   row = angle_row(entries[@first_speed..], turbine)
   if row == @angles[turbine] { return }
@@ -133,22 +133,22 @@ pub simd fn Trial.turn(edit self, turbine: Size, entries: [Entry]) {
   // Each rotor waits for those upwind of it, so the cases advance side by side to keep the
   // processor busy. With the longest first, those that aren't finished are always at the front.
   var longest_first = List.filled_by(@cases.size, i => i)
-  longest_first.sort_by(i => -@cases[i].downwind[turbine].size)
-  for rank in 0..@cases[longest_first[0]].downwind[turbine].size {
-    while @cases[longest_first[longest_first.size - 1]].downwind[turbine].size == rank {
+  longest_first.sort_by(i => -@cases[i].affected.size)
+  for rank in 0..@cases[longest_first[0]].affected.size {
+    while @cases[longest_first[longest_first.size - 1]].affected.size == rank {
       _ = longest_first.pop()
     }
 
     for i in longest_first {
       edit case = @cases[i]
-      target = case.downwind[turbine][rank]
+      target = case.affected[rank]
       case.stance = @model.machine.stance(@free, @angles[target], case.error)
       case.felt = felt_speed(case.stance.unwaked, case.flow.squares(case.layout, target))
     }
 
     for i in longest_first {
       edit case = @cases[i]
-      case.flow.rotors[case.downwind[turbine][rank]] = @model.machine.rotor(case.stance, case.felt)
+      case.flow.rotors[case.affected[rank]] = @model.machine.rotor(case.stance, case.felt)
     }
   }
 }

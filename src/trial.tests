@@ -15,7 +15,7 @@ fn check_tries(
   pick: fn(Int) -> Int,
 ) {
   (model, expected) = (Model.exact(farm), stepwise.exact(farm, direction))
-  downwind = model.layouts.map(layout => layout.downwind())
+  downwind = model.layouts.map(layout => Downwind(layout))
   speeds = min((block + 1) * lane_count, farm.speed_count())
   var entries = List.filled_by(speeds, _ => farm.turbines.map(_ => Angle(pick(31) - 15)))
   order = model.layouts[if pick(2) == 0 { direction } else { pick(360) }].order
