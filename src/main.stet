@@ -7,6 +7,7 @@ import io
 import system
 import ./farm { Farm }
 import ./model { Model }
+import ./record
 import ./report { Yearly }
 import ./rules
 import ./search
@@ -30,8 +31,9 @@ fn read_farm(file: cli.File) -> Farm {
 }
 
 fn read_wind(file: cli.File, farm: Farm) -> Wind {
-  record = io.read_text(file.path()) catch e { fail Failure.read_failed("{e}") }
-  Wind.parse(record, farm) catch e { fail Failure.bad_input("{file.text()}: {e}") }
+  if record.read_usual(file.path(), farm) is some(wind) { return wind }
+  text = io.read_text(file.path()) catch e { fail Failure.read_failed("{e}") }
+  Wind.parse(text, farm) catch e { fail Failure.bad_input("{file.text()}: {e}") }
 }
 
 fn refuse_to_overwrite(input: cli.File, out: cli.File) {

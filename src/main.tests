@@ -6,7 +6,7 @@ import ./farm { CurvePoint }
 import ./plain
 import ./samples
 
-const record = "direction_deg,speed_ms\n265.2,8.3\n265,8\n86,10.6\n90,30\n"
+const readings = "direction_deg,speed_ms\n265.2,8.3\n265,8\n86,10.6\n90,30\n"
 const command = "farm.json wind.csv --out table.csv"
 
 fn pair() -> Farm {
@@ -14,7 +14,7 @@ fn pair() -> Farm {
 }
 
 fn with_tool(farm: Farm, scene: fn()) {
-  files = [("farm.json", json.encode(farm)), ("wind.csv", "{record}"), ("table.csv", "{"last"}")]
+  files = [("farm.json", json.encode(farm)), ("wind.csv", "{readings}"), ("table.csv", "{"last"}")]
   scenarios.run(main, autostart: false, files: files.map(file => (file.0[..], file.1[..])), scene)
 }
 
@@ -109,6 +109,14 @@ test "the table names its turbines, and a year of calm has no percentage" with s
   })
 }
 
+test "a record that needs the full parser gives the same year" with scenarios {
+  with_tool(pair(), () => {
+    usual = run_command(command)
+    write_file("wind.csv", readings.replace("10.6", `"1.06e1"`))
+    expect usual.exit_code == 0 and run_command(command) == usual
+  })
+}
+
 fn refusal(exit_code: u8, message: Str) -> CommandResult {
   CommandResult { exit_code, stderr: "wakesteer: {message}\n" }
 }
@@ -131,7 +139,7 @@ test "the table can't replace an input, or go where there's no folder" with scen
       expect run_command("farm.json wind.csv -o {out}") == refusal(2, "--out is one of the inputs")
     }
 
-    expect read_file("wind.csv") == record
+    expect read_file("wind.csv") == readings
     expect run_command("farm.json wind.csv -o no/table.csv")
       == refusal(3, `"no/table.csv": no such file or folder`)
   })

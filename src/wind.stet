@@ -16,7 +16,13 @@ Reading is csv.Csv
 
 // `counts` is by direction, and then by speed from the farm's lowest. Calms and storms are in no
 // count, but they're among the `readings`, since they take up part of the year.
-pub type Wind { counts: List<List<Int>>, pub readonly readings: Int }
+pub type Wind {
+  counts: List<List<Int>>,
+  pub readonly readings: Int = 0,
+  lowest_speed: Int,
+  highest_speed: Int,
+  cut_out_ms: F64,
+}
 
 pub type NoReadings {}
 
@@ -24,19 +30,39 @@ pub NoReadings is Shown {
   fn text(self) -> Text { "the record has no readings" }
 }
 
+pub fn Wind.empty(farm: Farm) -> Wind {
+  Wind {
+    counts: List.filled(direction_count, List.filled(farm.speed_count(), 0)),
+    lowest_speed: farm.lowest_speed(),
+    highest_speed: farm.highest_speed(),
+    cut_out_ms: farm.cut_out_ms(),
+  }
+}
+
 pub fn Wind.parse(record: Str, farm: Farm) -> Wind {
-  var counts = List.filled_by(direction_count, _ => List.filled(farm.speed_count(), 0))
-  var readings = 0, reader = csv.named_reader(record, ',')
+  var wind = Wind.empty(farm), reader = csv.named_reader(record, ',')
   while reader.next() {
     reading = reader.decode<Reading>(csv.RecordOptions { trim_cells: true })
-    readings += 1
-    if speed_index(farm, reading.speed_ms) is some(speed) {
-      counts[nearest_whole(reading.direction_deg) % direction_count][speed] += 1
-    }
+    wind.add(reading.direction_deg, reading.speed_ms)
   }
 
-  if readings == 0 { fail NoReadings {} }
-  Wind { counts, readings }
+  if wind.readings == 0 { fail NoReadings {} }
+  wind
+}
+
+pub inline fn Wind.add(edit self, direction_deg: Bearing, speed_ms: WindSpeed) {
+  @readings += 1
+  if @speed_index(speed_ms) is some(speed) {
+    @counts[nearest_whole(direction_deg) % direction_count][speed] += 1
+  }
+}
+
+// Adds another part of the same farm's record.
+pub fn Wind.add_all(edit self, other: Wind) {
+  @readings += other.readings
+  for direction, edit row in @counts {
+    for speed, edit count in row { count += other.counts[direction][speed] }
+  }
 }
 
 // Returns the part of the year that the wind spends at one entry.
@@ -50,9 +76,9 @@ pub fn Wind.speed_share(self, speed: Size) -> F64 {
 }
 
 // Returns which of the table's speeds is nearest, or none if the turbines stand still.
-fn speed_index(farm: Farm, speed_ms: WindSpeed) -> Size? {
-  if speed_ms > farm.cut_out_ms() { return none }
-  Size.of(min(nearest_whole(speed_ms), farm.highest_speed()) - farm.lowest_speed())
+fn Wind.speed_index(self, speed_ms: WindSpeed) -> Size? {
+  if speed_ms > @cut_out_ms { return none }
+  Size.of(min(nearest_whole(speed_ms), @highest_speed) - @lowest_speed)
 }
 
 fn nearest_whole(x: F64) -> Int {
