@@ -43,7 +43,7 @@ fn refuse_to_overwrite(input: cli.File, out: cli.File) {
 
 fn run(options: Options) {
   // The table that's written keeps this farm's rules.
-  claim before report.table_csv(written, described) {
+  claim before report.table_csv(written, described, _) {
     rules.within_limits(written.angles, described.turbines.map(turbine => turbine.limit_deg))
       and rules.within_step(written.angles, described.max_step_deg)
       and rules.never_loses(written.angles, written.powers)
@@ -61,7 +61,7 @@ fn run(options: Options) {
     rules.settle(proposal, limits, farm.max_step_deg, (d, entries) => model.powers(d, entries))
 
   {
-    io.save_or_print(options.out.path(), add => add(report.table_csv(table, farm)))
+    io.save_or_print(options.out.path(), add => report.table_csv(table, farm, add))
     io.write_stdout(Yearly(table, model.unwaked_kw(), wind).summary())
   } catch e {
     fail Failure.write_failed("{e}")

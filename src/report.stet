@@ -1,10 +1,12 @@
 // What the operator gets: the table as CSV, and what it earns in a year.
 import csv
+import parallel
 import ./farm { Farm }
 import ./rules { Table }
 import ./wind { Wind }
 
 const hours_per_year = 8760.0
+const directions_per_batch = 24
 
 pub data Yearly { unwaked_mwh: F64, facing_mwh: F64, gain_mwh: F64 }
 
@@ -39,23 +41,39 @@ fn line(label: Str, mwh: F64) -> Text {
   "{label.pad_end(16)}{mwh.to_fixed(1).with_commas().pad_start(13)} MWh a year"
 }
 
-pub fn table_csv(table: Table, farm: Farm) -> Text {
+// Passes the CSV to `add` a piece at a time.
+pub fn table_csv<E>(table: Table, farm: Farm, add: fn([u8]) fails E) {
   var writer = csv.Writer.for_programs(',', line_ending: :lf)
   for name in ["direction_deg", "speed_ms", "facing_kw", "gain_kw"] { writer.write_cell(name) }
   for turbine in farm.turbines { writer.write_cell(turbine.name) }
-  writer.end_row()
+  add(writer.take_text())
 
-  for direction, entries in table.angles {
-    for speed, entry in entries {
-      power = table.powers[direction][speed]
-      writer.write_cell("{direction}")
-      writer.write_cell("{farm.lowest_speed() + speed}")
-      writer.write_cell(power.facing_kw.to_fixed(2))
-      writer.write_cell(power.gain_kw.to_fixed(2))
-      for angle in entry { writer.write_cell("{angle}") }
-      writer.end_row()
+  for first in 0..table.angles.size by directions_per_batch {
+    count = min(table.angles.size - first, directions_per_batch)
+    for piece in parallel.filled_by(
+      count,
+      i => direction_csv(table, first + i, farm.lowest_speed()),
+    ) {
+      add(piece)
     }
   }
+}
 
-  writer.take_text()
+// These cells are all numbers, so none needs quotes.
+fn direction_csv(table: Table, direction: Size, lowest_speed: Int) -> List<u8> {
+  var lines = List<u8>()
+  for speed, entry in table.angles[direction] {
+    power = table.powers[direction][speed]
+    lines.extend(
+      "{direction},{lowest_speed + speed},{power.facing_kw.to_fixed(2)},{power.gain_kw.to_fixed(2)}"
+    )
+    for angle in entry {
+      lines.push(',')
+      lines.extend_number(angle, 10)
+    }
+
+    lines.push('\n')
+  }
+
+  lines
 }
