@@ -147,6 +147,8 @@ pub fn Downwind.new(layout: Layout) -> Downwind {
   Downwind { words, row_size }
 }
 
+pub inline fn Downwind.prefetch(self, turbine: Size) { @words.prefetch(turbine * @row_size) }
+
 // Sets `affected` to the turbine and then all those that it can affect, from upwind.
 pub fn Downwind.list(self, layout: Layout, turbine: Size, edit affected: List<u32>) {
   affected.clear()

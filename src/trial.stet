@@ -78,6 +78,7 @@ pub fn Trial.new(
 // Fills in the gain of each of the turbine's moves, which are at this trial's speeds and in their
 // order. `packed` is working space.
 pub fn Trial.weigh(edit self, turbine: Size, edit moves: [Move], edit packed: Moves) {
+  for case in @cases { case.downwind.prefetch(turbine) }
   packed.clear()
   current = @angles[turbine]
   var ends = [Size(0); lane_count]
@@ -90,10 +91,10 @@ pub fn Trial.weigh(edit self, turbine: Size, edit moves: [Move], edit packed: Mo
     ends[lane] = packed.count
   }
 
-  for edit case in @cases {
-    case.downwind.list(case.layout, turbine, edit case.affected)
-    if packed.count == 0 { continue }
+  for edit case in @cases { case.downwind.list(case.layout, turbine, edit case.affected) }
 
+  if packed.count == 0 { return }
+  for edit case in @cases {
     // Where the others are all on the plateau, a move can only change its own turbine's power.
     var felt_moves: Size = 0
     for lane in reverse 0..@widest_angles.size {
