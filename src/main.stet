@@ -9,7 +9,7 @@ import ./farm { Farm }
 import ./model { Model }
 import ./record
 import ./report { Yearly }
-import ./rules
+import ./rules { sector_size }
 import ./search
 import ./wind { Wind }
 
@@ -55,14 +55,18 @@ fn run(options: Options) {
   refuse_to_overwrite(options.wind, options.out)
 
   proposal = search.propose(farm, wind)
-  model = Model.exact(farm)
   limits = farm.turbines.map(turbine => turbine.limit_deg)
-  table =
-    rules.settle(proposal, limits, farm.max_step_deg, (d, entries) => model.powers(d, entries))
+  table = rules.settle(
+    proposal,
+    limits,
+    farm.max_step_deg,
+    sector => Model.exact(farm, List.filled_by(sector_size, i => sector * sector_size + i)),
+    (model, direction, entries) => model.powers(direction, entries),
+  )
 
   {
     io.save_or_print(options.out.path(), add => report.table_csv(table, farm, add))
-    io.write_stdout(Yearly(table, model.unwaked_kw(), wind).summary())
+    io.write_stdout(Yearly(table, Model.exact(farm, []).unwaked_kw(), wind).summary())
   } catch e {
     fail Failure.write_failed("{e}")
   }

@@ -19,38 +19,58 @@ pub data Power { facing_kw: F64, gain_kw: F64 }
 // One error that the measured direction may have, and how likely it is.
 pub data Miss { error: Angle, weight: F64 }
 
+// A model only serves the measured directions that it was made for, since the layouts for all of
+// them would take most of the program's memory.
 pub type Model {
   pub readonly farm: Farm,
   pub readonly machine: Machine,
   pub readonly misses: List<Miss>,
-  pub readonly layouts: List<Layout>,  // by true direction
-  safe_yaws: List<List<i8>>,           // by true direction, and then by speed
+  pub readonly layouts: List<Layout?>,  // by true direction
+  safe_yaws: List<List<i8>>,            // by true direction, and then by speed
 }
 
 // Every power that's reported or that decides a fallback comes from this model. The wakes that it
 // leaves out are lost in an F32's rounding.
-pub fn Model.exact(farm: Farm) -> Model { Model.sampled(farm, cutoff: 1e-7, error_spacing: 1) }
-
-// The search's model leaves out faint wakes, and every other degree of a wide error.
-pub fn Model.rough(farm: Farm) -> Model {
-  Model.sampled(
-    farm,
-    cutoff: 1e-3,
-    error_spacing: if farm.direction_error_deg < 2.0 { 1 } else { 2 },
-  )
+pub fn Model.exact(farm: Farm, directions: [Int]) -> Model {
+  Model.sampled(farm, directions, cutoff: 1e-7, error_spacing: 1)
 }
 
-fn Model.sampled(farm: Farm, cutoff: F64, error_spacing: Int) -> Model {
-  machine = Machine(farm)
-  layouts = parallel.filled_by(direction_count, direction => Layout(farm, direction, cutoff))
+// The search's model leaves out faint wakes, and every other degree of a wide error.
+pub fn Model.rough(farm: Farm, directions: [Int]) -> Model {
+  error_spacing = if farm.direction_error_deg < 2.0 { 1 } else { 2 }
+  Model.sampled(farm, directions, cutoff: 1e-3, error_spacing)
+}
+
+fn Model.sampled(farm: Farm, directions: [Int], cutoff: F64, error_spacing: Int) -> Model {
+  (machine, misses) = (Machine(farm), normal_misses(farm.direction_error_deg, error_spacing))
+  var is_needed = [false; direction_count]
+  for direction in directions {
+    for miss in misses { is_needed[true_direction(direction, miss.error)] = true }
+  }
+
+  needed = List.filled_by(direction_count, d => d).filter(d => is_needed[d])
   plateaus =
     List.filled_by(farm.speed_count(), s => Plateau.at(machine, 10 * (farm.lowest_speed() + s)))
-  safe_yaws = parallel.map(layouts, layout => plateaus.map(plateau => {
-    if plateau is some(level) { i8(level.safe_yaw(machine, layout.worst_deficit)) } else { -1 }
-  }))
+  found = parallel.map(needed, direction => {
+    layout = Layout(farm, direction, cutoff)
+    yaws: List<i8> = plateaus.map(plateau => {
+      if plateau is some(level) { i8(level.safe_yaw(machine, layout.worst_deficit)) } else { -1 }
+    })
 
-  misses = normal_misses(farm.direction_error_deg, error_spacing)
+    (layout, yaws)
+  })
+
+  var layouts: List<Layout?> = List.filled(direction_count, none)
+  var safe_yaws = List.filled(direction_count, List<i8>())
+  for i, (layout, yaws) in take found {
+    (layouts[needed[i]], safe_yaws[needed[i]]) = (layout, yaws)
+  }
+
   Model { farm, machine, misses, layouts, safe_yaws }
+}
+
+pub fn Model.layout(self, direction: Direction) -> read Layout {
+  @layouts[direction] else panic("the model was made for this direction")
 }
 
 // Samples a normal distribution at each multiple of `spacing` degrees, out to three deviations.
@@ -108,7 +128,7 @@ pub fn widest_angle(entry: Entry) -> Int {
 }
 
 pub fn Model.inflow(self, direction: Direction, free: Row, error: Angle) -> Inflow {
-  Inflow { layout: @layouts[true_direction(direction, error)], free, error }
+  Inflow { layout: @layout(true_direction(direction, error)), free, error }
 }
 
 pub fn true_direction(measured: Direction, error: Angle) -> Direction {

@@ -11,13 +11,13 @@ test "the misses are even on both sides, and add up to certainty" {
 
 test "facing the wind gains exactly nothing" {
   farm = plain.example_farm()
-  powers = Model.exact(farm).powers(270, facing(farm))
+  powers = Model.exact(farm, [270]).powers(270, facing(farm))
   expect powers.size == 22 and powers.all(power => power.gain_kw == 0.0)
   expect (powers[21].facing_kw - 12.0 * 8000.0).abs() < 1e-6
 }
 
 test "without wakes, each turbine makes what it would alone" {
-  unwaked_kw = Model.exact(plain.example_farm()).unwaked_kw()
+  unwaked_kw = Model.exact(plain.example_farm(), []).unwaked_kw()
   expect (unwaked_kw[4] - 12.0 * plain.expected_kw(plain.farm_at([(0.0, 0.0)]), 0, 8, [0])).abs()
     < 0.1
 }
@@ -25,7 +25,7 @@ test "without wakes, each turbine makes what it would alone" {
 test "a gain that needs the exact direction is lost when the direction is uncertain" {
   gains = [0.0, 15.0].map(direction_error_deg => {
     farm = Farm { ..plain.farm_at([(0.0, 0.0), (40.0, -1000.0)]), direction_error_deg }
-    Model.exact(farm).powers(0, List.filled(22, [-20, 0]))[4].gain_kw
+    Model.exact(farm, [0]).powers(0, List.filled(22, [-20, 0]))[4].gain_kw
   })
 
   expect gains[0] > 100.0 and gains[1] < -100.0
@@ -35,7 +35,8 @@ test "the example's powers are within a tenth of a kW of the plain version" {
   farm = plain.example_farm()
   direction = each(0, 195, 272)
   angles = List.filled_by(22, i => List.filled_by(12, t => (7 * i + 11 * t) % 31 - 15))
-  powers = Model.exact(farm).powers(direction, angles.map(entry => entry.map(a => Angle(a))))
+  powers =
+    Model.exact(farm, [direction]).powers(direction, angles.map(entry => entry.map(a => Angle(a))))
   for i, power in powers {
     expect (power.facing_kw - plain.expected_kw(farm, direction, 4 + i, [0; 12])).abs() < 0.1
     steered_kw = plain.expected_kw(farm, direction, 4 + i, angles[i])
@@ -48,7 +49,8 @@ test "any entry's power is within tolerance of the plain version" (size: u8) {
   trace(farm)
   direction = if Sim.below(4) == 0 { sim.one_of([0, 359]) } else { samples.any_direction() }
   angles = List.filled_by(farm.speed_count(), _ => samples.any_angles(farm))
-  powers = Model.exact(farm).powers(direction, angles.map(entry => entry.map(a => Angle(a))))
+  powers =
+    Model.exact(farm, [direction]).powers(direction, angles.map(entry => entry.map(a => Angle(a))))
   tolerance = 1e-3 * farm.peak_kw() * F64(farm.turbines.size)
 
   expect powers.size == angles.size
@@ -67,7 +69,7 @@ test "any entry's power is the stepwise version's, to the last bit" (size: u8) {
   trace(farm)
   (direction, entries) = (samples.any_direction(), samples.any_entries(farm))
   expected = stepwise.exact(farm, direction)
-  for s, power in Model.exact(farm).powers(direction, entries) {
+  for s, power in Model.exact(farm, [direction]).powers(direction, entries) {
     expect (power.facing_kw, power.gain_kw) == expected.power(s, entries[s])
   }
 }

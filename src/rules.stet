@@ -9,57 +9,112 @@ pub type Angles = List<List<Entry>>
 
 pub type Table { pub readonly angles: Angles, pub readonly powers: List<List<Power>> }
 
-// `judge` returns the powers of one direction's entries.
-pub fn settle(
-  proposal: Angles,
+// The directions are judged a sector at a time, so that only one sector's model is in memory.
+pub const sector_size = 120
+
+// `judge` returns the powers of one direction's entries, given what `prepare` made for its sector.
+pub fn settle<J: Owned>(
+  take proposal: Angles,
   limits: [Limit],
   step: Step,
-  judge: pure fn(Int, [Entry]) -> List<Power>,
+  prepare: pure fn(Int) -> J,
+  judge: pure fn(J, Int, [Entry]) -> List<Power>,
 ) -> Table {
   require is_rectangular(proposal)
   claim within_limits(result.angles, limits)
   claim within_step(result.angles, step)
   claim never_loses(result.angles, result.powers)
-  claim every d in 0..result.angles.size { identical(result.powers[d], judge(d, result.angles[d])) }
+  claim every d in 0..result.angles.size {
+    identical(result.powers[d], judge(prepare(d / sector_size), d, result.angles[d]))
+  }
 
   // A table of zeros would keep those rules too, so a proposal that keeps them is left as it is.
-  spec is_sound = within_limits(proposal, limits)
-    and within_step(proposal, step)
-    and every d in 0..proposal.size { all_gain(proposal[d], judge(d, proposal[d])) }
-  claim if is_sound { result.angles == proposal }
+  spec proposed = old proposal
+  spec is_sound = within_limits(proposed, limits)
+    and within_step(proposed, step)
+    and every d in 0..proposed.size {
+      all_gain(proposed[d], judge(prepare(d / sector_size), d, proposed[d]))
+    }
+
+  claim if is_sound { result.angles == proposed }
 
   // No rotor is turned further than was proposed, or to the other side.
-  claim turns_no_further(result.angles, proposal)
+  claim turns_no_further(result.angles, proposed)
 
   var angles = smooth(limited(proposal, limits), step)
-  var powers = parallel.filled_by(angles.size, d => judge(d, angles[d]))
+  var powers = judged(angles, [], [], prepare, judge)
 
   // An entry that falls back pulls its neighbors in, and then they may lose power in their turn.
   // One that faces the wind stays so, which is why this ends.
   loop {
-    invariant turns_no_further(angles, proposal)
+    invariant turns_no_further(angles, proposed)
     invariant within_limits(angles, limits) and within_step(angles, step)
-    invariant if is_sound { angles == proposal }
+    invariant if is_sound { angles == proposed }
     invariant powers.size == angles.size
-    invariant every d in 0..angles.size { identical(powers[d], judge(d, angles[d])) }
+    invariant every d in 0..angles.size {
+      identical(powers[d], judge(prepare(d / sector_size), d, angles[d]))
+    }
 
     prove if is_sound { never_loses(angles, powers) }
     kept = without_losers(angles, powers)
     if kept == angles { return Table { angles, powers } }
+    spec unsmoothed = kept
     next = smooth(kept, step)
-    proof turning_back_twice(next, kept, angles, limits)
-    proof turning_back_twice(next, angles, proposal, limits)
-    powers = parallel.filled_by(next.size, d => {
-      if next[d] == angles[d] { powers[d] } else { judge(d, next[d]) }
-    })
-
+    proof turning_back_twice(next, unsmoothed, angles, limits)
+    proof turning_back_twice(next, angles, proposed, limits)
+    powers = judged(next, angles, powers, prepare, judge)
     angles = next
   }
 }
 
-fn limited(angles: Angles, limits: [Limit]) -> Angles {
-  claim turns_no_further(result, angles) and within_limits(result, limits)
-  claim if within_limits(angles, limits) { result == angles }
+// Returns each direction's powers. Those of a direction that's as it was in `earlier` are reused.
+fn judged<J: Owned>(
+  angles: Angles,
+  earlier: Angles,
+  earlier_powers: [List<Power>],
+  prepare: pure fn(Int) -> J,
+  judge: pure fn(J, Int, [Entry]) -> List<Power>,
+) -> List<List<Power>> {
+  proved require earlier_powers.size == earlier.size
+  proved require every d in 0..earlier.size {
+    identical(earlier_powers[d], judge(prepare(d / sector_size), d, earlier[d]))
+  }
+
+  claim result.size == angles.size
+  claim every d in 0..angles.size {
+    identical(result[d], judge(prepare(d / sector_size), d, angles[d]))
+  }
+
+  var powers = List<List<Power>>()
+  for sector in 0..angles.size.ceil_div(sector_size) {
+    invariant powers.size == min(sector * sector_size, angles.size)
+    invariant every d in 0..powers.size {
+      identical(powers[d], judge(prepare(d / sector_size), d, angles[d]))
+    }
+
+    (first, end) = (sector * sector_size, min((sector + 1) * sector_size, angles.size))
+    if end <= earlier.size and every d in first..end { angles[d] == earlier[d] } {
+      powers.extend(earlier_powers[first..end])
+      continue
+    }
+
+    prepared = prepare(sector)
+    powers.append(parallel.filled_by(end - first, i => {
+      d = first + i
+      if d < earlier.size and angles[d] == earlier[d] {
+        earlier_powers[d]
+      } else {
+        judge(prepared, d, angles[d])
+      }
+    }))
+  }
+
+  powers
+}
+
+fn limited(take angles: Angles, limits: [Limit]) -> Angles {
+  claim turns_no_further(result, old angles) and within_limits(result, limits)
+  claim if within_limits(old angles, limits) { result == old angles }
 
   angles.map(entries => entries.map(entry => {
     List.filled_by(entry.size, t => Angle(Int(entry[t]).clamp(-limits[t], limits[t])))
@@ -77,10 +132,10 @@ fn without_losers(angles: Angles, powers: [List<Power>]) -> Angles {
 }
 
 // Turns rotors back toward the wind until each is within a step of all its neighbors.
-pub fn smooth(start: Angles, step: Step) -> Angles {
+pub fn smooth(take start: Angles, step: Step) -> Angles {
   require is_rectangular(start)
-  claim turns_no_further(result, start) and within_step(result, step)
-  claim if within_step(start, step) { result == start }
+  claim turns_no_further(result, old start) and within_step(result, step)
+  claim if within_step(old start, step) { result == old start }
 
   var angles = start
   loop {

@@ -25,17 +25,49 @@ test "a step that's wider than any swing changes nothing" {
 
 test "an entry that loses faces the wind, and so does a neighbor that it makes lose" {
   // Direction 0 always loses, and direction 1 only gains with more than 5 degrees.
-  table = settle(ring([20; 8]), [25], 5, (d, entries) => judge_by(entries, entry => {
-    if entry[0] == 0 { 0.0 } else if d == 0 or (d == 1 and entry[0] <= 5) { -1.0 } else { 1.0 }
-  }))
+  table = settle(
+    ring([20; 8]),
+    [25],
+    5,
+    sector => sector,
+    (_, d, entries) => judge_by(entries, entry => {
+      if entry[0] == 0 { 0.0 } else if d == 0 or (d == 1 and entry[0] <= 5) { -1.0 } else { 1.0 }
+    }),
+  )
 
   expect table.angles == ring([0, 0, 5, 10, 15, 15, 10, 5])
   expect table.powers.map(powers => powers[0].gain_kw) == [0.0, 0.0, 1.0, 1.0, 1.0, 1.0, 1.0, 1.0]
 }
 
 test "a gain that isn't a number counts as a loss" {
-  table = settle(ring([3, 3]), [25], 5, (_, entries) => judge_by(entries, _ => F64.nan()))
+  table = settle(
+    ring([3, 3]),
+    [25],
+    5,
+    sector => sector,
+    (_, _, entries) => judge_by(entries, _ => F64.nan()),
+  )
   expect table.angles == ring([0, 0])
+}
+
+test "each direction is judged with its own sector's model, and again if it changes" {
+  // The loser is the last of its sector, so that falling back reaches into the next.
+  table = settle(
+    ring([10; 300]),
+    [25],
+    5,
+    sector => sector,
+    (sector, d, entries) => {
+      judge_by(entries, entry => if d == sector_size - 1 {
+        -1.0
+      } else {
+        F64(100 * sector + entry[0])
+      })
+    },
+  )
+
+  gains = [0, 118, 120, 121, 299].map(d => table.powers[d][0].gain_kw)
+  expect gains == [10.0, 5.0, 105.0, 110.0, 210.0]
 }
 
 // About one entry in five loses, with no pattern to which.
@@ -49,7 +81,7 @@ test "any proposal becomes a table that keeps the rules" (step: Step, limits: [L
     List.filled_by(2, _ => Angle(sim.one_of([20, 45, 7, 0, -1, -20, -45])))
   }))
 
-  table = settle(proposal, limits, step, erratic)
+  table = settle(proposal, limits, step, sector => sector, (_, d, entries) => erratic(d, entries))
   expect table.angles.size == directions
   for d, entries in table.angles {
     expect entries.size == speeds and table.powers[d] == erratic(d, entries)
@@ -63,5 +95,11 @@ test "any proposal becomes a table that keeps the rules" (step: Step, limits: [L
     }
   }
 
-  expect settle(table.angles, limits, step, erratic).angles == table.angles
+  expect settle(
+    table.angles,
+    limits,
+    step,
+    sector => sector,
+    (_, d, entries) => erratic(d, entries),
+  ).angles == table.angles
 }

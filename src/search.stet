@@ -26,35 +26,53 @@ const least_share = 1e-3
 
 type Search {
   model: Model,
-  downwind: List<Downwind>,  // by true direction
-  unwaked_kw: List<F64>,     // by speed
-  weights: List<F64>,        // by speed
+  downwind: List<Downwind?>,  // by true direction
+  unwaked_kw: List<F64>,      // by speed
+  weights: List<F64>,         // by speed
   widest_limit: Limit,
   price_kw: F64,  // of a degree
 }
 
 pub fn propose(farm: Farm, wind: Wind) -> Angles {
-  search = Search(farm, wind)
-  alone = parallel.filled_by(direction_count, d => search.best_alone(d))
+  // The search takes the even directions and the odd ones in turn. With a wide error, each half
+  // needs only half of the layouts.
+  var angles = List.filled(direction_count, List<Entry>())
+  for half in 0..2 {
+    found = for_half(farm, wind, half, (search, d) => search.best_alone(d))
+    for i, entries in take found { angles[2 * i + half] = entries }
+  }
 
-  // Smoothing only turns rotors back, so each direction then takes what room its neighbors leave.
-  // The even ones move while the odd ones hold still, and then the other way around.
-  var angles = smooth(alone, farm.max_step_deg)
+  // Smoothing only turns rotors back, so each direction then takes what room its neighbors leave,
+  // while they hold still.
+  angles = smooth(angles, farm.max_step_deg)
   for turn in 0..2 * polish_rounds {
-    angles = parallel.filled_by(direction_count, d => {
-      if d % 2 != turn % 2 { return angles[d] }
+    found = for_half(farm, wind, turn % 2, (search, d) => {
       beside = [-1, 1].map(side => angles[(d + side).floor_mod(direction_count)])
       search.improved(d, angles[d], fine_moves, beside)
     })
+
+    for i, entries in take found { angles[2 * i + turn % 2] = entries }
   }
 
   angles
 }
 
-fn Search.new(farm: Farm, wind: Wind) -> Search {
-  model = Model.rough(farm)
+// Returns the entries that `find` gives for every other direction, starting at `first`.
+fn for_half(
+  farm: Farm,
+  wind: Wind,
+  first: Int,
+  find: pure fn(Search, Direction) -> List<Entry>,
+) -> Angles {
+  directions = List.filled_by(direction_count / 2, i => 2 * i + first)
+  search = Search(farm, wind, directions)
+  parallel.map(directions, direction => find(search, direction))
+}
+
+fn Search.new(farm: Farm, wind: Wind, directions: [Int]) -> Search {
+  model = Model.rough(farm, directions)
   Search {
-    downwind: parallel.map(model.layouts, layout => Downwind(layout)),
+    downwind: parallel.map(model.layouts, layout => layout.map(found => Downwind(found))),
     unwaked_kw: model.unwaked_kw(),
     weights: List.filled_by(farm.speed_count(), s => max(wind.speed_share(s), least_share)),
     widest_limit: farm.turbines.map(turbine => turbine.limit_deg).max()
@@ -86,7 +104,7 @@ fn Search.improved(
 ) -> List<Entry> {
   var powers = @model.powers(direction, entries)
   steered = @steered_speeds(powers)
-  order = @model.layouts[direction].order
+  order = @model.layout(direction).order
   var trials = List.filled_by(@costly_speeds(direction, steered).ceil_div(lane_count), block => {
     Trial(@model, @downwind, direction, block * lane_count, entries, order)
   })

@@ -73,7 +73,8 @@ fn compared(
   moves: [Int],
   beside: [List<Entry>],
 ) -> List<Entry> {
-  search = Search(farm, Wind.parse("direction_deg,speed_ms\n270,8\n90,8\n10,11\n", farm))
+  search =
+    Search(farm, Wind.parse("direction_deg,speed_ms\n270,8\n90,8\n10,11\n", farm), [direction])
   found = search.improved(direction, entries, moves, beside)
   expect found == stepwise.rough(farm, direction).improved(search.weights, entries, moves, beside)
   found

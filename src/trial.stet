@@ -44,7 +44,7 @@ type Case {
 // visited in `order`.
 pub fn Trial.new(
   model: Model,
-  downwind: [Downwind],
+  downwind: [Downwind?],
   direction: Direction,
   first_speed: Size,
   entries: [Entry],
@@ -66,8 +66,8 @@ pub fn Trial.new(
     cases.push(Case {
       error: miss.error,
       weight: F32(miss.weight),
-      layout: model.layouts[truly],
-      downwind: downwind[truly],
+      layout: model.layout(truly),
+      downwind: downwind[truly] else panic("each layout has one"),
       flow: Flow(model.machine, model.inflow(direction, free, miss.error), angles, visits),
     })
   }

@@ -14,11 +14,11 @@ fn check_tries(
   tolerance: F64,
   pick: fn(Int) -> Int,
 ) {
-  (model, expected) = (Model.exact(farm), stepwise.exact(farm, direction))
-  downwind = model.layouts.map(layout => Downwind(layout))
+  (model, expected) = (Model.exact(farm, [direction]), stepwise.exact(farm, direction))
+  downwind = model.layouts.map(layout => layout.map(found => Downwind(found)))
   speeds = min((block + 1) * lane_count, farm.speed_count())
   var entries = List.filled_by(speeds, _ => farm.turbines.map(_ => Angle(pick(31) - 15)))
-  order = model.layouts[if pick(2) == 0 { direction } else { pick(360) }].order
+  order = Layout(farm, if pick(2) == 0 { direction } else { pick(360) }, 1.0).order
   var trial = Trial(model, downwind, direction, block * lane_count, entries, order)
   var packed = Moves(order.size)
   for turbine in order {
