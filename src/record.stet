@@ -1,13 +1,14 @@
 // Reads a wind record of the usual shape a piece at a time, on all cores. That shape has no quotes
 // after its header, and readings that are just digits and a point. Anything else, including every
 // mistake, is left to `Wind.parse`, which knows the whole format and can say what's wrong.
+import cores
 import csv
 import io
 import ./farm { Farm, max_wind_speed }
 import ./wind { Wind }
 
-const piece_size = 1 << 20
-const part_count = 8
+const piece_size = 1 << 16
+const max_parts = 16
 
 // Digits and a power of ten are exact in an F64 up to here, so their quotient is rounded correctly.
 const max_exact_digits = 15
@@ -27,41 +28,65 @@ pub fn read_usual(path: Path, farm: Farm) -> Wind? {
     if (try io.stat(path)).kind != :file { return none }
     file = io.open(path)
     file.fail_if_changed(() => {
-      count_pieces(
-        farm,
-        min(file.size() + 1, piece_size),
-        (at, edit into) => file.read_at(at, edit into),
-      )
+      count_record(farm, file.size(), piece_size, (at, edit into) => file.read_at(at, edit into))
     })
   } catch _ {
     none
   }
 }
 
-// `read_at` fills a buffer from an offset, and only returns a smaller size at the record's end.
-fn count_pieces<E>(farm: Farm, size: Size, read_at: fn(Int, edit [u8]) -> Int fails E) -> Wind {
-  var buffer = List.filled(size, u8(0)), filled = read_at(0, edit buffer)
-  header_size = 1 + (buffer[..filled].find('\n') else fail Unusual {})
+// `read_at` fills a buffer from an offset, and returns how many bytes it read. A line has to fit in
+// `buffer_size` to be usual.
+fn count_record(
+  farm: Farm,
+  size: Size,
+  buffer_size: Size,
+  read_at: concurrent fn(Int, edit [u8]) -> Int fails io.Error,
+) -> Wind {
+  var buffer = List.filled(buffer_size, u8(0))
+  header_size = line_size(buffer[..read_at(0, edit buffer)])
   columns = find_columns(buffer[..header_size]) else fail Unusual {}
-  var parts = List.filled(part_count, Wind.empty(farm)), at = header_size
-  loop {
-    filled = read_at(at, edit buffer)
-    is_last = filled < size
-    lines =
-      buffer[..if is_last { filled } else { 1 + (buffer.find_last('\n') else fail Unusual {}) }]
-    parts.parallel_each((i, edit part) => {
-      count_lines(lines[part_start(lines, i)..part_start(lines, i + 1)], columns, edit part)
-    })
 
-    if is_last { break }
-    at += lines.size
+  // Each part is some whole lines, and about as large as the others.
+  part_size = max(size / max_parts, 4 * buffer_size)
+  var parts = List<(Int, Int)>(), start: Int = header_size
+  while start < size {
+    var end = min(start + part_size, size)
+    if end + buffer_size < size {
+      end += line_size(buffer[..read_at(end, edit buffer)])
+    } else {
+      end = size
+    }
+
+    parts.push((start, end))
+    start = end
   }
 
+  counted = cores.map(parts, ((from, to)) => {
+    var wind = Wind.empty(farm), piece = List.filled(buffer_size, u8(0)), at = from
+    while at < to {
+      wanted = min(to - at, buffer_size)
+      if read_at(at, edit piece[..wanted]) < wanted { fail Unusual {} }
+      used = if at + wanted == to {
+        wanted
+      } else {
+        1 + (piece.find_last('\n') else fail Unusual {})
+      }
+
+      count_lines(piece[..used], columns, edit wind)
+      at += used
+    }
+
+    wind
+  })
+
   var wind = Wind.empty(farm)
-  for part in parts { wind.add_all(part) }
+  for part in counted { wind.add_all(part) }
   if wind.readings == 0 { fail Unusual {} }
   wind
 }
+
+fn line_size(bytes: [u8]) -> Size { 1 + (bytes.find('\n') else fail Unusual {}) }
 
 fn find_columns(header: [u8]) -> Columns? {
   reader = csv.named_reader(try header.utf8(), ',') catch _ { return none }
@@ -75,13 +100,6 @@ fn find_columns(header: [u8]) -> Columns? {
     direction: try names.find("direction_deg"),
     speed: try names.find("speed_ms"),
   }
-}
-
-// Returns where one of `part_count` runs of whole lines begins.
-fn part_start(lines: [u8], part: Int) -> Size {
-  if part == 0 { return 0 }
-  from = lines.size * part / part_count
-  min(from + lines[from..].find_or_end('\n') + 1, lines.size)
 }
 
 fn count_lines(lines: [u8], columns: Columns, edit wind: Wind) {

@@ -2,7 +2,7 @@ import sim
 import ./plain
 
 fn counted(record: [u8], size: Size) -> Wind? {
-  count_pieces(plain.example_farm(), size, (at, edit into) => {
+  count_record(plain.example_farm(), record.size, size, (at, edit into) => {
     piece = record[at..].first_items(into.size)
     into[..piece.size].copy_from(piece)
     piece.size
