@@ -18,9 +18,9 @@ pub simd fn follow(machine: Machine, inflow: Inflow, angles: [AngleRow], edit ro
     links = inflow.layout.wakes_at(turbine)
     last = max(links.size - 1, 0)
     var squares = zeros
-    for link in links[..last] { add_wake(edit squares, link, rotors[link.source]) }
+    for link in links[..last] { add_wake(edit squares, link, rotors[link.source].source) }
     rotors[previous] = machine.rotor(stance, felt)
-    for link in links[last..] { add_wake(edit squares, link, rotors[link.source]) }
+    for link in links[last..] { add_wake(edit squares, link, rotors[link.source].source) }
 
     previous = turbine
     stance = machine.stance(inflow.free, angles[turbine], inflow.error)
@@ -64,7 +64,7 @@ pub inline fn Flow.settle(edit self, layout: Layout, turbine: u32, visit: u32) {
   links = layout.wakes_at(turbine)
   var squares = @settled_squares[turbine], count: Size = @settled_counts[turbine]
   while count < links.size and @last_changes[links[count].source] < visit {
-    add_wake(edit squares, links[count], @rotors[links[count].source])
+    add_wake(edit squares, links[count], @rotors[links[count].source].source)
     count += 1
   }
 
@@ -85,6 +85,9 @@ pub inline fn Flow.unsettled(self, layout: Layout, turbine: u32) -> [Link] {
 pub inline fn Flow.squares(self, layout: Layout, turbine: u32) -> Row {
   var squares = @settled(turbine)
   rotors = @rotors[..]
-  for link in @unsettled(layout, turbine) { add_wake(edit squares, link, rotors[link.source]) }
+  for link in @unsettled(layout, turbine) {
+    add_wake(edit squares, link, rotors[link.source].source)
+  }
+
   squares
 }

@@ -10,8 +10,11 @@ pub type LaneRow = [Lane; lane_count]
 pub type Row = [F32; lane_count]
 pub type AngleRow = [Angle; lane_count]
 
-// What a turbine does in each lane. `skew` is the slope at which its wake leaves, to the left.
-pub data Rotor { thrust: Row, skew: Row, power: Row }
+// What a turbine does to the wind in each lane. `skew` is the slope at which its wake leaves, to
+// the left.
+pub data Source { thrust: Row, skew: Row }
+
+pub data Rotor { source: Source, power: Row }
 
 // How a rotor meets the wind in each lane. `unwaked` is the speed that it would feel with no wakes.
 pub data Stance { unwaked: Row, thrust_factor: Row, skew_factor: Row }
@@ -24,7 +27,7 @@ type SegmentAt = i32 where 0 <= it <= last_segment
 pub const zeros: Row = [0.0; lane_count]
 pub const calm = Felt { segment_at: [0; lane_count], fraction: zeros }
 pub const stopped = Stance { unwaked: zeros, thrust_factor: zeros, skew_factor: zeros }
-pub const idle = Rotor { thrust: zeros, skew: zeros, power: zeros }
+pub const idle = Rotor { source: Source { thrust: zeros, skew: zeros }, power: zeros }
 
 // The curves over one tenth of a m/s. Like a Yaw it has four floats, so that one load reads it.
 pub data Segment { power: F32, power_slope: F32, thrust: F32, thrust_slope: F32 }
@@ -100,7 +103,7 @@ pub inline fn Stance.picked(self, lanes: LaneRow) -> Stance {
 }
 
 // Adds the square of one wake's deficit to each lane.
-pub inline fn add_wake(edit squares: Row, link: Link, source: Rotor) {
+pub inline fn add_wake(edit squares: Row, link: Link, source: Source) {
   for k in 0..lane_count {
     depth = 1.0 - (-source.thrust[k]).mul_add(link.choke, 1.0).sqrt()
     miss = (-source.skew[k]).mul_add(link.reach, link.offset)
@@ -153,7 +156,7 @@ pub inline fn Machine.rotor(self, stance: Stance, felt: Felt) -> Rotor {
     skew[k] = thrust[k] * stance.skew_factor[k]
   }
 
-  Rotor { thrust, skew, power }
+  Rotor { source: Source { thrust, skew }, power }
 }
 
 // Returns 2^x for x <= 0, to about three parts in a million. A wake costs a third of what it does

@@ -2,7 +2,7 @@
 import ./farm { Angle }
 import ./flow { Flow, Inflow }
 import ./lanes {
-  AngleRow, Felt, Lane, LaneRow, Machine, Rotor, Row, Stance, add_wake, calm, felt_speed, idle,
+  AngleRow, Felt, Lane, LaneRow, Machine, Row, Source, Stance, add_wake, calm, felt_speed, idle,
   lane_count, picked, stopped, zeros,
 }
 import ./layout { Link }
@@ -15,7 +15,7 @@ data MoveRow {
   gains: Row = zeros,
 
   // These are for the turbine that's being worked out.
-  squares: Row = zeros,
+  stance: Stance = stopped,  // only for the visited one
   felt: Felt = calm,
 }
 
@@ -25,8 +25,8 @@ const unaffected = u32.max_value()
 pub type Moves {
   pub readonly count: Size = 0,
   rows: List<MoveRow> = [],
-  rotors: List<Rotor> = [],  // a run for each affected turbine, with a rotor for each row
-  run_starts: List<u32>,     // by turbine, and all `unaffected` between calls
+  sources: List<Source> = [],  // a run for each affected turbine, with one for each row
+  run_starts: List<u32>,       // by turbine, and all `unaffected` between calls
 
   // The positions of one turbine's wakes, by whether they come from an affected turbine.
   changed: List<u32>,
@@ -81,16 +81,21 @@ pub simd fn Moves.add_gains(
   edit flow: Flow,
 ) {
   (layout, affected) = (inflow.layout, visit.affected)
-  @rotors.grow_to(@rows.size * affected.size, idle)
-  edit rotors = @rotors[..]
+  @sources.grow_to(@rows.size * affected.size, idle.source)
+  edit sources = @sources[..]
 
   first = affected[0]
   flow.settle(layout, first, visit.number)
   waked = flow.squares(layout, first)
+  for edit row in @rows {
+    row.stance = machine.stance(picked(inflow.free, row.lanes), row.angles, inflow.error)
+    row.felt = felt_speed(row.stance.unwaked, picked(waked, row.lanes))
+  }
+
   for r, edit row in @rows {
-    stance = machine.stance(picked(inflow.free, row.lanes), row.angles, inflow.error)
-    rotors[r] = machine.rotor(stance, felt_speed(stance.unwaked, picked(waked, row.lanes)))
-    row.add_gain(rotors[r].power, flow.rotors[first].power, visit.weight)
+    rotor = machine.rotor(row.stance, row.felt)
+    sources[r] = rotor.source
+    row.add_gain(rotor.power, flow.rotors[first].power, visit.weight)
   }
 
   edit rows = @rows[..visit.felt_moves.ceil_div(lane_count)]
@@ -111,41 +116,69 @@ pub simd fn Moves.add_gains(
     var others = flow.settled(turbine)
     current = flow.rotors[..]
     for i in unchanged[..links.size - changed_count] {
-      add_wake(edit others, links[i], current[links[i].source])
+      add_wake(edit others, links[i], current[links[i].source].source)
     }
 
     if rank > 1 {
       before = current[affected[rank - 1]].power
-      edit run = rotors[(rank - 1) * rows.size..][..rows.size]
+      edit run = sources[(rank - 1) * rows.size..][..rows.size]
       for r, edit row in rows {
         rotor = machine.rotor(stance.picked(row.lanes), row.felt)
-        (run[r].thrust, run[r].skew) = (rotor.thrust, rotor.skew)
+        run[r] = rotor.source
         row.add_gain(rotor.power, before, visit.weight)
       }
     }
 
     run_starts[turbine] = u32(rank * rows.size)
     stance = machine.stance(inflow.free, visit.angles[turbine], inflow.error)
-    for i in changed[..changed_count] {
-      link = links[i]
-      run = rotors[run_starts[link.source]..][..rows.size]
-      for r, edit row in rows { add_wake(edit row.squares, link, run[r]) }
+    target = Target {
+      links,
+      changed: changed[..changed_count],
+      run_starts,
+      others,
+      unwaked: stance.unwaked,
     }
 
-    for edit row in rows {
-      var total = picked(others, row.lanes)
-      for k in 0..lane_count { total[k] += row.squares[k] }
-      row.squares = zeros
-      row.felt = felt_speed(picked(stance.unwaked, row.lanes), total)
+    var r: Size = 0
+    while r < rows.size {
+      r += match rows.size - r {
+        1 => target.feel<1>(sources[r..], edit rows[r..])
+        2 => target.feel<2>(sources[r..], edit rows[r..])
+        3 | 5 | 6 => target.feel<3>(sources[r..], edit rows[r..])
+        else => target.feel<4>(sources[r..], edit rows[r..])
+      }
     }
   }
 
   before = flow.rotors[affected[affected.size - 1]].power
   for edit row in rows {
-    row.add_gain(machine.rotor(stance, row.felt).power, before, visit.weight)
+    row.add_gain(machine.rotor(stance.picked(row.lanes), row.felt).power, before, visit.weight)
   }
 
   for turbine in affected { run_starts[turbine] = unaffected }
+}
+
+// A turbine downwind of the visited one. `others` is the sum of the squares of its unchanged wakes.
+data Target { links: [Link], changed: [u32], run_starts: [u32], others: Row, unwaked: Row }
+
+// Finds the speed that the target feels in the first n rows, and returns n. That many sums stay in
+// registers.
+inline fn Target.feel<n>(self, sources: [Source], edit rows: [MoveRow]) -> Size {
+  var squares = [zeros; n]
+  for i in @changed {
+    link = @links[i]
+    run = sources[@run_starts[link.source]..][..n]
+    for r in 0..n { add_wake(edit squares[r], link, run[r]) }
+  }
+
+  for r in 0..n {
+    edit row = rows[r]
+    var total = picked(@others, row.lanes)
+    for k in 0..lane_count { total[k] += squares[r][k] }
+    row.felt = felt_speed(picked(@unwaked, row.lanes), total)
+  }
+
+  n
 }
 
 // Lists the links that come from affected turbines, and the rest, and returns how many do. A branch

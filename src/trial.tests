@@ -17,6 +17,7 @@ fn check_tries(
   (model, expected) = (Model.exact(farm, [direction]), stepwise.exact(farm, direction))
   downwind = model.layouts.map(layout => layout.map(found => Downwind(found)))
   speeds = min((block + 1) * lane_count, farm.speed_count())
+  most_moves = [3, 12][pick(2)]
   var entries = List.filled_by(speeds, _ => farm.turbines.map(_ => Angle(pick(31) - 15)))
   order = Layout(farm, if pick(2) == 0 { direction } else { pick(360) }, 1.0).order
   var trial = Trial(model, downwind, direction, block * lane_count, entries, order)
@@ -24,7 +25,7 @@ fn check_tries(
   for turbine in order {
     var moves = List<Move>()
     for speed in trial.first_speed..speeds {
-      for _ in 0..pick(4) { moves.push(Move { speed, angle: Angle(pick(91) - 45) }) }
+      for _ in 0..pick(most_moves + 1) { moves.push(Move { speed, angle: Angle(pick(91) - 45) }) }
     }
 
     trial.weigh(turbine, edit moves, edit packed)
