@@ -113,24 +113,11 @@ fn Search.improved(
   var tries = List.filled(entries.size * (moves.size + 1), Move { speed: 0, angle: 0 })
   var starts = List.filled(entries.size + 1, Size(0))
   for turbine in order {
-    // Each speed's first try is the angle that it has.
-    var count: Size = 0
     for speed, entry in entries {
-      current = entry[turbine]
-      tries[count] = Move { speed, angle: current }
-      count += 1
-      if speed < steered {
-        (low, high) = @allowed_angles(turbine, speed, beside)
-        for move in moves {
-          angle = Int(current) + move
-          if low <= angle <= high {
-            tries[count] = Move { speed, angle: Angle(angle) }
-            count += 1
-          }
-        }
-      }
-
-      starts[speed + 1] = count
+      allowed = if speed < steered { moves } else { moves[..0] }
+      (low, high) = @allowed_angles(turbine, speed, beside)
+      starts[speed + 1] = starts[speed]
+        + list_tries(speed, entry[turbine], allowed, low, high, edit tries[starts[speed]..])
     }
 
     for edit trial in trials {
@@ -180,6 +167,28 @@ fn Search.allowed_angles(self, turbine: Size, speed: Size, beside: [List<Entry>]
   }
 
   (low, high)
+}
+
+// Lists the current angle, and then each that a move reaches from `low` to `high`. Returns how
+// many.
+inline fn list_tries(
+  speed: Size,
+  current: Angle,
+  moves: [Int],
+  low: Int,
+  high: Int,
+  edit tries: [Move],
+) -> Size {
+  tries[0] = Move { speed, angle: current }
+  var count: Size = 1
+  for move in moves {
+    angle = Int(current) + move
+    if angle < low or angle > high { continue }
+    tries[count] = Move { speed, angle: Angle(angle) }
+    count += 1
+  }
+
+  count
 }
 
 // Has the chain choose one of each speed's tries, which begin at its `starts`.
