@@ -49,3 +49,7 @@ END {
 # A table of zeros would pass all of that.
 gain=$(sed -n 's/^Gain .*(\(.*\)%)$/\1/p' summary)
 awk -v gain="$gain" 'BEGIN { exit !(0.4 < gain && gain < 0.7) }'
+
+# Tuning mustn't change a byte. Only a change to the search, the model or the format may change these.
+test "$(cksum < table.csv)" = "3841024446 1604469"
+test "$(cksum < summary)" = "4185923109 172"
