@@ -48,11 +48,20 @@ free wind. Wakes add as the root of the sum of their squares.
     c = ½ T sin(γ) x / (1 + 2 b x)    where its center has been steered to
     (1 − √(1 − T / 8w²)) (w² / v) exp(−(y − c)² / 2v)
 
-The search goes through each direction's turbines from upwind, trying eight speeds and two angles in
-each vector, on all cores. It finds good angles, which may not be the best that there are. On four
-cores, 80 turbines take about 2 s, 200 take 12 s, and 500 take a minute and 270 MB. A wide direction
-error or a step under 5° takes longer: with 15° of error and a step of 1°, 80 turbines take 25 s. On
-one core, the lanes work out a table's powers over 100 times as fast as the plain version.
+The search goes through each direction's turbines from upwind, on all cores. Each lane of a vector
+tries one angle at one speed. It finds good angles, which may not be the best that there are. These
+are for four cores with AVX-512 and 30 years of ten-minute readings:
+
+| Turbines | Direction error | Step | Time | Memory |
+|-|-|-|-|-|
+| 80 | 3° | 5° | 0.4 s | 11 MB |
+| 80 | 15° | 1° | 2 s | 22 MB |
+| 200 | 3° | 5° | 1.3 s | 24 MB |
+| 200 | 5° | 3° | 2.4 s | 25 MB |
+| 500 | 3° | 5° | 8 s | 73 MB |
+
+A record that comes through a pipe, or whose rows have quotes or numbers such as `1e1`, is read
+whole. That takes its size in memory, and about 0.15 s more for 30 years.
 
 ## What's proved
 These hold for the table that's handed to the CSV writer, whatever the search proposes:
@@ -68,6 +77,9 @@ These hold for the table that's handed to the CSV writer, whatever the search pr
 - Powers match the plain version in src/plain.tests: within 0.1% of peak power for each turbine on
   generated farms, and within 0.1 kW on the example. With no steering, the plain version gives the
   published yearly energy of IEA Wind Task 37's 16-turbine case. Its steering has no outside check.
+- The shortcuts change no answer. One direction's powers and angles match those of the version in
+  src/stepwise.tests, which takes none, to the last bit. The quick reader of wind records counts what
+  the full parser does.
 - The search matches an exhaustive one on two turbines, and gets 99% of its gain on three.
 - Reading the inputs, writing the CSV and adding up the year.
 - A failed or killed run leaves the old table or the new one, and never overwrites an input.

@@ -47,6 +47,7 @@ pub fn settle<J: Owned>(
   // An entry that falls back pulls its neighbors in, and then they may lose power in their turn.
   // One that faces the wind stays so, which is why this ends.
   loop {
+    // The prover can find most of these by itself, but they show why each claim above holds.
     invariant turns_no_further(angles, proposed)
     invariant within_limits(angles, limits) and within_step(angles, step)
     invariant if is_sound { angles == proposed }
