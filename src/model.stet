@@ -135,24 +135,50 @@ pub fn true_direction(measured: Direction, error: Angle) -> Direction {
   (measured + error).floor_mod(direction_count)
 }
 
-// Returns the power of each of one direction's entries, which are in order of speed.
+// Returns the power of each of one direction's entries, which are in order of speed. These are
+// what's reported and what decides a fallback, so every wind is followed, even on the plateau.
 pub fn Model.powers(self, direction: Direction, entries: [Entry]) -> List<Power> {
+  claim never uses Model.safe_angle
+
+  @averaged(entries, (block, error, edit rotors) => {
+    flow.follow(@machine, @inflow(direction, block.free, error), block.angles, edit rotors)
+  })
+}
+
+// The same for the search, which skips the winds that are sure to stay on the plateau.
+pub fn Model.quick_powers(self, direction: Direction, entries: [Entry]) -> List<Power> {
+  widest = entries.map(widest_angle)
+  @averaged(entries, (block, error, edit rotors) => {
+    if every s in block.first..block.end { widest[s] <= @safe_angle(direction, s, error) } {
+      rotors.fill(@lone_rotor(block.free, error))
+    } else {
+      flow.follow(@machine, @inflow(direction, block.free, error), block.angles, edit rotors)
+    }
+  })
+}
+
+// The speeds from `first` to `end`, laid out in lanes. `angles` is by turbine.
+data Block { first: Size, end: Size, free: Row, angles: List<AngleRow> }
+
+// `find_rotors` works out every turbine's rotor for a block, under one error.
+fn Model.averaged(
+  self,
+  entries: [Entry],
+  find_rotors: fn(Block, Angle, edit [Rotor]),
+) -> List<Power> {
   var powers = List<Power>(), rotors = List.filled(@farm.turbines.size, idle)
-  for block in 0..entries.size.ceil_div(block_size) {
-    own = entries[block * block_size..].first_items(block_size)
-    (angles, widest) = (facing_beside(own, rotors.size), own.map(widest_angle))
-    free = free_wind(@farm, k => block * block_size + k % block_size)
+  for first in 0..entries.size by block_size {
+    own = entries[first..].first_items(block_size)
+    block = Block {
+      first,
+      end: first + own.size,
+      free: free_wind(@farm, k => first + k % block_size),
+      angles: facing_beside(own, rotors.size),
+    }
+
     var facing_kw = [0.0; block_size], gain_kw = [0.0; block_size]
     for miss in @misses {
-      if every k in 0..own.size {
-        widest[k] <= @safe_angle(direction, block * block_size + k, miss.error)
-      } {
-        rotors.fill(@lone_rotor(free, miss.error))
-      } else {
-        inflow = @inflow(direction, free, miss.error)
-        flow.follow(@machine, inflow, angles, edit rotors)
-      }
-
+      find_rotors(block, miss.error, edit rotors)
       for rotor in rotors {
         // The gain is summed by itself, so that it's exactly 0 if no turbine's power changes.
         for k in 0..block_size {

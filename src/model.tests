@@ -68,8 +68,10 @@ test "any entry's power is the stepwise version's, to the last bit" (size: u8) {
   farm = samples.any_farm(1 + size % 10)
   trace(farm)
   (direction, entries) = (samples.any_direction(), samples.any_entries(farm))
-  expected = stepwise.exact(farm, direction)
-  for s, power in Model.exact(farm, [direction]).powers(direction, entries) {
+  (model, expected) = (Model.exact(farm, [direction]), stepwise.exact(farm, direction))
+  powers = model.powers(direction, entries)
+  expect powers.size == entries.size and model.quick_powers(direction, entries) == powers
+  for s, power in powers {
     expect (power.facing_kw, power.gain_kw) == expected.power(s, entries[s])
   }
 }

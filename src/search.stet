@@ -102,7 +102,7 @@ fn Search.improved(
   moves: [Int],
   beside: [List<Entry>],
 ) -> List<Entry> {
-  var powers = @model.powers(direction, entries)
+  var powers = @model.quick_powers(direction, entries)
   steered = @steered_speeds(powers)
   order = @model.layout(direction).order
   var trials = List.filled_by(@costly_speeds(direction, steered).ceil_div(lane_count), block => {
