@@ -12,6 +12,9 @@
 - **Does direction error turn the rotors too?** Yes. A rotor is pointed by the measured direction,
   so an error moves the wakes and also changes how squarely each rotor meets the wind.
 - **What tolerance?** 0.1% of a turbine's highest power, for each turbine.
+- **Is a steep cut-in meant literally?** In a long row, a thrust curve that rises within a few tenths
+  of a m/s makes the model itself chaotic near the cut-in, so a tiny change in the wind decides which
+  turbines run. The table has the plain version's powers there, and gives no warning.
 
 ## Rules that must always hold
 1. No turbine is told to turn past its own limit, and every angle is a whole degree.

@@ -30,6 +30,8 @@ pub data Turbine { name: Name, east_m: Coordinate, north_m: Coordinate, limit_de
 
 pub data CurvePoint { speed_ms: CurveSpeed, power_kw: Kilowatts, thrust: Fraction }
 
+pub fn CurvePoint.ms(self) -> F64 { F64(@speed_ms.units) / 10.0 }
+
 // A curve that began with a jump would make a waked turbine's power hang on the last bit of its
 // wind speed, so the operator has to say where it rises from.
 pub type Curve = List<CurvePoint>
@@ -86,7 +88,7 @@ pub fn Farm.peak_kw(self) -> F64 { peak(@curve, point => point.power_kw) }
 pub fn Farm.peak_thrust(self) -> F64 { peak(@curve, point => point.thrust) }
 
 // In a stronger wind than this, the whole farm stops.
-pub fn Farm.cut_out_ms(self) -> F64 { F64(@curve[@curve.size - 1].speed_ms.units) / 10.0 }
+pub fn Farm.cut_out_ms(self) -> F64 { @curve[@curve.size - 1].ms() }
 
 // The table has an entry for each whole m/s at which the turbines run.
 pub fn Farm.lowest_speed(self) -> Int { @curve[0].speed_ms.units / 10 + 1 }

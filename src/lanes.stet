@@ -161,7 +161,7 @@ pub inline fn Machine.rotor(self, stance: Stance, felt: Felt) -> Rotor {
 
 // Returns 2^x for x <= 0, to about three parts in a million. A wake costs a third of what it does
 // with F32.exp2. It stops at 2^-60, well before the slow subnormal numbers.
-inline fn exp2(x: F32) -> F32 {
+pub inline fn exp2(x: F32) -> F32 {
   // Adding 1.5 * 2^23 + 127 rounds to a whole number, and leaves its exponent field in the low
   // bits.
   rounder = F32(12_583_039.0)

@@ -5,7 +5,7 @@ import ./farm { Farm, Wake }
 
 // Turbines that are less than this many diameters apart along the wind stand side by side. Without
 // it, rounding would choose one of a straight row to be in front.
-const abreast = 1e-5
+pub const abreast = 1e-5
 
 // The most that cos²(yaw) sin(yaw) / 2 can be, which limits how far a wake can be steered.
 const max_skew = 0.1925

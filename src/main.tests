@@ -75,6 +75,16 @@ test "any farm's table keeps the rules" (size: u8) with scenarios {
   })
 }
 
+// At 271 degrees and 4 m/s, this once saved a gain of 3,161 kW for angles that lose 2,184.
+test "a touchy row's table keeps the rules" with scenarios {
+  set_time_limit(120s)
+  farm = samples.touchy_row()
+  with_tool(farm, () => {
+    expect run_command(command).exit_code == 0
+    check_saved_table(farm, 1e-3 * farm.peak_kw())
+  })
+}
+
 test "the yearly figures are what the saved angles earn in the recorded wind" with scenarios {
   farm = pair()
   with_tool(farm, () => {

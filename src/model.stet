@@ -5,6 +5,7 @@ import ./flow { Inflow }
 import ./lanes { AngleRow, Machine, Rotor, Row, felt_speed, free_wind, idle, lane_count, zeros }
 import ./layout { Layout }
 import ./plateau { Plateau }
+import ./recheck { Recheck, max_doubt }
 import ./wind { Direction, direction_count }
 
 // Powers are worked out for this many speeds at once, facing the wind and with their angles.
@@ -24,13 +25,14 @@ pub data Miss { error: Angle, weight: F64 }
 pub type Model {
   pub readonly farm: Farm,
   pub readonly machine: Machine,
+  recheck: Recheck,
   pub readonly misses: List<Miss>,
   pub readonly layouts: List<Layout?>,  // by true direction
   safe_yaws: List<List<i8>>,            // by true direction, and then by speed
 }
 
 // Every power that's reported or that decides a fallback comes from this model. The wakes that it
-// leaves out are lost in an F32's rounding.
+// leaves out are about as small as an F32's rounding.
 pub fn Model.exact(farm: Farm, directions: [Int]) -> Model {
   Model.sampled(farm, directions, cutoff: 1e-7, error_spacing: 1)
 }
@@ -66,7 +68,8 @@ fn Model.sampled(farm: Farm, directions: [Int], cutoff: F64, error_spacing: Int)
     (layouts[needed[i]], safe_yaws[needed[i]]) = (layout, yaws)
   }
 
-  Model { farm, machine, misses, layouts, safe_yaws }
+  recheck = Recheck(machine, cutoff, F32(max_doubt * farm.peak_kw()))
+  Model { farm, machine, recheck, misses, layouts, safe_yaws }
 }
 
 pub fn Model.layout(self, direction: Direction) -> read Layout {
@@ -140,12 +143,15 @@ pub fn true_direction(measured: Direction, error: Angle) -> Direction {
 pub fn Model.powers(self, direction: Direction, entries: [Entry]) -> List<Power> {
   claim never uses Model.safe_angle
 
+  var doubts = List.filled(@farm.turbines.size, idle)
   @averaged(entries, (block, error, edit rotors) => {
-    flow.follow(@machine, @inflow(direction, block.free, error), block.angles, edit rotors)
+    inflow = @inflow(direction, block.free, error)
+    @recheck.follow(@farm, @machine, direction, inflow, block.angles, edit rotors, edit doubts)
   })
 }
 
-// The same for the search, which skips the winds that are sure to stay on the plateau.
+// The same for the search, which trusts the lanes, and skips the winds that are sure to stay on the
+// plateau.
 pub fn Model.quick_powers(self, direction: Direction, entries: [Entry]) -> List<Power> {
   widest = entries.map(widest_angle)
   @averaged(entries, (block, error, edit rotors) => {

@@ -63,15 +63,33 @@ test "any entry's power is within tolerance of the plain version" (size: u8) {
   }
 }
 
-test "any entry's power is the stepwise version's, to the last bit" (size: u8) {
+fn Model.allowing(self, doubt_kw: F32) -> Model {
+  Model { ..self, recheck: Recheck(@machine, 1e-7, doubt_kw) }
+}
+
+test "any entry's power in the lanes is the stepwise version's, to the last bit" (size: u8) {
   set_time_limit(120s)
   farm = samples.any_farm(1 + size % 10)
   trace(farm)
   (direction, entries) = (samples.any_direction(), samples.any_entries(farm))
-  (model, expected) = (Model.exact(farm, [direction]), stepwise.exact(farm, direction))
-  powers = model.powers(direction, entries)
+  model = Model.exact(farm, [direction]).allowing(F32.infinity())
+  (powers, expected) = (model.powers(direction, entries), stepwise.exact(farm, direction))
   expect powers.size == entries.size and model.quick_powers(direction, entries) == powers
   for s, power in powers {
     expect (power.facing_kw, power.gain_kw) == expected.power(s, entries[s])
+  }
+}
+
+test "any entry's power in F64 is the plain version's, but for being kept as an F32" (size: u8) {
+  farm = samples.any_farm(1 + size % 4)
+  trace(farm)
+  (direction, entries) = (samples.any_direction(), samples.any_entries(farm))
+  tolerance = 2e-7 * farm.peak_kw() * F64(farm.turbines.size)
+  for s, power in Model.exact(farm, [direction]).allowing(-1.0).powers(direction, entries) {
+    (speed, angles) = (farm.lowest_speed() + s, entries[s].map(angle => Int(angle)))
+    facing_kw = plain.expected_kw(farm, direction, speed, angles.map(_ => 0))
+    steered_kw = plain.expected_kw(farm, direction, speed, angles)
+    expect (power.facing_kw - facing_kw).abs() <= tolerance
+    expect (power.gain_kw - (steered_kw - facing_kw)).abs() <= tolerance
   }
 }

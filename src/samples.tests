@@ -41,6 +41,30 @@ pub fn any_farm(max_turbines: Int) -> Farm {
   }
 }
 
+// Returns a farm whose turbines are in one line from west to east, where each feels the one before.
+pub fn any_row(count: Int) -> Farm {
+  spacing = sim.one_of([500.0, 167.0, 334.0, 1100.0, 1e6])
+  turbines = List.filled_by(count, i => Turbine {
+    name: "T{i + 1}",
+    east_m: spacing * F64(i),
+    north_m: 0.0,
+    limit_deg: 45,
+  })
+
+  var farm = Farm { ..any_farm(1), turbines }
+  if Sim.below(8) == 0 { farm.wake.expansion = sim.one_of([1e-9, 1e-7, 1e-4]) }
+  farm
+}
+
+// Returns a tight row whose turbines go from rest to full thrust in a tenth of a m/s.
+pub fn touchy_row() -> Farm {
+  Farm {
+    ..plain.farm_at(List.filled_by(30, i => (334.0 * F64(i), 0.0))),
+    direction_error_deg: 0.0,
+    curve: [point(30, 0.0, 0.0), point(31, 8000.0, 1.0), point(250, 8000.0, 1.0)],
+  }
+}
+
 // Half of these run along the rows, where wakes pile up.
 pub fn any_direction() -> Int {
   if Sim.below(2) == 0 { 262 + Sim.below(17) } else { Sim.below(360) }

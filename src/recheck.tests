@@ -1,0 +1,97 @@
+import sim
+import ./farm { Angle }
+import ./lanes { free_wind, idle }
+import ./layout { Layout }
+import ./plain
+import ./samples
+
+// The worst difference from the plain version in any turbine's power, as a part of the peak.
+data Differences { lanes_alone: F64, rechecked: F64 }
+
+// Half of the lanes face the wind, and `pick` gives the others' angles, by lane and turbine. A
+// power that the lanes are trusted with has to be within its doubt.
+fn differences(
+  farm: Farm,
+  direction: Int,
+  first_speed: Int,
+  pick: fn(Int, Int) -> Int,
+) -> Differences {
+  rows = List.filled_by(farm.turbines.size, t => {
+    var row = [Angle(0); lane_count]
+    for k in 8..lane_count { row[k] = Angle(pick(k, t)) }
+    row
+  })
+
+  (machine, layout) = (Machine(farm), Layout(farm, direction, 1e-7))
+  recheck = Recheck(machine, 1e-7, F32(max_doubt * farm.peak_kw()))
+  inflow = Inflow { layout, free: free_wind(farm, k => first_speed + k % 8), error: 0 }
+  var alone = List.filled(rows.size, idle), rotors = copy alone, doubts = copy alone
+  flow.follow(machine, inflow, rows, edit alone)
+  greatest = recheck.follow_lanes(machine, inflow, rows, edit rotors, edit doubts)
+  expect rotors == alone
+  recheck.follow(farm, machine, direction, inflow, rows, edit rotors, edit doubts)
+
+  var worst = Differences { lanes_alone: 0.0, rechecked: 0.0 }
+  for k in 0..lane_count {
+    (speed, yaws) = (F64(inflow.free[k]) / 10.0, rows.map(row => Int(row[k])))
+    for t, expected in plain.rotors(farm, F64(direction), speed, yaws) {
+      (before, after) = (alone[t].power[k], rotors[t].power[k])
+      part_off = [before, after].map(kw => (F64(kw) - expected.power_kw).abs() / farm.peak_kw())
+      if greatest[k] <= recheck.max_doubt_kw {
+        // The doubt leaves out the power's own last roundings.
+        expect after == before and part_off[0] <= F64(doubts[t].power[k]) / farm.peak_kw() + 2e-7
+      } else {
+        expect after == F32(expected.power_kw)
+      }
+
+      worst.lanes_alone = max(worst.lanes_alone, part_off[0])
+      worst.rechecked = max(worst.rechecked, part_off[1])
+    }
+  }
+
+  worst
+}
+
+fn row_of(count: Int, spacing: F64) -> Farm {
+  plain.farm_at(List.filled_by(count, i => (spacing * F64(i), 0.0)))
+}
+
+// Each of these was out by 30 kW or more, where the tolerance is 8.
+test "a long row stays within tolerance, though the lanes alone don't" {
+  (count, spacing, cut_in) = each((20, 500.0, 34), (40, 334.0, 34), (40, 167.0, 30))
+  var farm = row_of(count, spacing)
+  farm.curve = [plain.point(cut_in, 0.0, 0.0)] + farm.curve[1..]
+  found =
+    List.filled_by(10, i => differences(farm, 262 + i, 0, (k, t) => (7 * k + 11 * t) % 51 - 25))
+  expect found.any(worst => worst.lanes_alone > 1e-3)
+    and found.all(worst => worst.rechecked <= 1e-3)
+}
+
+test "each turbine of any long row is within tolerance of the plain version" (size: u8) {
+  farm = samples.any_row(2 + size % 60)
+  trace(farm)
+  if farm.peak_kw() == 0.0 { return }
+  (first_speed, widest) = (Sim.below(farm.speed_count()), sim.one_of([2, 25, 45]))
+  worst = differences(
+    farm,
+    262 + Sim.below(17),
+    first_speed,
+    (_, _) => Sim.below(2 * widest + 1) - widest,
+  )
+  expect worst.rechecked <= 1e-3
+}
+
+test "so is each turbine of any farm" (size: u8) {
+  farm = samples.any_farm(1 + size % 80)
+  trace(farm)
+  if farm.peak_kw() == 0.0 { return }
+  first_speed = Sim.below(farm.speed_count())
+  worst = differences(farm, samples.any_direction(), first_speed, (_, _) => Sim.below(91) - 45)
+  expect worst.rechecked <= 1e-3
+}
+
+test "an ordinary row is left as the lanes found it" {
+  worst =
+    differences(row_of(40, 800.0), each(265..276), each(0, 8, 16), (k, t) => (k + t) % 21 - 10)
+  expect worst.rechecked == worst.lanes_alone and worst.rechecked < 1e-5
+}
