@@ -30,6 +30,8 @@ pub type Layout {
 
 // Leaves out each wake that couldn't take `cutoff` of the wind's speed, however it was steered.
 pub fn Layout.new(farm: Farm, direction: Int, cutoff: F64) -> Layout {
+  claim terminates
+
   (sin, cos) = (F64(direction).to_radians().sin(), F64(direction).to_radians().cos())
   downwind = farm.turbines.map(t => -(t.east_m * sin + t.north_m * cos) / farm.rotor_diameter_m)
   order = List.filled_by(farm.turbines.size, i => u32(i)).sorted_by(i => downwind[i])

@@ -142,6 +142,7 @@ pub fn true_direction(measured: Direction, error: Angle) -> Direction {
 // what's reported and what decides a fallback, so every wind is followed, even on the plateau.
 pub fn Model.powers(self, direction: Direction, entries: [Entry]) -> List<Power> {
   claim never uses Model.safe_angle
+  claim terminates
 
   var doubts = List.filled(@farm.turbines.size, idle)
   @averaged(entries, (block, error, edit rotors) => {

@@ -41,16 +41,20 @@ pub fn settle<J: Owned>(
   // No rotor is turned further than was proposed, or to the other side.
   claim turns_no_further(result.angles, proposed)
 
+  // The loop ends: each round calls `smooth`, and takes back at least one of the proposed degrees.
+  claim smooth.calls.size <= 1 + total_turn(proposed)
+
   var angles = smooth(limited(proposal, limits), step)
+  proof turning_back_lessens(angles, proposed)
   var powers = judged(angles, [], [], prepare, judge)
 
   // An entry that falls back pulls its neighbors in, and then they may lose power in their turn.
-  // One that faces the wind stays so, which is why this ends.
   loop {
     // The prover can find most of these by itself, but they show why each claim above holds.
     invariant turns_no_further(angles, proposed)
     invariant within_limits(angles, limits) and within_step(angles, step)
     invariant if is_sound { angles == proposed }
+    invariant smooth.calls.size + total_turn(angles) <= 1 + total_turn(proposed)
     invariant powers.size == angles.size
     invariant every d in 0..angles.size {
       identical(powers[d], judge(prepare(d / sector_size), d, angles[d]))
@@ -60,9 +64,11 @@ pub fn settle<J: Owned>(
     kept = without_losers(angles, powers)
     if kept == angles { return Table { angles, powers } }
     spec unsmoothed = kept
+    proof turning_back_lessens(unsmoothed, angles)
     next = smooth(kept, step)
     proof turning_back_twice(next, unsmoothed, angles, limits)
     proof turning_back_twice(next, angles, proposed, limits)
+    proof turning_back_lessens(next, unsmoothed)
     powers = judged(next, angles, powers, prepare, judge)
     angles = next
   }
@@ -135,13 +141,17 @@ fn without_losers(angles: Angles, powers: [List<Power>]) -> Angles {
 // Turns rotors back toward the wind until each is within a step of all its neighbors.
 pub fn smooth(take start: Angles, step: Step) -> Angles {
   require is_rectangular(start)
+  claim terminates
   claim turns_no_further(result, old start) and within_step(result, step)
   claim if within_step(old start, step) { result == old start }
 
   var angles = start
   loop {
+    decreases total_turn(angles)
+
     next = eased_table(angles, step)
     if next == angles { return angles }
+    proof turning_back_lessens(next, angles)
     angles = next
   }
 }
@@ -247,6 +257,39 @@ pub spec fn never_loses(angles: Angles, powers: [List<Power>]) -> Bool {
 
 spec fn all_gain(entries: [Entry], powers: [Power]) -> Bool {
   powers.size == entries.size and every s in 0..powers.size { powers[s].gain_kw >= 0.0 }
+}
+
+// All the degrees that a table's rotors are turned by. Each pass that changes a table lessens this,
+// which is why the loops end.
+spec fn total_turn(angles: Angles) -> Int { angles.sum(entries => direction_turn(entries)) }
+spec fn direction_turn(entries: [Entry]) -> Int { entries.sum(entry => entry_turn(entry)) }
+spec fn entry_turn(entry: [Angle]) -> Int { entry.sum(angle => Int(angle).abs()) }
+
+proof fn turning_back_lessens(a: Angles, b: Angles) {
+  require turns_no_further(a, b)
+  claim 0 <= total_turn(a) <= total_turn(b)
+  claim a == b or total_turn(a) < total_turn(b)
+
+  prove every d in 0..a.size {
+    every s in 0..a[d].size {
+      a[d][s] == b[d][s] or entry_turn(a[d][s]) < entry_turn(b[d][s])
+    }
+  } by {
+    sum_lessens(a[d][s], b[d][s], angle => Int(angle).abs())
+  }
+
+  prove every d in 0..a.size { a[d] == b[d] or direction_turn(a[d]) < direction_turn(b[d]) } by {
+    sum_lessens(a[d], b[d], entry => entry_turn(entry))
+  }
+
+  sum_lessens(a, b, entries => direction_turn(entries))
+}
+
+proof fn sum_lessens<T: Exact + Equal>(a: [T], b: [T], f: fn(T) -> Int) {
+  require a.size == b.size, every i in 0..a.size { a[i] == b[i] or f(a[i]) < f(b[i]) }
+  claim a == b or a.sum(f) < b.sum(f)
+
+  if a.size > 0 { sum_lessens(a[1..], b[1..], f) }
 }
 
 proof fn turning_back_twice(a: Angles, b: Angles, c: Angles, limits: [Limit]) {
