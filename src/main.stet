@@ -9,7 +9,7 @@ import ./farm { Farm }
 import ./model { Model }
 import ./record
 import ./report { Yearly }
-import ./rules { sector_size }
+import ./rules { Table, sector_size }
 import ./search
 import ./wind { Wind }
 
@@ -41,12 +41,49 @@ fn refuse_to_overwrite(input: cli.File, out: cli.File) {
   if is_input { fail Failure.out_is_input }
 }
 
+fn directions_in(sector: Int) -> List<Int> {
+  List.filled_by(sector_size, i => sector * sector_size + i)
+}
+
+fn steering_table(farm: Farm, wind: Wind) -> Table {
+  claim keeps_rules(result, farm)
+  claim every d, entries in result.angles {
+    identical(
+      result.powers[d],
+      Model.exact(farm, directions_in(d / sector_size)).powers(d, entries),
+    )
+  }
+
+  rules.settle(
+    search.propose(farm, wind),
+    farm.turbines.map(turbine => turbine.limit_deg),
+    farm.max_step_deg,
+    sector => Model.exact(farm, directions_in(sector)),
+    (model, direction, entries) => model.powers(direction, entries),
+  )
+}
+
+spec fn keeps_rules(table: Table, farm: Farm) -> Bool {
+  search.is_complete(table.angles, farm)
+    and rules.within_limits(table.angles, farm.turbines.map(turbine => turbine.limit_deg))
+    and rules.within_step(table.angles, farm.max_step_deg)
+    and rules.never_loses(table.angles, table.powers)
+}
+
 fn run(options: Options) {
-  // The table that's written keeps this farm's rules.
+  // The table that's written is for the farm that was read. It has every entry and keeps the rules,
+  // and its powers are the exact model's for its own angles.
   claim before report.table_csv(written, described, _) {
-    rules.within_limits(written.angles, described.turbines.map(turbine => turbine.limit_deg))
-      and rules.within_step(written.angles, described.max_step_deg)
-      and rules.never_loses(written.angles, written.powers)
+    last read_farm(file) returned given
+      and file == options.farm
+      and identical(described, given)
+      and keeps_rules(written, given)
+      and every d, entries in written.angles {
+        identical(
+          written.powers[d],
+          Model.exact(given, directions_in(d / sector_size)).powers(d, entries),
+        )
+      }
   }
 
   farm = read_farm(options.farm)
@@ -54,16 +91,7 @@ fn run(options: Options) {
   refuse_to_overwrite(options.farm, options.out)
   refuse_to_overwrite(options.wind, options.out)
 
-  proposal = search.propose(farm, wind)
-  limits = farm.turbines.map(turbine => turbine.limit_deg)
-  table = rules.settle(
-    proposal,
-    limits,
-    farm.max_step_deg,
-    sector => Model.exact(farm, List.filled_by(sector_size, i => sector * sector_size + i)),
-    (model, direction, entries) => model.powers(direction, entries),
-  )
-
+  table = steering_table(farm, wind)
   {
     io.save_or_print(options.out.path(), add => report.table_csv(table, farm, add))
     io.write_stdout(Yearly(table, Model.exact(farm, []).unwaked_kw(), wind).summary())

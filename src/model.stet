@@ -44,6 +44,8 @@ pub fn Model.rough(farm: Farm, directions: [Int]) -> Model {
 }
 
 fn Model.sampled(farm: Farm, directions: [Int], cutoff: F64, error_spacing: Int) -> Model {
+  claim identical(result.farm, farm)
+
   (machine, misses) = (Machine(farm), normal_misses(farm.direction_error_deg, error_spacing))
   var is_needed = [false; direction_count]
   for direction in directions {
@@ -143,6 +145,7 @@ pub fn true_direction(measured: Direction, error: Angle) -> Direction {
 pub fn Model.powers(self, direction: Direction, entries: [Entry]) -> List<Power> {
   claim never uses Model.safe_angle
   claim terminates
+  claim result.size == entries.size
 
   var doubts = List.filled(@farm.turbines.size, idle)
   @averaged(entries, (block, error, edit rotors) => {
@@ -175,6 +178,8 @@ fn Model.averaged(
 ) -> List<Power> {
   var powers = List<Power>(), rotors = List.filled(@farm.turbines.size, idle)
   for first in 0..entries.size by block_size {
+    invariant powers.size == first
+
     own = entries[first..].first_items(block_size)
     block = Block {
       first,

@@ -8,6 +8,7 @@ import ./model { Entry, Power }
 pub type Angles = List<List<Entry>>
 
 pub type Table { pub readonly angles: Angles, pub readonly powers: List<List<Power>> }
+  claim has_each_power(@angles, @powers)
 
 // The directions are judged a sector at a time, so that only one sector's model is in memory.
 pub const sector_size = 120
@@ -44,7 +45,10 @@ pub fn settle<J: Owned>(
   // The loop ends: each round calls `smooth`, and takes back at least one of the proposed degrees.
   claim smooth.calls.size <= 1 + total_turn(proposed)
 
-  var angles = smooth(limited(proposal, limits), step)
+  start = limited(proposal, limits)
+  spec clamped = start
+  var angles = smooth(start, step)
+  proof turning_back_twice(angles, clamped, clamped, limits)
   proof turning_back_lessens(angles, proposed)
   var powers = judged(angles, [], [], prepare, judge)
 
@@ -55,7 +59,7 @@ pub fn settle<J: Owned>(
     invariant within_limits(angles, limits) and within_step(angles, step)
     invariant if is_sound { angles == proposed }
     invariant smooth.calls.size + total_turn(angles) <= 1 + total_turn(proposed)
-    invariant powers.size == angles.size
+    invariant has_each_power(angles, powers)
     invariant every d in 0..angles.size {
       identical(powers[d], judge(prepare(d / sector_size), d, angles[d]))
     }
@@ -82,12 +86,12 @@ fn judged<J: Owned>(
   prepare: pure fn(Int) -> J,
   judge: pure fn(J, Int, [Entry]) -> List<Power>,
 ) -> List<List<Power>> {
-  proved require earlier_powers.size == earlier.size
+  proved require has_each_power(earlier, earlier_powers)
   proved require every d in 0..earlier.size {
     identical(earlier_powers[d], judge(prepare(d / sector_size), d, earlier[d]))
   }
 
-  claim result.size == angles.size
+  claim has_each_power(angles, result)
   claim every d in 0..angles.size {
     identical(result[d], judge(prepare(d / sector_size), d, angles[d]))
   }
@@ -95,6 +99,7 @@ fn judged<J: Owned>(
   var powers = List<List<Power>>()
   for sector in 0..angles.size.ceil_div(sector_size) {
     invariant powers.size == min(sector * sector_size, angles.size)
+    invariant every d in 0..powers.size { powers[d].size == angles[d].size }
     invariant every d in 0..powers.size {
       identical(powers[d], judge(prepare(d / sector_size), d, angles[d]))
     }
@@ -211,6 +216,10 @@ spec fn same_shape(a: Angles, b: Angles) -> Bool {
   a.size == b.size and every d in 0..a.size {
     a[d].size == b[d].size and every s in 0..a[d].size { a[d][s].size == b[d][s].size }
   }
+}
+
+spec fn has_each_power(angles: Angles, powers: [List<Power>]) -> Bool {
+  powers.size == angles.size and every d in 0..angles.size { powers[d].size == angles[d].size }
 }
 
 // Each angle of `a` is between 0 and its counterpart in `b`.

@@ -33,11 +33,25 @@ type Search {
   price_kw: F64,  // of a degree
 }
 
+// A table has an angle for each direction, speed and turbine.
+pub spec fn is_complete(angles: Angles, farm: Farm) -> Bool {
+  angles.size == 360 and every entries in angles { has_every_entry(entries, farm) }
+}
+
+spec fn has_every_entry(entries: [Entry], farm: Farm) -> Bool {
+  entries.size == farm.speed_count() and every entry in entries { entry.size == farm.turbines.size }
+}
+
 pub fn propose(farm: Farm, wind: Wind) -> Angles {
+  claim is_complete(result, farm)
+
   // The search takes the even directions and the odd ones in turn. With a wide error, each half
   // needs only half of the layouts.
   var angles = List.filled(direction_count, List<Entry>())
   for half in 0..2 {
+    invariant angles.size == direction_count
+    invariant every d in 0..direction_count { d % 2 >= half or has_every_entry(angles[d], farm) }
+
     found = for_half(farm, wind, half, (search, d) => search.best_alone(d))
     for i, entries in take found { angles[2 * i + half] = entries }
   }
@@ -46,6 +60,8 @@ pub fn propose(farm: Farm, wind: Wind) -> Angles {
   // while they hold still.
   angles = smooth(angles, farm.max_step_deg)
   for turn in 0..2 * polish_rounds {
+    invariant is_complete(angles, farm)
+
     found = for_half(farm, wind, turn % 2, (search, d) => {
       beside = [-1, 1].map(side => angles[(d + side).floor_mod(direction_count)])
       search.improved(d, angles[d], fine_moves, beside)
@@ -70,6 +86,8 @@ fn for_half(
 }
 
 fn Search.new(farm: Farm, wind: Wind, directions: [Int]) -> Search {
+  claim identical(result.model.farm, farm)
+
   model = Model.rough(farm, directions)
   Search {
     downwind: parallel.map(model.layouts, layout => layout.map(found => Downwind(found))),
@@ -85,6 +103,8 @@ fn Search.new(farm: Farm, wind: Wind, directions: [Int]) -> Search {
 // Returns a direction's entries to the nearest few degrees, with no thought for the directions
 // beside it.
 fn Search.best_alone(self, direction: Direction) -> List<Entry> {
+  claim has_every_entry(result, @model.farm)
+
   // Coarse choices that were more than a step apart couldn't differ from one speed to the next.
   spacing = min(coarse_spacing, @model.farm.max_step_deg)
   var coarse_moves = List<Int>()
@@ -102,6 +122,9 @@ fn Search.improved(
   moves: [Int],
   beside: [List<Entry>],
 ) -> List<Entry> {
+  claim result.size == old entries.size
+  claim every s in 0..result.size { result[s].size == (old entries)[s].size }
+
   var powers = @model.quick_powers(direction, entries)
   steered = @steered_speeds(powers)
   order = @model.layout(direction).order
