@@ -31,6 +31,8 @@ fn read_farm(file: cli.File) -> Farm {
 }
 
 fn read_wind(file: cli.File, farm: Farm) -> Wind {
+  claim if succeeds { result.is_for(farm) and result.readings > 0 }
+
   if record.read_usual(file.path(), farm) is some(wind) { return wind }
   text = io.read_text(file.path()) catch e { fail Failure.read_failed("{e}") }
   Wind.parse(text, farm) catch e { fail Failure.bad_input("{file.text()}: {e}") }
@@ -84,6 +86,16 @@ fn run(options: Options) {
           Model.exact(given, directions_in(d / sector_size)).powers(d, entries),
         )
       }
+  }
+
+  // The year that's printed is that same table's, in the wind that was read.
+  claim before io.write_stdout(printed) {
+    last read_farm returned given
+      and last read_wind(file, counted_for) returned recorded
+      and file == options.wind
+      and identical(counted_for, given)
+      and last report.table_csv(written, _, _) returned _
+      and printed == Yearly(written, Model.exact(given, []).unwaked_kw(), recorded).summary().bytes
   }
 
   farm = read_farm(options.farm)

@@ -23,6 +23,8 @@ type Unusual {}
 
 // Returns none if the record isn't of the usual shape, or can't be read.
 pub fn read_usual(path: Path, farm: Farm) -> Wind? {
+  claim if result is some(wind) { wind.is_for(farm) and wind.readings > 0 }
+
   {
     // A pipe couldn't be read a second time.
     if (try io.stat(path)).kind != :file { return none }
@@ -43,6 +45,8 @@ fn count_record(
   buffer_size: Size,
   read_at: concurrent fn(Int, edit [u8]) -> Int fails io.Error,
 ) -> Wind {
+  claim if succeeds { result.is_for(farm) and result.readings > 0 }
+
   var buffer = List.filled(buffer_size, u8(0))
   header_size = line_size(buffer[..read_at(0, edit buffer)])
   columns = find_columns(buffer[..header_size]) else fail Unusual {}
@@ -62,27 +66,40 @@ fn count_record(
     start = end
   }
 
-  counted = cores.map(parts, ((from, to)) => {
-    var wind = Wind.empty(farm), piece = List.filled(buffer_size, u8(0)), at = from
-    while at < to {
-      wanted = min(to - at, buffer_size)
-      if read_at(at, edit piece[..wanted]) < wanted { fail Unusual {} }
-      used = if at + wanted == to {
-        wanted
-      } else {
-        1 + (piece.find_last('\n') else fail Unusual {})
-      }
+  counted =
+    cores.map(parts, ((from, to)) => { count_part(farm, columns, from, to, buffer_size, read_at) })
 
-      count_lines(piece[..used], columns, edit wind)
-      at += used
-    }
-
-    wind
-  })
-
+  prove every part in counted { part.is_for(farm) }
   var wind = Wind.empty(farm)
-  for part in counted { wind.add_all(part) }
+  for part in counted {
+    invariant wind.is_for(farm)
+
+    wind.add_all(part)
+  }
+
   if wind.readings == 0 { fail Unusual {} }
+  wind
+}
+
+fn count_part(
+  farm: Farm,
+  columns: Columns,
+  from: Int,
+  to: Int,
+  buffer_size: Size,
+  read_at: concurrent fn(Int, edit [u8]) -> Int fails io.Error,
+) -> Wind {
+  claim if succeeds { result.is_for(farm) }
+
+  var wind = Wind.empty(farm), piece = List.filled(buffer_size, u8(0)), at = from
+  while at < to {
+    wanted = min(to - at, buffer_size)
+    if read_at(at, edit piece[..wanted]) < wanted { fail Unusual {} }
+    used = if at + wanted == to { wanted } else { 1 + (piece.find_last('\n') else fail Unusual {}) }
+    count_lines(piece[..used], columns, edit wind)
+    at += used
+  }
+
   wind
 }
 

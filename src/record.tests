@@ -1,18 +1,24 @@
 import sim
 import ./plain
 
-fn counted(record: [u8], size: Size) -> Wind? {
-  count_record(plain.example_farm(), record.size, size, (at, edit into) => {
+data Tally { readings: Int, counts: List<List<Int>> }
+
+fn tally(wind: Wind) -> Tally { Tally { readings: wind.readings, counts: wind.counts } }
+
+fn counted(record: [u8], size: Size) -> Tally? {
+  wind = count_record(plain.example_farm(), record.size, size, (at, edit into) => {
     piece = record[at..].first_items(into.size)
     into[..piece.size].copy_from(piece)
     piece.size
   }) catch _ {
-    none
+    return none
   }
+
+  tally(wind)
 }
 
-fn parsed(record: [u8]) -> Wind? {
-  Wind.parse(try record.utf8(), plain.example_farm()) catch _ { none }
+fn parsed(record: [u8]) -> Tally? {
+  tally(Wind.parse(try record.utf8(), plain.example_farm())) catch _ { none }
 }
 
 const example: [u8] = embed "../examples/wind.csv"

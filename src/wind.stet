@@ -10,19 +10,53 @@ pub type Direction = Int where 0 <= it < direction_count
 type Bearing = F64 where 0.0 <= it <= 360.0, "must be 0 to 360"
 type WindSpeed = F64 where 0.0 <= it <= F64(max_wind_speed), "must be 0 to 100"
 
+type WholeSpeed = Int where 0 <= it <= max_wind_speed
+
 data Reading { direction_deg: Bearing, speed_ms: WindSpeed }
 
 Reading is csv.Csv
 
+// The whole m/s that the table has entries for, and the wind above which the farm stops.
+data Speeds { lowest: WholeSpeed, highest: WholeSpeed, cut_out_ms: WindSpeed }
+  where lowest <= highest
+
 // `counts` is by direction, and then by speed from the farm's lowest. Calms and storms are in no
 // count, but they're among the `readings`, since they take up part of the year.
 pub type Wind {
-  counts: List<List<Int>>,
+  pub readonly counts: List<List<Int>>,
   pub readonly readings: Int = 0,
-  lowest_speed: Int,
-  highest_speed: Int,
-  cut_out_ms: F64,
+  speeds: Speeds,
+  added: ProofOnly<List<Reading>> = proof_only([]),
 }
+  claim @counts.size == 360
+  claim every row in @counts { row.size == @speeds.highest - @speeds.lowest + 1 }
+
+  // Each reading that was added counts once toward the year, and once toward its nearest entry.
+  claim @readings == @added.size
+  claim every d in 0..360 {
+    every s in 0..@counts[d].size {
+      @counts[d][s] == @added.count(reading => is_nearest(reading, d, @speeds.lowest + s, @speeds))
+    }
+  }
+
+spec fn is_nearest(reading: Reading, direction: Int, speed: Int, speeds: Speeds) -> Bool {
+  is_nearest_direction(reading.direction_deg, direction)
+    and speeds.is_nearest(reading.speed_ms, speed)
+}
+
+spec fn is_nearest_direction(degrees: F64, direction: Int) -> Bool {
+  rounds_to(degrees, direction) or (direction == 0 and rounds_to(degrees, 360))
+}
+
+// The last entry serves all the way up to the cut-out.
+spec fn Speeds.is_nearest(self, speed_ms: F64, speed: Int) -> Bool {
+  speed_ms <= @cut_out_ms
+    and if speed == @highest { reaches(speed_ms, speed) } else { rounds_to(speed_ms, speed) }
+}
+
+// A number that's halfway goes up.
+spec fn rounds_to(x: F64, whole: Int) -> Bool { reaches(x, whole) and not reaches(x, whole + 1) }
+spec fn reaches(x: F64, whole: Int) -> Bool { F64(2 * whole - 1) <= 2.0 * x }
 
 pub type NoReadings {}
 
@@ -30,16 +64,38 @@ pub NoReadings is Shown {
   fn text(self) -> Text { "the record has no readings" }
 }
 
+pub spec fn Wind.is_for(self, farm: Farm) -> Bool {
+  @speeds.lowest == farm.lowest_speed()
+    and @speeds.highest == farm.highest_speed()
+    and identical(@speeds.cut_out_ms, farm.cut_out_ms())
+}
+
 pub fn Wind.empty(farm: Farm) -> Wind {
+  claim result.is_for(farm) and result.readings == 0
+
   Wind {
     counts: List.filled(direction_count, List.filled(farm.speed_count(), 0)),
-    lowest_speed: farm.lowest_speed(),
-    highest_speed: farm.highest_speed(),
-    cut_out_ms: farm.cut_out_ms(),
+    speeds: Speeds {
+      lowest: farm.lowest_speed(),
+      highest: farm.highest_speed(),
+      cut_out_ms: farm.cut_out_ms(),
+    },
   }
 }
 
 pub fn Wind.parse(record: Str, farm: Farm) -> Wind {
+  claim if succeeds { result.is_for(farm) and result.readings > 0 }
+
+  // Each row is added once, as it was decoded, until there are no more.
+  claim before Wind.add(_, direction_deg, speed_ms) {
+    last csv.Reader.decode<Reading> returned row
+      and identical(row, Reading { direction_deg, speed_ms })
+  }
+
+  claim if succeeds {
+    last csv.Reader.next returned false and result.readings == csv.Reader.decode.calls.size
+  }
+
   var wind = Wind.empty(farm), reader = csv.named_reader(record, ',')
   while reader.next() {
     reading = reader.decode<Reading>(csv.RecordOptions { trim_cells: true })
@@ -51,18 +107,31 @@ pub fn Wind.parse(record: Str, farm: Farm) -> Wind {
 }
 
 pub inline fn Wind.add(edit self, direction_deg: Bearing, speed_ms: WindSpeed) {
+  claim identical(@added, old @added + [Reading { direction_deg, speed_ms }])
+  claim identical(@speeds, old @speeds)
+
+  // No hour in which the turbines run is lost or counted twice, and a calm or a storm earns
+  // nothing.
+  spec runs = reaches(speed_ms, old @speeds.lowest) and speed_ms <= old @speeds.cut_out_ms
+  claim @counts.sum(row => row.sum()) == (old @counts).sum(row => row.sum()) + Int(runs)
+
   @readings += 1
-  if @speed_index(speed_ms) is some(speed) {
-    @counts[nearest_whole(direction_deg) % direction_count][speed] += 1
+  @added = proof_only(@added + [Reading { direction_deg, speed_ms }])
+  if @speeds.index(speed_ms) is some(speed) {
+    @counts[nearest_direction(direction_deg)][speed] += 1
   }
 }
 
 // Adds another part of the same farm's record.
 pub fn Wind.add_all(edit self, other: Wind) {
+  proved require identical(@speeds, other.speeds)
+  claim identical(@added, old @added + other.added) and identical(@speeds, old @speeds)
+
   @readings += other.readings
-  for direction, edit row in @counts {
-    for speed, edit count in row { count += other.counts[direction][speed] }
-  }
+  @added = proof_only(@added + other.added)
+  @counts = List.filled_by(direction_count, d => {
+    List.filled_by(@counts[d].size, s => @counts[d][s] + other.counts[d][s])
+  })
 }
 
 // Returns the part of the year that the wind spends at one entry.
@@ -76,11 +145,23 @@ pub fn Wind.speed_share(self, speed: Size) -> F64 {
 }
 
 // Returns which of the table's speeds is nearest, or none if the turbines stand still.
-fn Wind.speed_index(self, speed_ms: WindSpeed) -> Size? {
+fn Speeds.index(self, speed_ms: WindSpeed) -> Size? {
+  claim every s in 0..=@highest - @lowest { (result == s) == @is_nearest(speed_ms, @lowest + s) }
+
   if speed_ms > @cut_out_ms { return none }
-  Size.of(min(nearest_whole(speed_ms), @highest_speed) - @lowest_speed)
+  Size.of(min(nearest_whole(speed_ms), @highest) - @lowest)
+}
+
+inline fn nearest_direction(degrees: Bearing) -> Direction {
+  claim every d in 0..360 { (result == d) == is_nearest_direction(degrees, d) }
+
+  nearest_whole(degrees) % direction_count
 }
 
 fn nearest_whole(x: F64) -> Int {
-  x.round().to_int() else panic("a reading's range was checked")
+  proved require 0.0 <= x <= 360.0
+  claim 0 <= result <= 360 and every whole in 0..=361 { reaches(x, whole) == (whole <= result) }
+
+  halves = (2.0 * x).to_int() else panic("a reading's range was checked")
+  (halves + 1) / 2
 }

@@ -15,6 +15,11 @@ test "a reading counts toward the nearest entry, and north is both 0 and 360" {
   expect wind.speed_share(4) == 0.75 and wind.speed_share(1) == 0.0
 }
 
+test "a reading that's a last bit short of halfway goes down" {
+  wind = read("0.49999999999999994,7.499999999999999\n359.49999999999994,24.499999999999996\n")
+  expect wind.share(0, 3) == 0.5 and wind.share(359, 20) == 0.5
+}
+
 test "calms and storms take up time, but call for no entry" {
   wind = read("90,0\n90,3.49\n90,25.01\n90,25\n")
   expect wind.readings == 4 and wind.counts.sum(row => row.sum()) == 1
