@@ -1,6 +1,7 @@
 // These tests run the real main on a simulated machine.
 import csv
 import json
+import sim
 import server/scenarios { CommandResult, check_all_or_nothing, read_file, run_command, write_file }
 import ./farm { CurvePoint }
 import ./plain
@@ -53,22 +54,84 @@ fn check_saved_table(farm: Farm, tolerance: F64) {
   }
 }
 
-test "the example's table keeps the rules" with scenarios {
+// Returns the summary's four figures in MWh.
+fn printed_mwh(summary: Str) -> List<F64> {
+  summary.lines().map(line => {
+    line[16..].words().first()?.replace(",", "").to_float() else panic("no figure")
+  })
+}
+
+// Checks the summary against the saved file, by looking up each of the record's readings in turn.
+// The record has no column but the two, and its numbers have two decimal places at most.
+fn check_year(farm: Farm, record: Str, summary: Str) {
+  (lines, rows) = (saved_table(), csv.rows(record, ',')[1..].map(row => row.map(hundredths)))
+  lone = Farm { ..farm, turbines: [farm.turbines[0]] }
+  lone_kw = List.filled_by(101, speed => plain.expected_kw(lone, 0, speed, [0]))
+  cut_out = 10 * farm.curve[farm.curve.size - 1].speed_ms.units
+  var unwaked_kw = 0.0, facing_kw = 0.0, gain_kw = 0.0
+  for row in rows {
+    (direction, speed) = ((row[0] + 50) / 100 % 360, min((row[1] + 50) / 100, cut_out / 100))
+    if row[1] > cut_out or speed < lines[0].speed { continue }
+    line = lines[direction * (lines.size / 360) + speed - lines[0].speed]
+    unwaked_kw += lone_kw[speed] * F64(farm.turbines.size)
+    (facing_kw, gain_kw) = (facing_kw + line.facing_kw, gain_kw + line.gain_kw)
+  }
+
+  // A figure is rounded to 0.1 MWh, and a saved power to 0.01 kW, which is 0.09 MWh in a year.
+  printed = printed_mwh(summary)
+  mwh = [unwaked_kw, facing_kw, facing_kw + gain_kw, gain_kw].map(kw => 8.76 * kw / F64(rows.size))
+  expect printed.size == 4
+  expect (printed[0] - mwh[0]).abs()
+    <= 0.05 + 1e-4 * 8.76 * farm.peak_kw() * F64(farm.turbines.size)
+  for i in 1..4 { expect (printed[i] - mwh[i]).abs() <= 0.14 }
+}
+
+fn hundredths(cell: Text) -> Int {
+  (100.0 * (cell.to_float() else panic("not a reading"))).round().to_int_clamped()
+}
+
+// The readings lean toward ties, north, the table's ends, and the directions that have a gain.
+fn any_record(farm: Farm) -> Text {
+  (lowest, cut_out) =
+    (100 * farm.lowest_speed(), 10 * farm.curve[farm.curve.size - 1].speed_ms.units)
+  var record = "direction_deg,speed_ms\n"
+  for _ in 0..1 + Sim.below(40) {
+    direction =
+      sim.one_of([100 * samples.any_direction(), 0, 35_900]) + sim.one_of([0, 49, 50, 100])
+    speed = sim.one_of([Sim.below(cut_out), Sim.below(1200) / 50 * 50, lowest - 51, cut_out])
+    record.add(
+      "{(F64(direction) / 100.0).to_fixed(2)},{(F64(speed + Sim.below(2)) / 100.0).to_fixed(2)}\n"
+    )
+  }
+
+  record
+}
+
+const example_record: Str = embed "../examples/wind.csv"
+
+test "the example's table keeps the rules, and earns what's printed" with scenarios {
   set_time_limit(120s)
   farm = Farm { ..plain.example_farm(), direction_error_deg: 0.6 }
   with_tool(farm, () => {
-    expect run_command(command).exit_code == 0
+    write_file("wind.csv", example_record)
+    outcome = run_command(command)
+    expect outcome.exit_code == 0
     check_saved_table(farm, 0.1)
+    check_year(farm, example_record, outcome.stdout)
     expect saved_table().any(line => line.angles[5] == 15)
   })
 }
 
-test "any farm's table keeps the rules" (size: u8) with scenarios {
+test "any farm's table keeps the rules, and earns what's printed" (size: u8) with scenarios {
   set_time_limit(120s)
   farm = samples.any_farm(1 + size % 3)
-  trace(farm)
+  record = any_record(farm)
+  trace((farm, record))
   with_tool(farm, () => {
-    expect run_command(command).exit_code == 0
+    write_file("wind.csv", record)
+    outcome = run_command(command)
+    expect outcome.exit_code == 0
+    check_year(farm, record, outcome.stdout)
 
     // The table's two powers are each rounded to a hundredth of a kW.
     check_saved_table(farm, 1e-3 * farm.peak_kw() * F64(farm.turbines.size) + 0.01)
@@ -88,10 +151,7 @@ test "a touchy row's table keeps the rules" with scenarios {
 test "the yearly figures are what the saved angles earn in the recorded wind" with scenarios {
   farm = pair()
   with_tool(farm, () => {
-    printed = run_command(command).stdout.lines().map(line => {
-      line[16..].words().first()?.replace(",", "").to_float() else panic("no figure")
-    })
-
+    printed = printed_mwh(run_command(command).stdout)
     lone = Farm { ..farm, turbines: [farm.turbines[0]] }
     var unwaked = 0.0, facing = 0.0, steered = 0.0
     for (direction, speed, hours) in [(265, 8, 4380.0), (86, 11, 2190.0)] {

@@ -46,6 +46,30 @@ END {
   }
 }' table.csv
 
+# The summary is what those lines earn when each reading is looked up in turn.
+awk -F, '
+function check(label, kw) {
+  difference = printed[label] - 8.76 * kw / readings
+  if (difference > 0.14 || difference < -0.14) { print label " is off by " difference; exit 1 }
+}
+FILENAME == "summary" {
+  figure = substr($0, 17)
+  gsub(/,| MWh.*/, "", figure)
+  printed[substr($0, 1, 6)] = figure
+}
+FILENAME == "table.csv" { facing[$1, $2] = $3; gain[$1, $2] = $4 }
+FILENAME == "wind.csv" && FNR > 1 {
+  readings++
+  facing_kw += facing[$1, int($2 + 0.5)]
+  gain_kw += gain[$1, int($2 + 0.5)]
+}
+END { check("Facing", facing_kw); check("With t", facing_kw + gain_kw); check("Gain  ", gain_kw) }
+' summary table.csv wind.csv
+
+# A pipe goes through the full parser, and a file through the quick reader.
+cat wind.csv | "$PROGRAM" farm.json /dev/stdin --out piped.csv | cmp - summary
+cmp piped.csv table.csv
+
 # A table of zeros would pass all of that.
 gain=$(sed -n 's/^Gain .*(\(.*\)%)$/\1/p' summary)
 awk -v gain="$gain" 'BEGIN { exit !(0.4 < gain && gain < 0.7) }'
