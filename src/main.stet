@@ -13,6 +13,9 @@ import ./rules { Table, sector_size }
 import ./search
 import ./wind { Wind }
 
+// The one save below is the only way that the program changes a file.
+claim never uses files except [files.read, io.save_or_print]
+
 // Finds the turbine angles that steer a wind farm's wakes aside.
 data Options {
   farm: cli.File,  // the turbines, their curves and the wake constants, as JSON
@@ -73,6 +76,17 @@ spec fn keeps_rules(table: Table, farm: Farm) -> Bool {
 }
 
 fn run(options: Options) {
+  // Nothing is saved unless both inputs were good, and --out was found to be neither of them.
+  claim io.save_or_print.calls.size <= 1
+  claim before io.save_or_print(path, _) {
+    read_farm(options.farm) returned _
+      and read_wind(options.wind, _) returned _
+      and path is some(out)
+      and out == options.out.path()
+      and io.is_same_file(options.farm.path(), out) returned false
+      and io.is_same_file(options.wind.path(), out) returned false
+  }
+
   // The table that's written is for the farm that was read. It has every entry and keeps the rules,
   // and its powers are the exact model's for its own angles.
   claim before report.table_csv(written, described, _) {
