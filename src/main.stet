@@ -28,8 +28,18 @@ Options is cli.Cli { farm as "FARM", wind as "WIND", out as "-o --out TABLE" }
 // The ways that a run can fail. Each one holds the message for the user.
 type Failure = bad_input(Text) | read_failed(Text) | out_is_input | write_failed(Text)
 
-fn read_farm(file: cli.File) -> Farm {
+fn read_text(file: cli.File) -> Text {
   source = io.read(file.path()) catch e { fail Failure.read_failed("{e}") }
+  if source.find_invalid_utf8() is some(at) {
+    line = 1 + source[..at].count(byte => byte == '\n')
+    fail Failure.bad_input("{file.text()}: it isn't UTF-8 text, on line {line}")
+  }
+
+  source.into_text() else panic("it's all valid")
+}
+
+fn read_farm(file: cli.File) -> Farm {
+  source = read_text(file)
   Farm.parse(source) catch e { fail Failure.bad_input("{file.text()}: {e}") }
 }
 
@@ -37,7 +47,7 @@ fn read_wind(file: cli.File, farm: Farm) -> Wind {
   claim if succeeds { result.is_for(farm) and result.readings > 0 }
 
   if record.read_usual(file.path(), farm) is some(wind) { return wind }
-  text = io.read_text(file.path()) catch e { fail Failure.read_failed("{e}") }
+  text = read_text(file)
   Wind.parse(text, farm) catch e { fail Failure.bad_input("{file.text()}: {e}") }
 }
 

@@ -194,11 +194,22 @@ fn refusal(exit_code: u8, message: Str) -> CommandResult {
 test "bad input is refused with its place, and the last table is kept" with scenarios {
   with_tool(pair(), () => {
     expect run_command("x wind.csv -o table.csv") == refusal(2, `"x": no such file or folder`)
+    expect run_command("farm.json x -o table.csv") == refusal(2, `"x": no such file or folder`)
     write_file("wind.csv", "direction_deg,speed_ms\n400,8\n")
     expect run_command(command)
       == refusal(1, "wind.csv: direction_deg: must be 0 to 360, on line 2")
     write_file("farm.json", json.encode(pair()).replace(`"T2"`, `"T1"`))
     expect run_command(command) == refusal(1, "farm.json: two turbines are named T1")
+    expect read_file("table.csv") == "last"
+  })
+}
+
+test "a letter that isn't UTF-8 is refused with its line" with scenarios {
+  with_tool(pair(), () => {
+    write_file("wind.csv", concat(["direction_deg,speed_ms,note\n1,8,øst\n1,8,s", [0xf8], "r\n"]))
+    expect run_command(command) == refusal(1, "wind.csv: it isn't UTF-8 text, on line 3")
+    write_file("farm.json", concat(["\{\n\"S", [0xf8], "r\": 1}"]))
+    expect run_command(command) == refusal(1, "farm.json: it isn't UTF-8 text, on line 2")
     expect read_file("table.csv") == "last"
   })
 }

@@ -23,3 +23,26 @@ expect_text err 'no such file or folder'
 
 expect_exit 0 "$PROGRAM" --help
 expect_text out usage
+
+expect_exit 2 "$PROGRAM" farm.json wind.csv
+expect_text err --out
+
+# No other name for an input can be the table either.
+cat > farm.json << 'END'
+{"rotor_diameter_m": 100, "direction_error_deg": 0, "max_step_deg": 5,
+ "wake": {"expansion": 0.03, "deflection_decay": 0.05, "yaw_loss_exponent": 2},
+ "curve": [{"speed_ms": 3, "power_kw": 0, "thrust": 0}, {"speed_ms": 5, "power_kw": 9, "thrust": 1}],
+ "turbines": [{"name": "A", "east_m": 0, "north_m": 0, "limit_deg": 25}]}
+END
+printf 'direction_deg,speed_ms\n270,5\n' > wind.csv
+expect_exit 0 "$PROGRAM" farm.json wind.csv -o table.csv
+for input in farm.json wind.csv; do
+  cp "$input" before
+  ln -sf "$input" soft
+  ln -f "$input" hard
+  for name in soft hard; do
+    expect_exit 2 "$PROGRAM" farm.json wind.csv -o "$name"
+    expect_text err '--out is one of the inputs'
+    cmp "$input" before
+  done
+done
