@@ -1,20 +1,16 @@
 import sim
+import system { FakeDisk }
 import ./plain
+
+with Fs, Disk, FileInfo, FileControl = FakeDisk.new()
 
 data Tally { readings: Int, counts: List<List<Int>> }
 
 fn tally(wind: Wind) -> Tally { Tally { readings: wind.readings, counts: wind.counts } }
 
-fn counted(record: [u8], size: Size) -> Tally? {
-  wind = count_record(plain.example_farm(), record.size, size, (at, edit into) => {
-    piece = record[at..].first_items(into.size)
-    into[..piece.size].copy_from(piece)
-    piece.size
-  }) catch _ {
-    return none
-  }
-
-  tally(wind)
+fn counted(record: [u8], buffer_size: Size) -> Tally? {
+  io.save("wind.csv", record, durable: false) catch _ { panic("the disk has room") }
+  tally(count_record(io.open("wind.csv"), plain.example_farm(), buffer_size)) catch _ { none }
 }
 
 fn parsed(record: [u8]) -> Tally? {

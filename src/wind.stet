@@ -122,8 +122,22 @@ pub inline fn Wind.add(edit self, direction_deg: Bearing, speed_ms: WindSpeed) {
   }
 }
 
-// Adds another part of the same farm's record.
-pub fn Wind.add_all(edit self, other: Wind) {
+// Puts the parts of one record together.
+pub fn Wind.joined(parts: [Wind], farm: Farm) -> Wind {
+  proved require every part in parts { part.is_for(farm) }
+  claim result.is_for(farm) and result.readings == parts.sum(part => part.readings)
+
+  var wind = Wind.empty(farm)
+  for i, part in parts {
+    invariant wind.is_for(farm) and wind.readings == parts[..i].sum(done => done.readings)
+
+    wind.add_all(part)
+  }
+
+  wind
+}
+
+fn Wind.add_all(edit self, other: Wind) {
   proved require identical(@speeds, other.speeds)
   claim identical(@added, old @added + other.added) and identical(@speeds, old @speeds)
 
