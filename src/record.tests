@@ -101,3 +101,74 @@ test "no odd cell is counted differently, wherever it is" {
 
   expect counted(concat(["time,direction_deg,speed_ms\n", [0xff], ",8,8\n"]), 99) is none
 }
+
+test "a number is read as the same float that the full parser gets" (size: u8) {
+  digits = List.filled_by(2 + size % 20, _ => sim.one_of([0, 9, 4, Sim.below(10)]))
+  point = 1 + Sim.below(digits.size)
+  var text = ""
+  for i, digit in digits {
+    text.add(if i == point { ".{digit}" } else { "{digit}" })
+  }
+
+  trace(text)
+  var at: Size = 0
+  expect read_number(text, edit at) == text.to_float() and at == text.size
+}
+
+// Returns every text of this size that's made of these bytes.
+fn all_texts(bytes: [u8], size: Int) -> List<List<u8>> {
+  if size == 0 { return [[]] }
+  all_texts(bytes, size - 1).flat_map(start => bytes.map(byte => concat([start, [byte]])))
+}
+
+test "no short run of awkward bytes is counted differently" {
+  set_time_limit(120s)
+  start =
+    each("direction_deg,speed_ms\n9,9\n", "direction_deg,speed_ms,x\n9,", "direction_deg,speed_ms")
+  var taken = 0
+  for size in 0..=4 {
+    for text in all_texts("8.,\n\r\" ".bytes, size) {
+      for ending in ["", "\n7,7"] {
+        record = concat([start, text, ending])
+        found = counted(record, 40) else continue
+        expect parsed(record) == found
+        taken += 1
+      }
+    }
+  }
+
+  expect taken > 10
+}
+
+test "a long record is taken, and each reading is counted wherever the pieces fall" (size: u8) {
+  var record = "note,direction_deg,speed_ms\n"
+  var expected = Tally { readings: 1 + Int(size), counts: List.filled(360, List.filled(22, 0)) }
+  for _ in 0..expected.readings {
+    (direction, speed) = (Sim.below(3601), Sim.below(280))
+    record.add(
+      "{"ø".repeat(Sim.below(6))},{direction / 10}.{direction % 10},{speed / 10}.{speed % 10}"
+    )
+    record.add(sim.one_of(["\n", "\r\n", "\n\n", "\r\n\r\n"]))
+    if 35 <= speed <= 250 {
+      expected.counts[(direction + 5) / 10 % 360][(speed + 5) / 10 - 4] += 1
+    }
+  }
+
+  trace(record)
+  written = if Sim.below(2) == 0 { record[..] } else { record.trim_end() }
+  expect counted(written, 28 + Sim.below(40)) == expected and parsed(written) == expected
+}
+
+test "a file that ends early, or has a line that doesn't fit, is left to the full parser" {
+  record = "direction_deg,speed_ms,x\n1,8,{"x".repeat(40)}\n2,8,\n"
+  expect counted(record, 60) is not none and counted(record, 40) is none
+  columns = Columns { count: 3, direction: 0, speed: 1 }
+  expect count_part(
+    io.open("wind.csv"),
+    25,
+    record.size + 1,
+    plain.example_farm(),
+    columns,
+    60,
+  ) fails Unusual {}
+}
