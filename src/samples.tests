@@ -11,6 +11,14 @@ fn any_curve() -> List<CurvePoint> {
     curve.push(point(tenths, 1000.0 * F64(Sim.below(9)), F64(Sim.below(11)) / 10.0))
   }
 
+  // A long plateau, on which the thrust may do anything.
+  if Sim.below(3) == 0 {
+    for _ in 0..3 {
+      tenths += sim.one_of([40, 1, 60])
+      curve.push(point(tenths, curve[curve.size - 1].power_kw, F64(Sim.below(11)) / 10.0))
+    }
+  }
+
   curve
 }
 

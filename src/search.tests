@@ -88,6 +88,16 @@ test "the example gets the stepwise version's angles" {
     and coarse != compared(farm, direction, coarse, fine_moves, [coarse])
 }
 
+// A turbine here has dozens of wakes, and what's downwind of it takes more than one word.
+test "70 turbines get the stepwise version's angles" {
+  set_time_limit(120s)
+  places = List.filled_by(70, i => (900.0 * F64(i % 14) + 11.0 * F64(i), 700.0 * F64(i / 14)))
+  farm = Farm { ..plain.farm_at(places), direction_error_deg: 0.3 }
+  coarse = compared(farm, 266, facing(farm), [-5, 5, 10, 15], [])
+  expect coarse[4].count(angle => angle != 0) > 35
+  expect coarse != compared(farm, 266, coarse, fine_moves, [coarse])
+}
+
 test "any farm gets the stepwise version's angles" (size: u8) {
   set_time_limit(120s)
   farm = samples.any_farm(1 + size % 6)
