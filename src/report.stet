@@ -2,6 +2,7 @@
 import csv
 import parallel
 import ./farm { Farm }
+import ./model { Entry, Power }
 import ./rules { Table }
 import ./wind { Wind }
 
@@ -12,9 +13,16 @@ pub data Yearly { unwaked_mwh: F64, facing_mwh: F64, gain_mwh: F64 }
 
 // `unwaked_kw` is what the farm would make at each speed with no wakes.
 pub fn Yearly.new(table: Table, unwaked_kw: [F64], wind: Wind) -> Yearly {
+  // Each entry counts once, for as much of the year as its readings are of the record.
+  claim identical(result, year_up_to(table.powers, unwaked_kw, wind, table.powers.size, 0))
+
   var year = Yearly { unwaked_mwh: 0.0, facing_mwh: 0.0, gain_mwh: 0.0 }
   for direction, powers in table.powers {
+    invariant identical(year, year_up_to(table.powers, unwaked_kw, wind, direction, 0))
+
     for speed, power in powers {
+      invariant identical(year, year_up_to(table.powers, unwaked_kw, wind, direction, speed))
+
       mwh_per_kw = wind.share(direction, speed) * hours_per_year / 1000.0
       year.unwaked_mwh += unwaked_kw[speed] * mwh_per_kw
       year.facing_mwh += power.facing_kw * mwh_per_kw
@@ -61,6 +69,16 @@ pub fn table_csv<E>(table: Table, farm: Farm, add: fn([u8]) fails E) {
 
 // These cells are all numbers, so none needs quotes.
 fn direction_csv(table: Table, direction: Size, lowest_speed: Int) -> List<u8> {
+  // Each speed has one line, with its own powers and then its own angles.
+  claim result == range_list(0, table.angles[direction].size).flat_map(speed => {
+    entry_line(
+      direction,
+      lowest_speed + speed,
+      table.powers[direction][speed],
+      table.angles[direction][speed],
+    )
+  })
+
   var lines = List<u8>()
   for speed, entry in table.angles[direction] {
     power = table.powers[direction][speed]
@@ -77,3 +95,39 @@ fn direction_csv(table: Table, direction: Size, lowest_speed: Int) -> List<u8> {
 
   lines
 }
+
+// The rest defines the words of the claims above.
+
+// What the entries before this direction and speed earn in a year.
+spec fn year_up_to(powers: [List<Power>], unwaked_kw: [F64], wind: Wind, d: Int, s: Int) -> Yearly {
+  require 0 <= d <= powers.size, s == 0 or (d < powers.size and 0 < s <= powers[d].size)
+  decreases (d, s)
+
+  if d == 0 and s == 0 {
+    return Yearly { unwaked_mwh: 0.0, facing_mwh: 0.0, gain_mwh: 0.0 }
+  }
+
+  if s == 0 {
+    return year_up_to(powers, unwaked_kw, wind, d - 1, powers[d - 1].size)
+  }
+
+  (year, power) = (year_up_to(powers, unwaked_kw, wind, d, s - 1), powers[d][s - 1])
+  count = wind.counts.get(d)?.get(s - 1) else 0
+  mwh_per_kw = F64(count) / F64(wind.readings) * 8760.0 / 1000.0
+  Yearly {
+    unwaked_mwh: year.unwaked_mwh + (unwaked_kw.get(s - 1) else 0.0) * mwh_per_kw,
+    facing_mwh: year.facing_mwh + power.facing_kw * mwh_per_kw,
+    gain_mwh: year.gain_mwh + power.gain_kw * mwh_per_kw,
+  }
+}
+
+spec fn entry_line(direction: Int, speed_ms: Int, power: Power, entry: Entry) -> [u8] {
+  signed_decimal(direction)
+    + cell(signed_decimal(speed_ms))
+    + cell(power.facing_kw.to_fixed(2).bytes)
+    + cell(power.gain_kw.to_fixed(2).bytes)
+    + entry.flat_map(angle => cell(signed_decimal(angle)))
+    + ['\n']
+}
+
+spec fn cell(text: [u8]) -> [u8] { [','] + text }
