@@ -86,7 +86,7 @@ pub fn Wind.empty(farm: Farm) -> Wind {
 pub fn Wind.parse(record: Str, farm: Farm) -> Wind {
   claim if succeeds { result.is_for(farm) and result.readings > 0 }
 
-  // Each row is added once, as it was decoded, until there are no more.
+  // Each row that's decoded is added once, as it is, and the reader is run to its end.
   claim before Wind.add(_, direction_deg, speed_ms) {
     last csv.Reader.decode<Reading> returned row
       and identical(row, Reading { direction_deg, speed_ms })
