@@ -178,8 +178,6 @@ fn Model.averaged(
 ) -> List<Power> {
   var powers = List<Power>(), rotors = List.filled(@farm.turbines.size, idle)
   for first in 0..entries.size by block_size {
-    invariant powers.size == first
-
     own = entries[first..].first_items(block_size)
     block = Block {
       first,

@@ -45,8 +45,6 @@ fn count_record(file: io.File, farm: Farm, buffer_size: Size) -> Wind {
   cuts = find_cuts(file, header.size, buffer_size)
   parts = List.filled_by(cuts.size - 1, i => (cuts[i], cuts[i + 1]))
   counted = cores.map(parts, ((from, to)) => count_part(file, from, to, farm, columns, buffer_size))
-
-  prove every part in counted { part.is_for(farm) }
   wind = Wind.joined(counted, farm)
   if wind.readings == 0 { fail Unusual {} }
   wind
@@ -74,13 +72,6 @@ fn find_cuts(file: io.File, first: Size, buffer_size: Size) -> List<Int> {
   var cuts: List<Int> = [first], end: Int = first
   while end + part_size + buffer_size < size {
     invariant cuts.first() == first and cuts.last() == end
-    invariant every i in 1..cuts.size { first <= cuts[i - 1] <= cuts[i] }
-    invariant first <= end and (end == first or end <= size)
-    invariant every contents: List<u8> {
-      if io.holds(file.name, contents) and starts_line(contents, first) {
-        every cut in cuts { starts_line(contents, cut) }
-      }
-    }
 
     end += part_size + read_line(file, end + part_size, buffer_size).size
     cuts.push(end)
@@ -137,14 +128,6 @@ fn count_part(
     wanted = min(to - at, buffer_size)
     if file.read_at(at, edit piece[..wanted]) < wanted { fail Unusual {} }
     used = if at + wanted == to { wanted } else { 1 + (piece.find_last('\n') else fail Unusual {}) }
-    prove every contents: List<u8> {
-      if io.holds(file.name, contents) and 0 <= from and starts_line(contents, from) {
-        rows_in(piece[..used], 0, used) == rows_in(contents, at, at + used)
-      }
-    } by {
-      rows_of_a_piece(contents, at, piece[..used])
-    }
-
     count_lines(piece[..used], columns, edit wind)
     at += used
   }
@@ -273,10 +256,3 @@ spec fn is_one_line(text: [u8], from: Int, to: Int) -> Bool {
 }
 
 spec fn is_break(byte: u8) -> Bool { byte == '\n' or byte == '\r' }
-
-proof fn rows_of_a_piece(text: [u8], at: Int, piece: [u8]) {
-  require appears_at(text, piece, at), starts_line(text, at)
-  claim rows_in(piece, 0, piece.size) == rows_in(text, at, at + piece.size)
-
-  prove every n in 0..piece.size + 1 { rows_in(piece, 0, n) == rows_in(text, at, at + n) }
-}

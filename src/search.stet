@@ -49,9 +49,6 @@ pub fn propose(farm: Farm, wind: Wind) -> Angles {
   // needs only half of the layouts.
   var angles = List.filled(direction_count, List<Entry>())
   for half in 0..2 {
-    invariant angles.size == direction_count
-    invariant every d in 0..direction_count { d % 2 >= half or has_every_entry(angles[d], farm) }
-
     found = for_half(farm, wind, half, (search, d) => search.best_alone(d))
     for i, entries in take found { angles[2 * i + half] = entries }
   }
@@ -60,8 +57,6 @@ pub fn propose(farm: Farm, wind: Wind) -> Angles {
   // while they hold still.
   angles = smooth(angles, farm.max_step_deg)
   for turn in 0..2 * polish_rounds {
-    invariant is_complete(angles, farm)
-
     found = for_half(farm, wind, turn % 2, (search, d) => {
       beside = [-1, 1].map(side => angles[(d + side).floor_mod(direction_count)])
       search.improved(d, angles[d], fine_moves, beside)

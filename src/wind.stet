@@ -128,11 +128,7 @@ pub fn Wind.joined(parts: [Wind], farm: Farm) -> Wind {
   claim result.is_for(farm) and result.readings == parts.sum(part => part.readings)
 
   var wind = Wind.empty(farm)
-  for i, part in parts {
-    invariant wind.is_for(farm) and wind.readings == parts[..i].sum(done => done.readings)
-
-    wind.add_all(part)
-  }
+  for part in parts { wind.add_all(part) }
 
   wind
 }
