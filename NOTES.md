@@ -12,9 +12,9 @@
 - **Does direction error turn the rotors too?** Yes. A rotor is pointed by the measured direction,
   so an error moves the wakes and also changes how squarely each rotor meets the wind.
 - **What tolerance?** 0.1% of a turbine's highest power, for each turbine.
-- **Is a steep cut-in meant literally?** In a long row, a thrust curve that rises within a few tenths
-  of a m/s makes the model itself chaotic near the cut-in, so a tiny change in the wind decides which
-  turbines run. The table has the plain version's powers there, and gives no warning.
+- **Is a steep cut-in meant literally?** In a long row, a thrust curve that rises within a few
+  tenths of a m/s makes the model itself chaotic near the cut-in, so a tiny change in the wind
+  decides which turbines run. The table has the plain version's powers there, and gives no warning.
 
 ## Rules that must always hold
 1. No turbine is told to turn past its own limit, and every angle is a whole degree.
@@ -28,8 +28,9 @@
 ## Other rules
 - Each reading of the record stands for the same length of time, and a year is 8,760 hours. A
   reading with a blank or out-of-range cell is refused, and not skipped.
-- A reading counts as the nearest whole degree and whole m/s. In a wind above the cut-out the whole
-  farm stops, even the turbines that are in a wake.
+- Both inputs have to be UTF-8, even in a column that's ignored.
+- A reading counts as the nearest whole degree and whole m/s, and a half goes up. In a wind above
+  the cut-out the whole farm stops, even the turbines that are in a wake.
 - The table's speeds run from the first whole m/s above the curve's first point, up to its last.
 - Direction error is normal, and is sampled at each whole degree out to three deviations, rounded
   up. So a deviation under about 0.3° acts as none. The figures without wakes and facing the wind

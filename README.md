@@ -54,34 +54,73 @@ are for four cores with AVX-512 and 30 years of ten-minute readings:
 
 | Turbines | Direction error | Step | Time | Memory |
 |-|-|-|-|-|
-| 80 | 3° | 5° | 0.4 s | 11 MB |
-| 80 | 15° | 1° | 2 s | 22 MB |
-| 200 | 3° | 5° | 1.3 s | 24 MB |
-| 200 | 5° | 3° | 2.4 s | 25 MB |
-| 500 | 3° | 5° | 8 s | 73 MB |
+| 80 | 3° | 5° | 0.3 s | 12 MB |
+| 80 | 15° | 1° | 2 s | 20 MB |
+| 200 | 3° | 5° | 1.4 s | 25 MB |
+| 200 | 5° | 3° | 2.6 s | 26 MB |
+| 500 | 3° | 5° | 10 s | 73 MB |
 
 A record that comes through a pipe, or whose rows have quotes or numbers such as `1e1`, is read
 whole. That takes its size in memory, and about 0.15 s more for 30 years.
 
+Near a steep stretch of a curve, a long row multiplies the lanes' rounding. So each reported power
+carries a bound on its error, and a wind whose bound is too large is worked out again in F64. On
+usual farms that's rare, but a tight one that goes from rest to full thrust in 0.1 m/s takes about a
+third longer.
+
 ## What's proved
-These hold for the table that's handed to the CSV writer, whatever the search proposes:
+The proofs are about runs that don't panic. They start from the farm and the readings as parsed.
+
+**The table** that's handed to the CSV writer, whatever the search proposes:
+- It has an entry for each of the 360 directions and each of the farm's speeds, with an angle for
+  each turbine.
 - Every angle is a whole degree within its turbine's limit.
 - No turbine's angle differs by more than the step between neighboring speeds or directions,
   including across north.
-- Each entry either faces the wind or has a gain of at least 0, and that gain was worked out for its
-  final angles. That the gain is the right number is only tested.
+- Each entry either faces the wind or has a gain of at least 0.
+- Its powers are the exact model's, for the farm that was read and the entry's final angles. They
+  don't come from the search's model, and never ask for the plateau's bound. That the exact model
+  gives the right numbers is only tested.
 - Applying these rules only turns rotors back toward the wind, and leaves a proposal that already
-  keeps them as it is. That it always finishes is only tested.
+  keeps them as it is.
+- Smoothing ends, and there are no more rounds of falling back than degrees were proposed. Laying
+  out a direction's wakes ends, and so does working out its powers. That the search ends, and the
+  rest of building a model, is only tested.
+- A direction's text has one line for each speed, with that entry's powers and then its angles. The
+  header, and writing the directions in order, are only tested.
+
+**The year:**
+- Each reading that's counted takes up the same part of the year. It counts once toward its nearest
+  entry, or toward none in a calm or a storm.
+- The full parser counts each row that it decodes once.
+- If the file doesn't change, the quick reader's parts cover all of it after the header and begin
+  at the starts of lines. Each part gives one reading for each line that isn't blank, and joining
+  parts loses none. Handing each part to a core, and the numbers that it reads, are only tested.
+- The summary is made from the table that was written and the record that was read. It adds up each
+  entry once, weighted by its count. Its wording, its percentage and its sum "With the table" are
+  only tested.
+
+**Your files.** The program changes no file but by one save to `--out`. That comes after both inputs
+were accepted, and after the system said that neither is the same file as `--out`.
 
 ## What's only tested
-- Powers match the plain version in src/plain.tests: within 0.1% of peak power for each turbine on
-  generated farms, and within 0.1 kW on the example. With no steering, the plain version gives the
-  published yearly energy of IEA Wind Task 37's 16-turbine case. Its steering has no outside check.
-- The shortcuts change no answer. One direction's powers and angles match those of the version in
-  src/stepwise.tests, which takes none, to the last bit. The quick reader of wind records counts what
-  the full parser does.
-- The search matches an exhaustive one on two turbines, and gets 99% of its gain on three.
-- Reading the inputs, writing the CSV and adding up the year.
-- A failed or killed run leaves the old table or the new one, and never overwrites an input.
+- Reported powers match the plain version in src/plain.tests: within 0.1% of peak power for each
+  turbine, on generated farms of up to 80 turbines and rows of up to 61, and within 0.1 kW on the
+  example. The bound on each power's error is checked on those generated ones too. The F64 code is
+  a twin of the plain version, so for the winds that need it, the match is no second opinion.
+- With no steering, the plain version gives the published yearly energy of IEA Wind Task 37's
+  16-turbine case. Its steering has no outside check.
+- The search's shortcuts change no answer: the plateau, the packed moves and the settled wakes. One
+  direction's angles match those of the version in src/stepwise.tests, which takes none, on up to
+  70 turbines. A fault in one of them could cost gain, but couldn't break a rule.
+- How good the angles are. The search matches an exhaustive one on two turbines, and gets 99% of its
+  gain on three. On 80, test/quality.stet compares twelve entries with a slow climb, and each gets
+  at least 99.5% of its gain. With a step of 4°, the whole table keeps 86% of a free step's gain.
+- The quick reader counts what the full parser does. The printed year is what the saved file earns
+  when each reading is looked up in turn, on generated records and on one of 30 years.
+- Parsing the inputs, and which speeds a farm's table has.
+- A failed or killed run leaves the old table or the new one.
 
-The inputs' ranges are checked as they're read, and most indexes and sums are checked at run time.
+## What's checked at run time
+- The inputs' ranges, as they're read, and most indexes and sums.
+- The bound on each reported power's error, which is worked out to first order and isn't proved.
