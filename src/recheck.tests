@@ -95,3 +95,18 @@ test "an ordinary row is left as the lanes found it" {
     differences(row_of(40, 800.0), each(265..276), each(0, 8, 16), (k, t) => (k + t) % 21 - 10)
   expect worst.rechecked == worst.lanes_alone and worst.rechecked < 1e-5
 }
+
+// The lanes' rounding moves this wake clear of the turbine, where its bell is flat.
+test "a narrow wake that's steered onto a far turbine is felt there" {
+  var farm = plain.farm_at([(0.0, 0.0), (2_052_206.916769, -98_299_697.062229)])
+  farm.rotor_diameter_m = 0.1
+  (farm.wake.expansion, farm.wake.deflection_decay) = (0.0, 0.0)
+  farm.curve = [
+    plain.point(30, 0.0, 0.0),
+    plain.point(40, 100.0, 0.8),
+    plain.point(130, 8000.0, 0.8),
+    plain.point(140, 8000.0, 0.8),
+  ]
+
+  expect differences(farm, 0, 8, (_, _) => 3).rechecked <= 1e-3
+}
