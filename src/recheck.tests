@@ -110,3 +110,50 @@ test "a narrow wake that's steered onto a far turbine is felt there" {
 
   expect differences(farm, 0, 8, (_, _) => 3).rechecked <= 1e-3
 }
+
+// Returns a number from 0 to 1, which is often one of those ends.
+fn any_part() -> F64 { sim.one_of([0.0, 1.0, F64(Sim.below(1_000_000)) / 1e6]) }
+
+// Returns a number of any size from 10^low to 10^high.
+fn any_size(low: F64, high: F64) -> F64 { F64(10.0).pow(low + (high - low) * any_part()) }
+
+// Returns a number that's within `doubt` of x.
+fn any_near(x: F32, doubt: F64) -> F64 { F64(x) + doubt * (2.0 * any_part() - 1.0) }
+
+// The farms above only show the errors that the lanes happen to make. Here the truth is anywhere
+// that the source's doubt allows, and the target is within a few widths of the wake.
+test "a wake is within its doubt, however far off its source may be" (_draw: u8) {
+  for _ in 0..200 {
+    (thrust, skew) = (F32(any_part()), F32(any_near(0.0, 0.1925)))
+    (choke, level, reach) = (1.0 / any_size(0.0, 3.0), -1.17 * any_part(), any_size(-2.0, 10.0))
+    offset = F64(skew) * reach + any_near(0.0, 9.0)
+    (thrust_off, skew_off) = (any_size(-9.0, 0.0), any_size(-9.0, 0.0))
+    true_thrust = any_near(thrust, thrust_off).clamp(0.0, 1.0)
+    miss = offset - any_near(skew, skew_off) * reach
+    expected = (1.0 - (1.0 - true_thrust * choke).sqrt()).powi(2) * (level - miss * miss).exp2()
+
+    link = Link {
+      source: 0,
+      choke: F32(choke),
+      level: F32(level),
+      offset: F32(offset),
+      reach: F32(reach),
+    }
+
+    // As in `rotor_doubt`, a source's doubt has room for a few roundings.
+    source = Source { thrust: [thrust; lane_count], skew: [skew; lane_count] }
+    doubt = Source {
+      thrust: [F32(thrust_off) + 4.0 * rounding * thrust; lane_count],
+      skew: [F32(skew_off) + 4.0 * rounding * skew.abs(); lane_count],
+    }
+
+    var squares = zeros, spread = zeros
+    add_wake(edit squares, link, source)
+    add_doubt(edit spread, link, source, doubt)
+
+    // Both numbers have the error of `exp2`, and `follow_lanes` allows for the cutoff's square.
+    allowed = F64(squares[0] + spread[0]) * F64(exp2_error + 5.0 * rounding) + 1e-14
+    trace((link, thrust, skew, thrust_off, skew_off))
+    expect (F64(squares[0]) - expected).abs() <= F64(spread[0]) + allowed
+  }
+}
