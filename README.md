@@ -123,4 +123,4 @@ were accepted, and after the system said that neither is the same file as `--out
 
 ## What's checked at run time
 - The inputs' ranges, as they're read, and most indexes and sums.
-- The bound on each reported power's error, which is worked out to first order and isn't proved.
+- The bound on each reported power's error. That it really is a bound is only tested.

@@ -1,7 +1,7 @@
 // Where a curve is steep, as at the cut-in, each turbine of a row can multiply a small error in the
 // ones before it, until the lanes' rounding decides which turbines run. So for the powers that are
-// reported, each number has a doubt, which is how far off it may be, to first order. A wind that
-// ends up with too much is worked out again in F64.
+// reported, each number has a doubt, which is how far off it may be. A wind that ends up with too
+// much is worked out again in F64.
 import ./farm { Farm }
 import ./flow { Inflow }
 import ./lanes {
@@ -11,7 +11,8 @@ import ./lanes {
 import ./layout { Link }
 import ./precise
 
-// This part of a turbine's peak power is half the tolerance, to leave room for the second order.
+// This part of a turbine's peak power is half the tolerance, to leave room for the doubts' own
+// rounding.
 pub const max_doubt = 5e-4
 
 // The most that one rounding changes an F32 by, and that `exp2` is off by, as parts of the result.
@@ -80,11 +81,7 @@ simd fn Recheck.follow_lanes(
     sum_error = exp2_error + F32(links.size + 4) * rounding
     for k in 0..lane_count {
       doubt = squares[k].mul_add(sum_error, spread[k])
-
-      // The deficit is the squares' root, which is never off by more than the doubt's own root.
-      room = squares[k] - doubt
-      deficit_doubt = doubt / (if room > 0.0 { room } else { 0.0 }).mul_add(4.0, doubt).sqrt()
-      tenths[k] = stance.unwaked[k] * (deficit_doubt + 5.0 * rounding)
+      tenths[k] = stance.unwaked[k] * (root_doubt(squares[k], doubt) + 5.0 * rounding)
     }
 
     doubt = @rotor_doubt(machine, stance, felt, tenths)
@@ -97,19 +94,28 @@ simd fn Recheck.follow_lanes(
   greatest
 }
 
+// Returns the doubt about the root of x, which is never more than the root of x's own doubt.
+inline fn root_doubt(x: F32, doubt: F32) -> F32 {
+  room = x - doubt
+  doubt / (if room > 0.0 { room } else { 0.0 }).mul_add(4.0, doubt).sqrt()
+}
+
 // Adds the doubt about what `add_wake` adds, given the doubt about its source.
 inline fn add_doubt(edit spread: Row, link: Link, source: Source, doubt: Source) {
   for k in 0..lane_count {
-    root = (-source.thrust[k]).mul_add(link.choke, 1.0).sqrt()
-    miss = (-source.skew[k]).mul_add(link.reach, link.offset)
-    (depth, bell) = (1.0 - root, exp2((-miss).mul_add(miss, link.level)))
-    depth_doubt = doubt.thrust[k].mul_add(link.choke, 2.0 * rounding) / root.mul_add(2.0, rounding)
+    under_root = (-source.thrust[k]).mul_add(link.choke, 1.0)
+    depth = 1.0 - under_root.sqrt()
+    depth_doubt = root_doubt(under_root, doubt.thrust[k].mul_add(link.choke, 2.0 * rounding))
+    miss = (-source.skew[k]).mul_add(link.reach, link.offset).abs()
     miss_doubt = doubt.skew[k].mul_add(link.reach, 2.0 * rounding * link.offset.abs())
 
-    // The bell is 2^-miss², whose slope is 2 ln 2 times the miss times itself.
+    // The bell is 2^-miss², whose slope is 2 ln 2 times the miss times itself. It's taken where the
+    // wake may be nearest, since it can be flat where the lanes put it.
+    least_miss = if miss > miss_doubt { miss - miss_doubt } else { 0.0 }
+    highest_bell = exp2((-least_miss).mul_add(least_miss, link.level))
     by_depth = depth.mul_add(2.0, depth_doubt) * depth_doubt
-    by_miss = depth * depth * 1.39 * (miss.abs() + miss_doubt) * miss_doubt
-    spread[k] = (by_depth + by_miss).mul_add(bell, spread[k])
+    by_miss = depth * depth * 1.39 * (miss + miss_doubt) * miss_doubt
+    spread[k] = (by_depth + by_miss).mul_add(highest_bell, spread[k])
   }
 }
 
