@@ -46,3 +46,7 @@ for input in farm.json wind.csv; do
     cmp "$input" before
   done
 done
+
+# A table that goes to standard output is all that goes there.
+"$PROGRAM" farm.json wind.csv -o /dev/stdout 2> err | cat > piped.csv
+cmp piped.csv table.csv
