@@ -47,6 +47,27 @@ for input in farm.json wind.csv; do
   done
 done
 
-# A table that goes to standard output is all that goes there.
-"$PROGRAM" farm.json wind.csv -o /dev/stdout 2> err | cat > piped.csv
-cmp piped.csv table.csv
+# Whatever --out leads to, it gets the table and nothing else, and the summary isn't lost. Each
+# command leaves the table in the file got, and the summary in out or err.
+expect_exit 0 "$PROGRAM" farm.json wind.csv -o table.csv
+mv out summary
+expect_apart() {
+  rm -f got
+  expect_exit 0 sh -c "steer() { \"\$PROGRAM\" farm.json wind.csv -o \"\$1\"; }; $1"
+  cmp got table.csv || { echo "$1: that isn't just the table"; exit 1; }
+  cat out err | cmp - summary || { echo "$1: that isn't just the summary"; exit 1; }
+}
+
+ln -s /dev/stdout link
+for name in /dev/stdout /dev/fd/1 link; do
+  expect_apart "steer $name | cat > got"
+  expect_apart "steer $name > got"
+done
+expect_apart 'steer /dev/fd/3 3>&1 | cat > got'
+expect_apart 'steer got > got'
+
+# If the table goes anywhere else, the summary is on standard output.
+for command in 'steer got' 'steer got | cat' 'steer /dev/fd/3 3> got' 'steer /dev/stderr 2> got'; do
+  expect_apart "$command"
+  cmp out summary
+done
