@@ -56,6 +56,18 @@ fn refuse_to_overwrite(input: cli.File, out: cli.File) {
   if is_input { fail Failure.out_is_input }
 }
 
+// The summary goes to standard error if the table has taken standard output.
+fn print_summary(summary: Str, is_stdout_taken: Bool) {
+  claim before io.write_stdout(printed) { printed == summary.bytes }
+  claim before Stderr.write(printed) { printed == summary.bytes }
+
+  if not is_stdout_taken {
+    io.write_stdout(summary)
+  } else if Stderr.write(summary) is :failed(reason) {
+    fail io.Error { path: "standard error", reason }
+  }
+}
+
 fn directions_in(sector: Int) -> List<Int> {
   List.filled_by(sector_size, i => sector * sector_size + i)
 }
@@ -113,14 +125,16 @@ fn run(options: Options) {
   }
 
   // The year that's printed is that same table's, in the wind that was read.
-  claim before io.write_stdout(printed) {
+  claim before print_summary(printed, _) {
     last read_farm returned given
       and last read_wind(file, counted_for) returned recorded
       and file == options.wind
       and identical(counted_for, given)
       and last report.table_csv(written, _, _) returned _
-      and printed == Yearly(written, Model.exact(given, []).unwaked_kw(), recorded).summary().bytes
+      and printed == Yearly(written, Model.exact(given, []).unwaked_kw(), recorded).summary()
   }
+
+  claim never uses Stdout except [print_summary, io.save_or_print]
 
   farm = read_farm(options.farm)
   wind = read_wind(options.wind, farm)
@@ -129,8 +143,11 @@ fn run(options: Options) {
 
   table = steering_table(farm, wind)
   {
+    // This is asked first, since saving replaces the file.
+    is_stdout_taken = io.is_same_file("/dev/stdout", options.out.path())
     io.save_or_print(options.out.path(), add => report.table_csv(table, farm, add))
-    io.write_stdout(Yearly(table, Model.exact(farm, []).unwaked_kw(), wind).summary())
+    year = Yearly(table, Model.exact(farm, []).unwaked_kw(), wind)
+    print_summary(year.summary(), is_stdout_taken)
   } catch e {
     fail Failure.write_failed("{e}")
   }
