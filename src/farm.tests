@@ -43,3 +43,7 @@ test "turbines can't share a name or collide" {
     == "A1 and A2 are less than a rotor diameter apart"
   expect complaint(`"east_m": 1000,`, `"east_m": 167,`) == "accepted"
 }
+
+test "a turbine can't be named as one of the table's own columns" {
+  expect complaint(`"B2"`, `"gain_kw"`) == `"turbines[5].name": is already a column of the table`
+}
