@@ -39,7 +39,7 @@
   compete, the one that blows more often counts for more.
 - The search only turns a rotor if each degree earns two millionths of a turbine's peak power, or
   lets a neighboring speed earn more. So an entry may have small angles and a gain of 0.00.
-- Turbines need different names, and have to stand at least a rotor diameter apart. An unknown field
-  in the farm is refused.
+- Turbines need names that differ from each other and from the table's first four columns, and have
+  to stand at least a rotor diameter apart. An unknown field in the farm is refused.
 - A rotor is 0.1 to 1,000 m across and makes at most 1 GW, a curve ends by 100 m/s, and positions
   are within 100,000 km of the origin.

@@ -18,7 +18,13 @@ pub type Step = Int where it >= 1
 pub type Tenths = Decimal(1)
 type CurveSpeed = Tenths where 0 <= it <= max_wind_speed
 
-type Name = Text where not it.is_blank(), "can't be blank"
+// The table has these columns, and then one that's named for each turbine.
+pub const entry_columns: List<Text> = ["direction_deg", "speed_ms", "facing_kw", "gain_kw"]
+
+type Name = Text
+  where not it.is_blank(), "can't be blank",
+    not entry_columns.has(it), "is already a column of the table"
+
 type Coordinate = F64 where -1e8 <= it <= 1e8, "must be within 100,000 km of the origin"
 type Diameter = F64 where 0.1 <= it <= 1000.0, "must be 0.1 to 1000"
 type Kilowatts = F64 where 0.0 <= it <= 1e6, "must be 0 to 1000000"

@@ -1,7 +1,7 @@
 // What the operator gets: the table as CSV, and what it earns in a year.
 import csv
 import parallel
-import ./farm { Farm }
+import ./farm { Farm, entry_columns }
 import ./model { Entry, Power }
 import ./rules { Table }
 import ./wind { Wind }
@@ -52,7 +52,7 @@ fn line(label: Str, mwh: F64) -> Text {
 // Passes the CSV to `add` a piece at a time.
 pub fn table_csv<E>(table: Table, farm: Farm, add: fn([u8]) fails E) {
   var writer = csv.Writer.for_programs(',', line_ending: :lf)
-  for name in ["direction_deg", "speed_ms", "facing_kw", "gain_kw"] { writer.write_cell(name) }
+  for name in entry_columns { writer.write_cell(name) }
   for turbine in farm.turbines { writer.write_cell(turbine.name) }
   add(writer.take_text())
 
