@@ -84,7 +84,10 @@ The proofs are about runs that don't panic. They start from the farm and the rea
   don't come from the search's model, and never ask for the plateau's bound. That the exact model
   gives the right numbers is only tested.
 - Applying these rules only turns rotors back toward the wind, and leaves a proposal that already
-  keeps them as it is.
+  keeps them as it is. Most proposals have a few entries that lose. Then the table still has any
+  part of the proposal that's within the limits, changes by at most half a step between neighbors,
+  and is clear of entries that could lose. With a step of 1° that says almost nothing, and keeping
+  more than that is only tested.
 - Smoothing ends, and there are no more rounds of falling back than degrees were proposed. Laying
   out a direction's wakes ends, and so does working out its powers. That the search ends, and the
   rest of building a model, is only tested.

@@ -39,6 +39,14 @@ pub fn settle<J: Owned>(
 
   claim if is_sound { result.angles == proposed }
 
+  // Most proposals aren't sound, since a few entries lose. Any gentle part that's clear of those is
+  // still kept.
+  claim every part: Angles {
+    if is_spared(part, proposed, limits, step, prepare, judge) {
+      turns_no_further(part, result.angles)
+    }
+  }
+
   // No rotor is turned further than was proposed, or to the other side.
   claim turns_no_further(result.angles, proposed)
 
@@ -64,10 +72,24 @@ pub fn settle<J: Owned>(
       identical(powers[d], judge(prepare(d / sector_size), d, angles[d]))
     }
 
+    invariant every part: Angles {
+      if is_spared(part, proposed, limits, step, prepare, judge) { turns_no_further(part, angles) }
+    }
+
     prove if is_sound { never_loses(angles, powers) }
     kept = without_losers(angles, powers)
     if kept == angles { return Table { angles, powers } }
     spec unsmoothed = kept
+    prove every part: Angles {
+      if is_spared(part, proposed, limits, step, prepare, judge) { never_loses(part, powers) }
+    }
+
+    prove every part: Angles {
+      if is_spared(part, proposed, limits, step, prepare, judge) {
+        is_gentle_part(part, unsmoothed, step)
+      }
+    }
+
     proof turning_back_lessens(unsmoothed, angles)
     next = smooth(kept, step)
     proof turning_back_twice(next, unsmoothed, angles, limits)
@@ -127,6 +149,11 @@ fn judged<J: Owned>(
 fn limited(take angles: Angles, limits: [Limit]) -> Angles {
   claim turns_no_further(result, old angles) and within_limits(result, limits)
   claim if within_limits(old angles, limits) { result == old angles }
+  claim every part: Angles {
+    if turns_no_further(part, old angles) and within_limits(part, limits) {
+      turns_no_further(part, result)
+    }
+  }
 
   angles.map(entries => entries.map(entry => {
     List.filled_by(entry.size, t => Angle(Int(entry[t]).clamp(-limits[t], limits[t])))
@@ -137,6 +164,13 @@ fn without_losers(angles: Angles, powers: [List<Power>]) -> Angles {
   claim turns_no_further(result, angles)
   claim if powers.size == angles.size { never_loses(result, powers) }
   claim if never_loses(angles, powers) { result == angles }
+
+  // One entry's loss doesn't cost any other its angles.
+  claim every part: Angles {
+    if turns_no_further(part, angles) and never_loses(part, powers) {
+      turns_no_further(part, result)
+    }
+  }
 
   List.filled_by(angles.size, d => List.filled_by(angles[d].size, s => {
     if powers[d][s].gain_kw >= 0.0 { angles[d][s] } else { List.filled(angles[d][s].size, 0) }
@@ -150,8 +184,18 @@ pub fn smooth(take start: Angles, step: Step) -> Angles {
   claim turns_no_further(result, old start) and within_step(result, step)
   claim if within_step(old start, step) { result == old start }
 
+  // One jump doesn't cost the whole table: whatever part of it is gentle enough is still there.
+  claim every part: Angles {
+    if is_gentle_part(part, old start, step) { turns_no_further(part, result) }
+  }
+
+  spec given = old start
   var angles = start
   loop {
+    invariant every part: Angles {
+      if is_gentle_part(part, given, step) { turns_no_further(part, angles) }
+    }
+
     decreases total_turn(angles)
 
     next = eased_table(angles, step)
@@ -166,6 +210,9 @@ fn eased_table(angles: Angles, step: Step) -> Angles {
   claim turns_no_further(result, angles)
   claim if result == angles { within_step(angles, step) }
   claim if within_step(angles, step) { result == angles }
+  claim every part: Angles {
+    if is_gentle_part(part, angles, step) { turns_no_further(part, result) }
+  }
 
   parallel.filled_by(angles.size, d => {
     List.filled_by(angles[d].size, s => eased_entry(angles, d, s, step))
@@ -173,6 +220,12 @@ fn eased_table(angles: Angles, step: Step) -> Angles {
 }
 
 fn eased_entry(angles: Angles, d: Size, s: Size, step: Step) -> Entry {
+  claim every part: Angles {
+    if is_gentle_part(part, angles, step) {
+      every t, angle in result { min(angle, 0) <= part[d][s][t] <= max(angle, 0) }
+    }
+  }
+
   before = angles[if d == 0 { angles.size - 1 } else { d - 1 }][s]
   after = angles[if d + 1 == angles.size { 0 } else { d + 1 }][s]
 
@@ -255,6 +308,11 @@ pub spec fn within_step(angles: Angles, step: Int) -> Bool {
   }
 }
 
+// `part` fits under `whole`, and its own neighbors are at most half a step apart.
+spec fn is_gentle_part(part: Angles, whole: Angles, step: Int) -> Bool {
+  turns_no_further(part, whole) and within_step(part, step / 2)
+}
+
 pub spec fn never_loses(angles: Angles, powers: [List<Power>]) -> Bool {
   powers.size == angles.size and every d in 0..angles.size {
     every s in 0..angles[d].size {
@@ -266,6 +324,31 @@ pub spec fn never_loses(angles: Angles, powers: [List<Power>]) -> Bool {
 
 spec fn all_gain(entries: [Entry], powers: [Power]) -> Bool {
   powers.size == entries.size and every s in 0..powers.size { powers[s].gain_kw >= 0.0 }
+}
+
+// `part` keeps the limits, and has only zeros for an entry that could lose power with any angles
+// from its own up to those proposed.
+spec fn is_spared<J: Owned>(
+  part: Angles,
+  proposed: Angles,
+  limits: [Limit],
+  step: Int,
+  prepare: pure fn(Int) -> J,
+  judge: pure fn(J, Int, [Entry]) -> List<Power>,
+) -> Bool {
+  is_gentle_part(part, proposed, step) and within_limits(part, limits) and every tried: Angles {
+    if turns_no_further(part, tried) and turns_no_further(tried, proposed) {
+      every d in 0..part.size {
+        gains_where_turned(part[d], judge(prepare(d / sector_size), d, tried[d]))
+      }
+    }
+  }
+}
+
+spec fn gains_where_turned(entries: [Entry], powers: [Power]) -> Bool {
+  powers.size == entries.size and every s in 0..powers.size {
+    powers[s].gain_kw >= 0.0 or every angle in entries[s] { angle == 0 }
+  }
 }
 
 // All the degrees that a table's rotors are turned by. Each pass that changes a table lessens this,
