@@ -106,7 +106,8 @@ The proofs are about runs that don't panic. They start from the farm and the rea
   only tested.
 
 **Your files.** The program changes no file but by one save to `--out`. That comes after both inputs
-were accepted, and after the system said that neither is the same file as `--out`.
+were accepted, and after the system said that neither is the same file as `--out`. A run that doesn't
+fail has made that save. The exit codes, and which stream gets the summary, are only tested.
 
 ## What's only tested
 - Reported powers match the plain version in src/plain.tests: within 0.1% of peak power for each

@@ -98,6 +98,9 @@ spec fn keeps_rules(table: Table, farm: Farm) -> Bool {
 }
 
 fn run(options: Options) {
+  // A run that ends well has saved the table and printed the year.
+  claim if succeeds { io.save_or_print returned _ and print_summary returned _ }
+
   // Nothing is saved unless both inputs were good, and --out was found to be neither of them.
   claim io.save_or_print.calls.size <= 1
   claim before io.save_or_print(path, _) {
