@@ -93,7 +93,6 @@ pub fn settle<J: Owned>(
     proof turning_back_lessens(unsmoothed, angles)
     next = smooth(kept, step)
     proof turning_back_twice(next, unsmoothed, angles, limits)
-    proof turning_back_twice(next, angles, proposed, limits)
     proof turning_back_lessens(next, unsmoothed)
     powers = judged(next, angles, powers, prepare, judge)
     angles = next
@@ -189,13 +188,8 @@ pub fn smooth(take start: Angles, step: Step) -> Angles {
     if is_gentle_part(part, old start, step) { turns_no_further(part, result) }
   }
 
-  spec given = old start
   var angles = start
   loop {
-    invariant every part: Angles {
-      if is_gentle_part(part, given, step) { turns_no_further(part, angles) }
-    }
-
     decreases total_turn(angles)
 
     next = eased_table(angles, step)
