@@ -1,6 +1,12 @@
 # Notes
 
 ## Open questions about the spec
+- **May a rotor be turned to feel less of a storm?** A turned rotor reads its curve at a lower
+  speed. So where the power falls as the wind rises, as with storm control or zeros after the
+  cut-out, turning pays with no wake to steer. With a small step the search finds some of that:
+  given zeros from 25.1 to 30 m/s and a step of 1°, the example turns rotors by 15° at 26 m/s to
+  keep them running. The alternative is to refuse such curves, or to face the wind wherever the
+  power falls.
 - **Which wake model?** The spec names none. This uses the Gaussian wake of IEA Wind Task 37 with
   Jiménez's deflection, on a farm with one model of turbine.
 - **What is an entry, and what are its neighbors?** An entry is all the turbines' angles for one
@@ -8,13 +14,26 @@
   is next to 0°.
 - **Whose power must an entry not lose?** The whole farm's. A single turbine is meant to lose some.
 - **What if falling back would break the step?** Both rules are kept: the neighbors turn less, and
-  are then judged again.
+  are then judged again. They aren't searched again. That usually takes back under 1% of the gain,
+  but up to 11% with a step of 1° and a curve that starts within 0.1 m/s.
+- **Is an entry judged at its whole degree and m/s, or over all the winds that use it?** Just at the
+  whole ones, for both its loss and the year. At the readings' own speeds and directions, the
+  example's table earns about 2% less gain than is printed, and one reading in a hundred loses
+  power.
 - **Does direction error turn the rotors too?** Yes. A rotor is pointed by the measured direction,
   so an error moves the wakes and also changes how squarely each rotor meets the wind.
-- **What tolerance?** 0.1% of a turbine's highest power, for each turbine.
+- **What tolerance?** 0.1% of a turbine's highest power, for each turbine. A loss is judged by those
+  powers, so one that's smaller than their error can be missed. Ruling that out would take F64 for
+  each turned entry that gains about nothing. Powers are saved to 0.01 kW, which is coarser than
+  the tolerance for a farm of under 10 kW.
 - **Is a steep cut-in meant literally?** In a long row, a thrust curve that rises within a few
   tenths of a m/s makes the model itself chaotic near the cut-in, so a tiny change in the wind
   decides which turbines run. The table has the plain version's powers there, and gives no warning.
+  For a tight row that starts within 0.1 m/s, with no direction error, the table earns under half of
+  the printed gain at the readings' own speeds and directions.
+- **Does a turn that earns nothing matter?** Only power counts here, and not wear. At full power an
+  entry may be turned by 20° with a gain of 0.00, to stay within a step of a neighbor. Some of those
+  turns are wider than the neighbor needs. The alternative is a last pass that takes them back.
 
 ## Rules that must always hold
 1. No turbine is told to turn past its own limit, and every angle is a whole degree.
@@ -37,8 +56,8 @@
   suffer from it too.
 - Directions and speeds that the record lacks still get angles. Where the step makes two speeds
   compete, the one that blows more often counts for more.
-- The search only turns a rotor if each degree earns two millionths of a turbine's peak power, or
-  lets a neighboring speed earn more. So an entry may have small angles and a gain of 0.00.
+- The search charges two millionths of a turbine's peak power for each degree, so that rounding
+  alone doesn't turn a rotor. That charge isn't in any figure that's reported.
 - Turbines need names that differ from each other and from the table's first four columns, and have
   to stand at least a rotor diameter apart. An unknown field in the farm is refused.
 - A rotor is 0.1 to 1,000 m across and makes at most 1 GW, a curve ends by 100 m/s, and positions

@@ -79,7 +79,7 @@ The proofs are about runs that don't panic. They start from the farm and the rea
 - Every angle is a whole degree within its turbine's limit.
 - No turbine's angle differs by more than the step between neighboring speeds or directions,
   including across north.
-- Each entry either faces the wind or has a gain of at least 0.
+- Each entry either faces the wind or has a reported gain of at least 0.
 - Its powers are the exact model's, for the farm that was read and the entry's final angles. They
   don't come from the search's model, and never ask for the plateau's bound. That the exact model
   gives the right numbers is only tested.
@@ -112,8 +112,9 @@ fail has made that save. The exit codes, and which stream gets the summary, are 
 ## What's only tested
 - Reported powers match the plain version in src/plain.tests: within 0.1% of peak power for each
   turbine, on generated farms of up to 80 turbines and rows of up to 61, and within 0.1 kW on the
-  example. The bound on each power's error is checked on those generated ones too. The F64 code is
-  a twin of the plain version, so for the winds that need it, the match is no second opinion.
+  example. The bound on each power's error is checked on those generated ones too, and on single
+  wakes of any depth and distance. The F64 code is a twin of the plain version, so for the winds
+  that need it, the match is no second opinion.
 - With no steering, the plain version gives the published yearly energy of IEA Wind Task 37's
   16-turbine case. Its steering has no outside check.
 - The search's shortcuts change no answer: the plateau, the packed moves and the settled wakes. One
