@@ -4,7 +4,7 @@ import json
 import sim
 import server/scenarios { CommandResult, check_all_or_nothing, read_file, run_command, write_file }
 import ./farm { CurvePoint }
-import ./plain
+import ./plain { point }
 import ./samples
 
 const readings = "direction_deg,speed_ms\n265.2,8.3\n265,8\n86,10.6\n90,30\n"
@@ -148,6 +148,99 @@ test "a touchy row's table keeps the rules" with scenarios {
   })
 }
 
+fn Line.is_facing(self) -> Bool { @gain_kw == 0.0 and @angles.all(angle => angle == 0) }
+
+test "zeros after the cut-out turn no rotor in a storm, or on the way up to it" with scenarios {
+  set_time_limit(120s)
+  var farm = Farm { ..plain.example_farm(), max_step_deg: 1 }
+  farm.curve.extend([point(251, 0.0, 0.0), point(300, 0.0, 0.0)])
+  with_tool(farm, () => {
+    write_file("wind.csv", example_record)
+    expect run_command(command).exit_code == 0
+    lines = saved_table()
+    expect lines.size == 360 * 27
+    for line in lines { expect line.speed < 22 or line.is_facing() }
+  })
+}
+
+test "no rotor is turned to get around storm control" with scenarios {
+  set_time_limit(120s)
+  var farm = Farm { ..plain.example_farm(), max_step_deg: 1 }
+  farm.curve.retain(known => known.ms() < 22.0)
+  farm.curve.extend([point(220, 8000.0, 0.07), point(280, 3000.0, 0.03)])
+  with_tool(farm, () => {
+    write_file("wind.csv", example_record)
+    expect run_command(command).exit_code == 0
+    for line in saved_table() { expect line.speed <= 22 or line.is_facing() }
+  })
+}
+
+// Returns two turbines whose curves go on from 4 m/s through `points`.
+fn pair_with(points: [CurvePoint]) -> Farm {
+  var farm = plain.farm_at([(0.0, 0.0), (1000.0, 0.0)])
+  farm.curve = [point(30, 0.0, 0.0), point(40, 320.0, 0.85)] + points
+  farm
+}
+
+// The same with no direction error and a free step, and only the upwind turbine may turn.
+fn free_pair_with(points: [CurvePoint]) -> Farm {
+  var farm = Farm { ..pair_with(points), direction_error_deg: 0.0, max_step_deg: 90 }
+  farm.turbines[1].limit_deg = 0
+  farm
+}
+
+fn expect_year(farm: Farm, rows: Str, mwh: [F64]) {
+  with_tool(farm, () => {
+    write_file("wind.csv", "direction_deg,speed_ms\n{rows}")
+    outcome = run_command(command)
+    expect outcome.exit_code == 0 and printed_mwh(outcome.stdout) == mwh
+  })
+}
+
+fn rising() -> List<CurvePoint> {
+  [point(80, 3120.0, 0.8), point(110, 7320.0, 0.62), point(130, 8000.0, 0.34)]
+}
+
+test "a year of wind that stops the turbines has no gain" with scenarios {
+  points = rising() + [point(250, 8000.0, 0.05), point(251, 0.0, 0.0), point(300, 0.0, 0.0)]
+  expect_year(Farm { ..pair_with(points), max_step_deg: 1 }, "286,26\n", [0.0, 0.0, 0.0, 0.0])
+}
+
+test "readings under storm control count toward the year, with no gain" with scenarios {
+  points = rising() + [point(220, 8000.0, 0.07), point(280, 3000.0, 0.03)]
+  (step_1, step_2) =
+    (Farm { ..pair_with(points), max_step_deg: 1 }, Farm { ..pair_with(points), max_step_deg: 2 })
+  (farm, rows, mwh) = each(
+    (step_1, "281,28\n100,25\n", [74_787.0, 75_115.5, 75_115.5, 0.0]),
+    (step_2, "275,23\n", [125_843.8, 127_097.1, 127_097.1, 0.0]),
+    (free_pair_with(points), "267,8\n267,27\n", [60_911.2, 58_075.7, 59_098.9, 1023.2]),
+  )
+
+  expect_year(farm, rows, mwh)
+}
+
+test "a wobble at full power is steered, but a fall of more than 1% isn't" with scenarios {
+  (level_kw, mwh) = each(
+    (7960.0, [139_459.2, 136_749.4, 139_830.2, 3080.8]),
+    (7900.0, [138_408.0, 136_223.8, 136_223.8, 0.0]),
+  )
+
+  points = [point(100, 8000.0, 0.8), point(110, level_kw, 0.75), point(140, level_kw, 0.4)]
+  expect_year(free_pair_with(points), "266,11\n", mwh)
+}
+
+test "a dip in a light wind has no gain, and the speeds after it do" with scenarios {
+  farm = free_pair_with([
+    point(50, 900.0, 0.83),
+    point(60, 600.0, 0.82),
+    point(70, 2080.0, 0.81),
+    point(100, 5980.0, 0.73),
+    point(130, 8000.0, 0.34),
+  ])
+
+  expect_year(farm, "267,6\n267,10\n", [57_640.8, 51_630.9, 53_348.1, 1717.2])
+}
+
 test "the yearly figures are what the saved angles earn in the recorded wind" with scenarios {
   farm = pair()
   with_tool(farm, () => {
@@ -228,6 +321,6 @@ test "the table can't replace an input, or go where there's no folder" with scen
 
 test "whatever fails, the table is the old one or the new one" with scenarios {
   set_time_limit(120s)
-  curve: List<CurvePoint> = [plain.point(30, 0.0, 0.0), plain.point(40, 100.0, 0.8)]
+  curve: List<CurvePoint> = [point(30, 0.0, 0.0), point(40, 100.0, 0.8)]
   with_tool(Farm { ..pair(), curve }, () => check_all_or_nothing(command))
 }
