@@ -8,6 +8,9 @@ pub const max_direction_error = 15.0
 
 pub const max_wind_speed = 100
 
+// This is a hair under 99%, so that rounding can't make a storm of a fall of exactly 1%.
+const storm_fraction = 0.99 - 1e-14
+
 // Whole degrees clockwise from the measured direction, for a rotor or for the true wind.
 pub type Angle = i8 where -max_limit <= it <= max_limit
 
@@ -100,6 +103,18 @@ pub fn Farm.cut_out_ms(self) -> F64 { @curve[@curve.size - 1].ms() }
 pub fn Farm.lowest_speed(self) -> Int { @curve[0].speed_ms.units / 10 + 1 }
 pub fn Farm.highest_speed(self) -> Int { @curve[@curve.size - 1].speed_ms.units / 10 }
 pub fn Farm.speed_count(self) -> Size { @highest_speed() - @lowest_speed() + 1 }
+
+// A storm speed is one where the curve's power is under 99% of the most that it gives in any
+// lighter wind. `speed` counts the table's speeds from the lowest.
+pub fn Farm.is_storm(self, speed: Size) -> Bool {
+  tenths = 10 * (@lowest_speed() + speed)
+  next = @curve.find_where(point => point.speed_ms.units >= tenths)
+    else panic("the table's speeds are on the curve")
+  (low, high) = (@curve[next - 1], @curve[next])
+  (past, left) = (tenths - low.speed_ms.units, high.speed_ms.units - tenths)
+  power_kw = (low.power_kw * F64(left) + high.power_kw * F64(past)) / F64(past + left)
+  power_kw < storm_fraction * peak(@curve[..next], point => point.power_kw)
+}
 
 fn peak(curve: [CurvePoint], column: fn(CurvePoint) -> F64) -> F64 {
   var highest = 0.0

@@ -9,7 +9,7 @@ import ./farm { Farm }
 import ./model { Model }
 import ./record
 import ./report { Yearly }
-import ./rules { Table, sector_size }
+import ./rules { Angles, Table, sector_size }
 import ./search
 import ./wind { Wind }
 
@@ -95,6 +95,15 @@ spec fn keeps_rules(table: Table, farm: Farm) -> Bool {
     and rules.within_limits(table.angles, farm.turbines.map(turbine => turbine.limit_deg))
     and rules.within_step(table.angles, farm.max_step_deg)
     and rules.never_loses(table.angles, table.powers)
+    and faces_storms(table.angles, farm)
+}
+
+spec fn faces_storms(angles: Angles, farm: Farm) -> Bool {
+  every entries in angles {
+    every s, entry in entries {
+      not farm.is_storm(s) or every angle in entry { angle == 0 }
+    }
+  }
 }
 
 fn run(options: Options) {

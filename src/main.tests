@@ -36,6 +36,7 @@ fn saved_table() -> List<Line> {
 fn check_saved_table(farm: Farm, tolerance: F64) {
   (lines, speeds) = (saved_table(), farm.speed_count())
   expect lines.size == 360 * speeds
+  is_storm = List.filled_by(speeds, s => plain.is_storm(farm, farm.lowest_speed() + s))
   for i, line in lines {
     expect (line.direction, line.speed) == (i / speeds, farm.lowest_speed() + i % speeds)
     expect line.angles.size == farm.turbines.size
@@ -45,6 +46,7 @@ fn check_saved_table(farm: Farm, tolerance: F64) {
       expect i % speeds == 0 or (angle - lines[i - 1].angles[t]).abs() <= farm.max_step_deg
     }
 
+    if is_storm[i % speeds] { expect line.is_facing() }
     expect line.gain_kw >= 0.0
     if line.angles.all(angle => angle == 0) { expect line.gain_kw == 0.0 }
     facing_kw = plain.expected_kw(farm, line.direction, line.speed, line.angles.map(_ => 0))

@@ -17,6 +17,13 @@ fn read_curve(farm: Farm, speed: F64, column: fn(CurvePoint) -> F64) -> F64 {
   0.0
 }
 
+// Whether the power at this whole m/s is less than 99% of the most at any lower speed. The curve
+// only bends at whole tenths. A billionth is allowed for rounding.
+pub fn is_storm(farm: Farm, speed: Int) -> Bool {
+  powers = List.filled_by(10 * speed + 1, i => read_curve(farm, F64(i) / 10.0, at => at.power_kw))
+  powers.any(lighter => 100.0 * powers[10 * speed] < (99.0 - 1e-7) * lighter)
+}
+
 // Returns the fraction of the free wind that one wake takes away, x diameters behind the rotor that
 // made it and y diameters to the left.
 fn deficit(wake: Wake, thrust: F64, yaw: F64, x: F64, y: F64) -> F64 {
