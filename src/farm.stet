@@ -107,6 +107,10 @@ pub fn Farm.speed_count(self) -> Size { @highest_speed() - @lowest_speed() + 1 }
 // A storm speed is one where the curve's power is under 99% of the most that it gives in any
 // lighter wind. `speed` counts the table's speeds from the lowest.
 pub fn Farm.is_storm(self, speed: Size) -> Bool {
+  require speed < @speed_count()
+  claim never panics
+  claim terminates
+
   tenths = 10 * (@lowest_speed() + speed)
   next = @curve.find_where(point => point.speed_ms.units >= tenths)
     else panic("the table's speeds are on the curve")
@@ -114,6 +118,24 @@ pub fn Farm.is_storm(self, speed: Size) -> Bool {
   (past, left) = (tenths - low.speed_ms.units, high.speed_ms.units - tenths)
   power_kw = (low.power_kw * F64(left) + high.power_kw * F64(past)) / F64(past + left)
   power_kw < storm_fraction * peak(@curve[..next], point => point.power_kw)
+}
+
+// How far a rotor may be turned either way, by speed and then by turbine.
+pub type Limits = List<List<Limit>>
+
+// A maker lowers the curve to spare the machine, and a rotor that was turned would get around that.
+pub fn Farm.limits(self) -> Limits {
+  // A storm takes nothing from the limits at any other speed.
+  claim result.size == @speed_count() and every s, row in result {
+    row.size == @turbines.size and every t, limit in row {
+      limit == if @is_storm(s) { 0 } else { @turbines[t].limit_deg }
+    }
+  }
+
+  List.filled_by(@speed_count(), speed => {
+    is_storm = @is_storm(speed)
+    @turbines.map(turbine => if is_storm { 0 } else { turbine.limit_deg })
+  })
 }
 
 fn peak(curve: [CurvePoint], column: fn(CurvePoint) -> F64) -> F64 {

@@ -83,7 +83,7 @@ fn steering_table(farm: Farm, wind: Wind) -> Table {
 
   rules.settle(
     search.propose(farm, wind),
-    farm.turbines.map(turbine => turbine.limit_deg),
+    farm.limits(),
     farm.max_step_deg,
     sector => Model.exact(farm, directions_in(sector)),
     (model, direction, entries) => model.powers(direction, entries),
@@ -92,16 +92,26 @@ fn steering_table(farm: Farm, wind: Wind) -> Table {
 
 spec fn keeps_rules(table: Table, farm: Farm) -> Bool {
   search.is_complete(table.angles, farm)
-    and rules.within_limits(table.angles, farm.turbines.map(turbine => turbine.limit_deg))
+    and within_own_limits(table.angles, farm)
     and rules.within_step(table.angles, farm.max_step_deg)
     and rules.never_loses(table.angles, table.powers)
     and faces_storms(table.angles, farm)
 }
 
-spec fn faces_storms(angles: Angles, farm: Farm) -> Bool {
+spec fn within_own_limits(angles: Angles, farm: Farm) -> Bool {
   every entries in angles {
-    every s, entry in entries {
-      not farm.is_storm(s) or every angle in entry { angle == 0 }
+    every entry in entries {
+      every t, angle in entry {
+        t < farm.turbines.size and Int(angle).abs() <= farm.turbines[t].limit_deg
+      }
+    }
+  }
+}
+
+spec fn faces_storms(angles: Angles, farm: Farm) -> Bool {
+  every s in 0..farm.speed_count() {
+    not farm.is_storm(s) or every entries in angles {
+      s < entries.size and every angle in entries[s] { angle == 0 }
     }
   }
 }

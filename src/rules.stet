@@ -1,7 +1,7 @@
 // Turns any proposal into a table that keeps the rules. It only ever turns a rotor back toward the
 // wind, so the search that proposes the angles doesn't have to be trusted.
 import parallel
-import ./farm { Angle, Limit, Step }
+import ./farm { Angle, Limits, Step }
 import ./model { Entry, Power }
 
 // A table's entries, by direction and then by speed. The last direction is next to the first.
@@ -16,7 +16,7 @@ pub const sector_size = 120
 // `judge` returns the powers of one direction's entries, given what `prepare` made for its sector.
 pub fn settle<J: Owned>(
   take proposal: Angles,
-  limits: [Limit],
+  limits: Limits,
   step: Step,
   prepare: pure fn(Int) -> J,
   judge: pure fn(J, Int, [Entry]) -> List<Power>,
@@ -145,7 +145,7 @@ fn judged<J: Owned>(
   powers
 }
 
-fn limited(take angles: Angles, limits: [Limit]) -> Angles {
+fn limited(take angles: Angles, limits: Limits) -> Angles {
   claim turns_no_further(result, old angles) and within_limits(result, limits)
   claim if within_limits(old angles, limits) { result == old angles }
   claim every part: Angles {
@@ -154,9 +154,9 @@ fn limited(take angles: Angles, limits: [Limit]) -> Angles {
     }
   }
 
-  angles.map(entries => entries.map(entry => {
-    List.filled_by(entry.size, t => Angle(Int(entry[t]).clamp(-limits[t], limits[t])))
-  }))
+  angles.map(entries => List.filled_by(entries.size, s => List.filled_by(entries[s].size, t => {
+    Angle(Int(entries[s][t]).clamp(-limits[s][t], limits[s][t]))
+  })))
 }
 
 fn without_losers(angles: Angles, powers: [List<Power>]) -> Angles {
@@ -278,11 +278,11 @@ spec fn turns_no_further(a: Angles, b: Angles) -> Bool {
   }
 }
 
-pub spec fn within_limits(angles: Angles, limits: [Limit]) -> Bool {
+spec fn within_limits(angles: Angles, limits: Limits) -> Bool {
   every d in 0..angles.size {
     every s in 0..angles[d].size {
       every t in 0..angles[d][s].size {
-        t < limits.size and -limits[t] <= angles[d][s][t] <= limits[t]
+        s < limits.size and t < limits[s].size and -limits[s][t] <= angles[d][s][t] <= limits[s][t]
       }
     }
   }
@@ -325,7 +325,7 @@ spec fn all_gain(entries: [Entry], powers: [Power]) -> Bool {
 spec fn is_spared<J: Owned>(
   part: Angles,
   proposed: Angles,
-  limits: [Limit],
+  limits: Limits,
   step: Int,
   prepare: pure fn(Int) -> J,
   judge: pure fn(J, Int, [Entry]) -> List<Power>,
@@ -378,7 +378,7 @@ proof fn sum_lessens<T: Exact + Equal>(a: [T], b: [T], f: fn(T) -> Int) {
   if a.size > 0 { sum_lessens(a[1..], b[1..], f) }
 }
 
-proof fn turning_back_twice(a: Angles, b: Angles, c: Angles, limits: [Limit]) {
+proof fn turning_back_twice(a: Angles, b: Angles, c: Angles, limits: Limits) {
   require turns_no_further(a, b), turns_no_further(b, c)
   claim turns_no_further(a, c)
   claim if within_limits(c, limits) { within_limits(a, limits) }

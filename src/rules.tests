@@ -1,4 +1,5 @@
 import sim
+import ./farm { Limit }
 
 // Makes a table for one turbine and one speed, with an angle for each direction.
 fn ring(angles: [Angle]) -> Angles { angles.map(angle => [[angle]]) }
@@ -27,7 +28,7 @@ test "an entry that loses faces the wind, and so does a neighbor that it makes l
   // Direction 0 always loses, and direction 1 only gains with more than 5 degrees.
   table = settle(
     ring([20; 8]),
-    [25],
+    [[25]],
     5,
     sector => sector,
     (_, d, entries) => judge_by(entries, entry => {
@@ -39,10 +40,22 @@ test "an entry that loses faces the wind, and so does a neighbor that it makes l
   expect table.powers.map(powers => powers[0].gain_kw) == [0.0, 0.0, 1.0, 1.0, 1.0, 1.0, 1.0, 1.0]
 }
 
+test "a speed whose limit is 0 holds its neighbors to the step, and no further" {
+  table = settle(
+    [List.filled(7, [-20])],
+    [[25], [25], [0], [25], [25], [25], [25]],
+    7,
+    sector => sector,
+    (_, _, entries) => judge_by(entries, _ => 1.0),
+  )
+
+  expect table.angles == [[[-14], [-7], [0], [-7], [-14], [-20], [-20]]]
+}
+
 test "a gain that isn't a number counts as a loss" {
   table = settle(
     ring([3, 3]),
-    [25],
+    [[25]],
     5,
     sector => sector,
     (_, _, entries) => judge_by(entries, _ => F64.nan()),
@@ -54,7 +67,7 @@ test "each direction is judged with its own sector's model, and again if it chan
   // The loser is the last of its sector, so that falling back reaches into the next.
   table = settle(
     ring([10; 300]),
-    [25],
+    [[25]],
     5,
     sector => sector,
     (sector, d, entries) => {
@@ -75,8 +88,10 @@ fn erratic(d: Int, entries: [Entry]) -> List<Power> {
   judge_by(entries, entry => F64((d + 3 * Int(entry[0]) + 7 * Int(entry[1])).floor_mod(5) - 1))
 }
 
-test "any proposal becomes a table that keeps the rules" (step: Step, limits: [Limit; 2]) {
+test "any proposal becomes a table that keeps the rules" (step: Step, own_limits: [Limit; 2]) {
   (directions, speeds) = (1 + Sim.below(8), 1 + Sim.below(4))
+  limits: Limits =
+    List.filled_by(speeds, _ => if Sim.below(4) == 0 { [0, 0] } else { copy own_limits[..] })
   proposal = List.filled_by(directions, _ => List.filled_by(speeds, _ => {
     List.filled_by(2, _ => Angle(sim.one_of([20, 45, 7, 0, -1, -20, -45])))
   }))
@@ -88,7 +103,7 @@ test "any proposal becomes a table that keeps the rules" (step: Step, limits: [L
     for s, entry in entries {
       expect table.powers[d][s].gain_kw >= 0.0 or entry == [0, 0]
       for t in 0..2 {
-        expect entry[t].abs() <= limits[t]
+        expect entry[t].abs() <= limits[s][t]
         expect (entry[t] - table.angles[(d + 1) % directions][s][t]).abs() <= step
         expect s == 0 or (entry[t] - entries[s - 1][t]).abs() <= step
       }

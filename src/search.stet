@@ -2,7 +2,7 @@
 // angles that do most for the whole farm while the others stay as they are.
 import parallel
 import ./chain { Chain, ruled_out }
-import ./farm { Angle, Farm, Limit, max_limit }
+import ./farm { Angle, Farm, Limit, Limits, max_limit }
 import ./lanes { lane_count }
 import ./layout { Downwind }
 import ./model { Entry, Model, Power, facing }
@@ -29,6 +29,7 @@ type Search {
   downwind: List<Downwind?>,  // by true direction
   unwaked_kw: List<F64>,      // by speed
   weights: List<F64>,         // by speed
+  limits: Limits,
   widest_limit: Limit,
   price_kw: F64,  // of a degree
 }
@@ -88,6 +89,7 @@ fn Search.new(farm: Farm, wind: Wind, directions: [Int]) -> Search {
     downwind: parallel.map(model.layouts, layout => layout.map(found => Downwind(found))),
     unwaked_kw: model.unwaked_kw(),
     weights: List.filled_by(farm.speed_count(), s => max(wind.speed_share(s), least_share)),
+    limits: farm.limits(),
     widest_limit: farm.turbines.map(turbine => turbine.limit_deg).max()
       else panic("a farm has turbines"),
     price_kw: price_per_degree * farm.peak_kw(),
@@ -173,10 +175,10 @@ fn Search.costly_speeds(self, direction: Direction, steered: Size) -> Size {
   0
 }
 
-// Returns the lowest and highest angles that are within the turbine's limit, and within a step of
-// the directions in `beside`.
+// Returns the lowest and highest angles that are within the turbine's limit at this speed, and
+// within a step of the directions in `beside`.
 fn Search.allowed_angles(self, turbine: Size, speed: Size, beside: [List<Entry>]) -> (Int, Int) {
-  limit = @model.farm.turbines[turbine].limit_deg
+  limit = @limits[speed][turbine]
   step = min(@model.farm.max_step_deg, 2 * max_limit)
   var low = -limit, high: Int = limit
   for side in beside {

@@ -59,8 +59,9 @@ test "a proposal for any farm already keeps to the limits and the step" (size: u
   angles = proposal_for(farm)
   expect smooth(angles, farm.max_step_deg) == angles
   for entries in angles {
-    for entry in entries {
+    for s, entry in entries {
       for t, angle in entry { expect angle.abs() <= farm.turbines[t].limit_deg }
+      expect not farm.is_storm(s) or entry.all(angle => angle == 0)
     }
   }
 }

@@ -2,6 +2,7 @@
 // from the first turbine. Unlike plain.tests it rounds as the lanes do, so the program has to match
 // it to the last bit. That matters because a last bit can decide between two angles.
 import ./farm { Angle, Farm }
+import ./plain
 
 data Link { source: Size, choke: F32, level: F32, offset: F32, reach: F32 }
 
@@ -159,6 +160,7 @@ pub fn Stepwise.improved(
   beside: [List<List<Angle>>],
 ) -> List<List<Angle>> {
   (step, steered) = (@farm.max_step_deg, @steered_speeds())
+  is_storm = List.filled_by(entries.size, s => plain.is_storm(@farm, @farm.lowest_speed() + s))
   var gains_kw = List.filled_by(entries.size, s => @power(s, entries[s]).1)
   for turbine in @cases[@cases.size / 2].order {
     var chains: List<Chain> = [Chain { offers: [], total: 0.0 }]
@@ -167,6 +169,7 @@ pub fn Stepwise.improved(
       for move in moves {
         angle = Int(entry[turbine]) + move
         if s >= steered or angle.abs() > @farm.turbines[turbine].limit_deg { continue }
+        if is_storm[s] and angle != 0 { continue }
         if beside.any(side => (angle - side[s][turbine]).abs() > step) { continue }
         gain_kw = @gain(s, entry, turbine, Angle(angle))
         if gain_kw >= 0.0 or gains_kw[s] + gain_kw >= 0.0 { offers.push((Angle(angle), gain_kw)) }
