@@ -26,9 +26,10 @@ const least_share = 1e-3
 
 type Search {
   model: Model,
-  downwind: List<Downwind?>,  // by true direction
-  unwaked_kw: List<F64>,      // by speed
-  weights: List<F64>,         // by speed
+  downwind: List<Downwind?>,      // by true direction
+  unwaked_kw: List<F64>,          // by speed
+  weights: List<F64>,             // by speed
+  coarse_moves: List<List<Int>>,  // by speed
   limits: Limits,
   widest_limit: Limit,
   price_kw: F64,  // of a degree
@@ -57,10 +58,11 @@ pub fn propose(farm: Farm, wind: Wind) -> Angles {
   // Smoothing only turns rotors back, so each direction then takes what room its neighbors leave,
   // while they hold still.
   angles = smooth(angles, farm.max_step_deg)
+  moves = List.filled(farm.speed_count(), copy fine_moves[..])
   for turn in 0..2 * polish_rounds {
     found = for_half(farm, wind, turn % 2, (search, d) => {
       beside = [-1, 1].map(side => angles[(d + side).floor_mod(direction_count)])
-      search.improved(d, angles[d], fine_moves, beside)
+      search.improved(d, angles[d], moves, beside)
     })
 
     for i, entries in take found { angles[2 * i + turn % 2] = entries }
@@ -89,6 +91,7 @@ fn Search.new(farm: Farm, wind: Wind, directions: [Int]) -> Search {
     downwind: parallel.map(model.layouts, layout => layout.map(found => Downwind(found))),
     unwaked_kw: model.unwaked_kw(),
     weights: List.filled_by(farm.speed_count(), s => max(wind.speed_share(s), least_share)),
+    coarse_moves: coarse_moves(farm),
     limits: farm.limits(),
     widest_limit: farm.turbines.map(turbine => turbine.limit_deg).max()
       else panic("a farm has turbines"),
@@ -97,26 +100,38 @@ fn Search.new(farm: Farm, wind: Wind, directions: [Int]) -> Search {
   }
 }
 
+// Returns each speed's first moves away from facing the wind.
+fn coarse_moves(farm: Farm) -> List<List<Int>> {
+  // Coarse choices that were more than a step apart couldn't differ from one speed to the next.
+  spacing = min(coarse_spacing, farm.max_step_deg)
+  var grid = List<Int>()
+  for move in spacing..=max_limit by spacing { grid.extend([-move, move]) }
+
+  // On that grid alone, angles could rise from a storm speed's 0 by less than the step allows, and
+  // by too much less for the polish to make up.
+  step = min(farm.max_step_deg, 2 * max_limit)
+  storms = List.filled_by(farm.speed_count(), s => s).filter(s => farm.is_storm(s))
+  List.filled_by(farm.speed_count(), speed => {
+    reach = storms.map(storm => step * (speed - storm).abs()).min() else return grid
+    if reach % spacing == 0 { grid } else { grid + [-reach, reach] }
+  })
+}
+
 // Returns a direction's entries to the nearest few degrees, with no thought for the directions
 // beside it.
 fn Search.best_alone(self, direction: Direction) -> List<Entry> {
   claim has_every_entry(result, @model.farm)
 
-  // Coarse choices that were more than a step apart couldn't differ from one speed to the next.
-  spacing = min(coarse_spacing, @model.farm.max_step_deg)
-  var coarse_moves = List<Int>()
-  for move in spacing..=max_limit by spacing { coarse_moves.extend([-move, move]) }
-
-  @improved(direction, facing(@model.farm), coarse_moves, [])
+  @improved(direction, facing(@model.farm), @coarse_moves, [])
 }
 
-// Gives each turbine one chance to make one of `moves` at each speed. It keeps to the limits, and
+// Gives each turbine one chance to make one of each speed's `moves`. It keeps to the limits, and
 // stays within a step of the next speeds and of the directions in `beside`.
 fn Search.improved(
   self,
   direction: Direction,
   take entries: List<Entry>,
-  moves: [Int],
+  moves: [List<Int>],
   beside: [List<Entry>],
 ) -> List<Entry> {
   claim result.size == old entries.size
@@ -129,12 +144,13 @@ fn Search.improved(
     Trial(@model, @downwind, direction, block * lane_count, entries, order)
   })
 
-  var packed = Moves(order.size), chain = Chain(entries.size * (moves.size + 1))
-  var tries = List.filled(entries.size * (moves.size + 1), Move { speed: 0, angle: 0 })
+  max_tries = moves.sum(own => own.size + 1)
+  var packed = Moves(order.size), chain = Chain(max_tries)
+  var tries = List.filled(max_tries, Move { speed: 0, angle: 0 })
   var starts = List.filled(entries.size + 1, Size(0))
   for turbine in order {
     for speed, entry in entries {
-      allowed = if speed < steered { moves } else { moves[..0] }
+      allowed = if speed < steered { moves[speed][..] } else { moves[speed][..0] }
       (low, high) = @allowed_angles(turbine, speed, beside)
       starts[speed + 1] = starts[speed]
         + list_tries(speed, entry[turbine], allowed, low, high, edit tries[starts[speed]..])

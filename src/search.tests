@@ -47,6 +47,33 @@ test "a row of three does nearly as well as the best of all its angles" {
   expect found_kw - facing_kw >= 0.99 * (best_kw - facing_kw) > 100.0
 }
 
+// Away from the directions where the pair changes sides, the storm is all that holds it back.
+test "beside a storm speed, a pair gets the best angle that the step allows" {
+  set_time_limit(120s)
+  var farm = Farm { ..pair(), direction_error_deg: 0.0, max_step_deg: each(5..=14) }
+  farm.wake.yaw_loss_exponent = 1.0
+  (farm.turbines[0].limit_deg, farm.turbines[1].limit_deg) = (45, 0)
+  storm = each(6, 11)
+  farm.curve.retain(point => point.ms() <= 11.0)
+  for edit point in farm.curve {
+    if point.ms() == F64(storm) {
+      point.power_kw = if storm == 6 { 700.0 } else { 5800.0 }
+    }
+  }
+
+  angles = proposal_for(farm)
+  for direction in [264, 265, 275] {
+    for speed in 7..=10 {
+      reach = min(farm.max_step_deg * (speed - storm).abs(), 45)
+      found_kw =
+        plain.expected_kw(farm, direction, speed, [Int(angles[direction][speed - 4][0]), 0])
+      for angle in -reach..=reach {
+        expect plain.expected_kw(farm, direction, speed, [angle, 0]) <= found_kw + 0.1
+      }
+    }
+  }
+}
+
 test "a lone turbine always faces the wind" {
   farm = plain.farm_at([(0.0, 0.0)])
   expect proposal_for(farm) == List.filled(360, facing(farm))
@@ -66,12 +93,16 @@ test "a proposal for any farm already keeps to the limits and the step" (size: u
   }
 }
 
+fn at_each_speed(farm: Farm, moves: [Int]) -> List<List<Int>> {
+  List.filled(farm.speed_count(), copy moves)
+}
+
 // Returns the direction's improved entries, once it has compared them with the stepwise version's.
 fn compared(
   farm: Farm,
   direction: Direction,
   entries: List<Entry>,
-  moves: [Int],
+  moves: [List<Int>],
   beside: [List<Entry>],
 ) -> List<Entry> {
   search =
@@ -84,9 +115,15 @@ fn compared(
 test "the example gets the stepwise version's angles" {
   set_time_limit(120s)
   (farm, direction) = (plain.example_farm(), each(14, 266))
-  coarse = compared(farm, direction, facing(farm), [-5, 5, -10, 10, -15, 15, -20, 20, -25, 25], [])
+  coarse = compared(
+    farm,
+    direction,
+    facing(farm),
+    at_each_speed(farm, [-5, 5, -10, 10, -15, 15, -20, 20, -25, 25]),
+    [],
+  )
   expect facing(farm) != coarse
-    and coarse != compared(farm, direction, coarse, fine_moves, [coarse])
+    and coarse != compared(farm, direction, coarse, at_each_speed(farm, fine_moves), [coarse])
 }
 
 // A turbine here has dozens of wakes, and what's downwind of it takes more than one word.
@@ -94,16 +131,17 @@ test "70 turbines get the stepwise version's angles" {
   set_time_limit(120s)
   places = List.filled_by(70, i => (900.0 * F64(i % 14) + 11.0 * F64(i), 700.0 * F64(i / 14)))
   farm = Farm { ..plain.farm_at(places), direction_error_deg: 0.3 }
-  coarse = compared(farm, 266, facing(farm), [-5, 5, 10, 15], [])
+  coarse = compared(farm, 266, facing(farm), at_each_speed(farm, [-5, 5, 10, 15]), [])
   expect coarse[4].count(angle => angle != 0) > 35
-  expect coarse != compared(farm, 266, coarse, fine_moves, [coarse])
+  expect coarse != compared(farm, 266, coarse, at_each_speed(farm, fine_moves), [coarse])
 }
 
 test "any farm gets the stepwise version's angles" (size: u8) {
   set_time_limit(120s)
   farm = samples.any_farm(1 + size % 6)
   trace(farm)
-  moves = List.filled_by(Sim.below(7), i => sim.one_of([1, -1]) * (3 * i + 1 + Sim.below(3)))
+  shared = List.filled_by(Sim.below(7), i => sim.one_of([1, -1]) * (3 * i + 1 + Sim.below(3)))
+  moves = List.filled_by(farm.speed_count(), _ => shared + [-19, 19][..Sim.below(3)])
   beside = List.filled_by(Sim.below(3) / 2, _ => samples.any_entries(farm))
   _ = compared(farm, samples.any_direction(), samples.any_entries(farm), moves, beside)
 }

@@ -150,13 +150,13 @@ pub fn Stepwise.gain(self, speed: Size, angles: [Angle], turned: Size, angle: An
 // One turbine's angles for the speeds so far, what each gains, and their total score.
 data Chain { offers: List<(Angle, F64)>, total: F64 }
 
-// Gives each turbine one chance to make one of `moves` at each speed, within a step of the entries
+// Gives each turbine one chance to make one of each speed's `moves`, within a step of the entries
 // in `beside`. `weights` says how much each speed counts for.
 pub fn Stepwise.improved(
   self,
   weights: [F64],
   take entries: List<List<Angle>>,
-  moves: [Int],
+  moves: [List<Int>],
   beside: [List<List<Angle>>],
 ) -> List<List<Angle>> {
   (step, steered) = (@farm.max_step_deg, @steered_speeds())
@@ -166,7 +166,7 @@ pub fn Stepwise.improved(
     var chains: List<Chain> = [Chain { offers: [], total: 0.0 }]
     for s, entry in entries {
       var offers: List<(Angle, F64)> = [(entry[turbine], 0.0)]
-      for move in moves {
+      for move in moves[s] {
         angle = Int(entry[turbine]) + move
         if s >= steered or angle.abs() > @farm.turbines[turbine].limit_deg { continue }
         if is_storm[s] and angle != 0 { continue }
