@@ -74,6 +74,32 @@ test "beside a storm speed, a pair gets the best angle that the step allows" {
   }
 }
 
+test "a storm that's far from any steering changes no lighter wind's angles" {
+  set_time_limit(120s)
+  farm = Farm { ..pair(), max_step_deg: each(1, 2, 9) }
+  tail = each(
+    [plain.point(251, 0.0, 0.0), plain.point(300, 0.0, 0.0)],
+    [plain.point(270, 6000.0, 0.04), plain.point(350, 1000.0, 0.02)],
+  )
+
+  expected = proposal_for(farm)
+  for direction, entries in proposal_for(Farm { ..farm, curve: farm.curve + tail }) {
+    expect entries[..22] == expected[direction]
+  }
+}
+
+test "with a free step, a storm costs any farm's other speeds nothing" (size: u8) {
+  set_time_limit(120s)
+  farm = Farm { ..samples.any_farm(1 + size % 6), max_step_deg: 90 }
+  trace(farm)
+  direction = samples.any_direction()
+  search = Search(farm, Wind.parse("direction_deg,speed_ms\n270,8\n", farm), [direction])
+  own_limits = farm.turbines.map(turbine => turbine.limit_deg)
+  heedless = Search { ..search, limits: List.filled(farm.speed_count(), own_limits) }
+  expected = heedless.best_alone(direction)
+  for s, entry in search.best_alone(direction) { expect farm.is_storm(s) or entry == expected[s] }
+}
+
 test "a lone turbine always faces the wind" {
   farm = plain.farm_at([(0.0, 0.0)])
   expect proposal_for(farm) == List.filled(360, facing(farm))
