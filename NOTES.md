@@ -1,12 +1,6 @@
 # Notes
 
 ## Open questions about the spec
-- **May a rotor be turned to feel less of a storm?** A turned rotor reads its curve at a lower
-  speed. So where the power falls as the wind rises, as with storm control or zeros after the
-  cut-out, turning pays with no wake to steer. With a small step the search finds some of that:
-  given zeros from 25.1 to 30 m/s and a step of 1°, the example turns rotors by 15° at 26 m/s to
-  keep them running. The alternative is to refuse such curves, or to face the wind wherever the
-  power falls.
 - **Which wake model?** The spec names none. This uses the Gaussian wake of IEA Wind Task 37 with
   Jiménez's deflection, on a farm with one model of turbine.
 - **What is an entry, and what are its neighbors?** An entry is all the turbines' angles for one
@@ -43,6 +37,10 @@
 4. The powers are those of the plain version, within tolerance.
 5. The yearly gain is what the table that I was given earns in the wind that I recorded.
 6. Bad input is refused with its place, and never costs me an input file or my last table.
+7. At a storm speed, as README.md defines it, no rotor is ever turned and no gain is counted. Rules
+   1 to 3 hold into and out of a storm speed too.
+8. Facing the wind in a storm costs the other speeds no more steering than the step calls for, and
+   no lighter wind is left turned for a storm's sake.
 
 ## Other rules
 - Each reading of the record stands for the same length of time, and a year is 8,760 hours. A

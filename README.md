@@ -40,6 +40,19 @@ height). Other columns are ignored. The farm is JSON, as in examples/farm.json:
 | `curve` | Points of `speed_ms` (to a tenth), `power_kw` and `thrust` (the coefficient, 0 to 1), joined by straight lines. The first has no power or thrust, and the last is the cut-out |
 | `turbines` | Each one's `name`, `east_m`, `north_m` and `limit_deg` (0 to 45, either way) |
 
+## Storms
+A speed of the table is a **storm speed** if the curve's power there is less than 99% of the most
+that it gives at any lower speed, whole or not. Storm control makes such speeds, and so do zeros
+after the turbines stop. It goes by the free wind and the curve alone, and each speed is judged by
+itself: a dip at 6 m/s counts, and the speeds after the curve recovers don't.
+
+At a storm speed, every direction's entry has all its angles 0 and a gain of 0.00. It still has its
+`facing_kw`, and its readings count toward the year. The speeds beside it keep within the step, and
+are steered as far as that allows.
+
+The 1% is for measured curves, which wobble at full power. So a fall of 1% or less isn't seen as a
+storm, and a rotor may be turned there.
+
 ## The model
 A rotor at an angle γ to a wind of speed u reads both curves at u cos(γ)^(p/3), and its thrust T is
 the curve's times cos²γ. At x diameters behind it and y to the left, its wake takes this part of the
@@ -77,6 +90,8 @@ The proofs are about runs that don't panic. They start from the farm and the rea
 - It has an entry for each of the 360 directions and each of the farm's speeds, with an angle for
   each turbine.
 - Every angle is a whole degree within its turbine's limit.
+- Every angle is 0 at each speed that was found to be a storm speed, and no other speed's limits are
+  lowered. Finding those speeds, and that their gain comes out as 0.00, are only tested.
 - No turbine's angle differs by more than the step between neighboring speeds or directions,
   including across north.
 - Each entry either faces the wind or has a reported gain of at least 0.
@@ -96,7 +111,7 @@ The proofs are about runs that don't panic. They start from the farm and the rea
 
 **The year:**
 - Each reading that's counted takes up the same part of the year. It counts once toward its nearest
-  entry, or toward none in a calm or a storm.
+  entry, or toward none in a calm or above the cut-out.
 - The full parser counts each row that it decodes once.
 - If the file doesn't change, the quick reader's parts cover all of it after the header and begin
   at the starts of lines. Each part gives one reading for each line that isn't blank, and joining
@@ -123,6 +138,9 @@ fail has made that save. The exit codes, and which stream gets the summary, are 
 - How good the angles are. The search matches an exhaustive one on two turbines, and gets 99% of its
   gain on three. On 80, test/quality.stet compares twelve entries with a slow climb, and each gets
   at least 99.5% of its gain. With a step of 4°, the whole table keeps 86% of a free step's gain.
+- Storm speeds are those of a plain version, on generated curves and at falls of exactly 1%. With a
+  free step, a storm changes no other speed's first pass. With steps of 5° to 14°, a pair's angles
+  beside a storm are the best that the step allows, in the three directions that are tried.
 - The quick reader counts what the full parser does. The printed year is what the saved file earns
   when each reading is looked up in turn, on generated records and on one of 30 years.
 - Parsing the inputs, and which speeds a farm's table has.

@@ -20,8 +20,8 @@ Reading is csv.Csv
 data Speeds { lowest: WholeSpeed, highest: WholeSpeed, cut_out_ms: WindSpeed }
   where lowest <= highest
 
-// `counts` is by direction, and then by speed from the farm's lowest. Calms and storms are in no
-// count, but they're among the `readings`, since they take up part of the year.
+// `counts` is by direction, and then by speed from the farm's lowest. Calms and winds above the
+// cut-out are in no count, but they're among the `readings`, since they take up part of the year.
 pub type Wind {
   pub readonly counts: List<List<Int>>,
   pub readonly readings: Int = 0,
@@ -110,8 +110,8 @@ pub inline fn Wind.add(edit self, direction_deg: Bearing, speed_ms: WindSpeed) {
   claim identical(@added, old @added + [Reading { direction_deg, speed_ms }])
   claim identical(@speeds, old @speeds)
 
-  // No hour in which the turbines run is lost or counted twice, and a calm or a storm earns
-  // nothing.
+  // No hour in which the turbines run is lost or counted twice, and a calm or a wind above the
+  // cut-out earns nothing.
   spec runs = reaches(speed_ms, old @speeds.lowest) and speed_ms <= old @speeds.cut_out_ms
   claim @counts.sum(row => row.sum()) == (old @counts).sum(row => row.sum()) + Int(runs)
 
