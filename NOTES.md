@@ -1,33 +1,7 @@
 # Notes
 
 ## Open questions about the spec
-- **Which wake model?** The spec names none. This uses the Gaussian wake of IEA Wind Task 37 with
-  Jiménez's deflection, on a farm with one model of turbine.
-- **What is an entry, and what are its neighbors?** An entry is all the turbines' angles for one
-  whole degree of direction and one whole m/s. Its neighbors are a degree or one m/s away, and 359°
-  is next to 0°.
-- **Whose power must an entry not lose?** The whole farm's. A single turbine is meant to lose some.
-- **What if falling back would break the step?** Both rules are kept: the neighbors turn less, and
-  are then judged again. They aren't searched again. That usually takes back under 1% of the gain,
-  but up to 11% with a step of 1° and a curve that starts within 0.1 m/s.
-- **Is an entry judged at its whole degree and m/s, or over all the winds that use it?** Just at the
-  whole ones, for both its loss and the year. At the readings' own speeds and directions, the
-  example's table earns about 2% less gain than is printed, and one reading in a hundred loses
-  power.
-- **Does direction error turn the rotors too?** Yes. A rotor is pointed by the measured direction,
-  so an error moves the wakes and also changes how squarely each rotor meets the wind.
-- **What tolerance?** 0.1% of a turbine's highest power, for each turbine. A loss is judged by those
-  powers, so one that's smaller than their error can be missed. Ruling that out would take F64 for
-  each turned entry that gains about nothing. Powers are saved to 0.01 kW, which is coarser than
-  the tolerance for a farm of under 10 kW.
-- **Is a steep cut-in meant literally?** In a long row, a thrust curve that rises within a few
-  tenths of a m/s makes the model itself chaotic near the cut-in, so a tiny change in the wind
-  decides which turbines run. The table has the plain version's powers there, and gives no warning.
-  For a tight row that starts within 0.1 m/s, with no direction error, the table earns under half of
-  the printed gain at the readings' own speeds and directions.
-- **Does a turn that earns nothing matter?** Only power counts here, and not wear. At full power an
-  entry may be turned by 20° with a gain of 0.00, to stay within a step of a neighbor. Some of those
-  turns are wider than the neighbor needs. The alternative is a last pass that takes them back.
+None.
 
 ## Rules that must always hold
 1. No turbine is told to turn past its own limit, and every angle is a whole degree.
@@ -43,6 +17,21 @@
    no lighter wind is left turned for a storm's sake.
 
 ## Other rules
+- The model is the Gaussian wake of IEA Wind Task 37 with Jiménez's deflection, on a farm with one
+  model of turbine.
+- An entry is all the turbines' angles for one whole degree and one whole m/s. Its neighbors are a
+  degree or one m/s away, and 359° is next to 0°.
+- The power that an entry mustn't lose is the whole farm's. A single turbine may lose some.
+- Falling back keeps the step: the neighbors turn less, and are judged again but not searched again.
+- An entry is judged just at its whole degree and m/s, for both its loss and the year.
+- Direction error turns the rotors as well as the wakes, since they're pointed by the measured
+  direction.
+- The tolerance is 0.1% of a turbine's highest power, for each turbine, on the powers before they're
+  rounded to 0.01 kW. A loss that's smaller than their error can be missed.
+- A steep cut-in is taken literally, with no warning, even where it makes a long row chaotic.
+- Only power counts, and not wear. An entry with no gain may be turned to stay within a step of a
+  neighbor, and by more than that neighbor needs.
+- The search is fast enough, so its tables aren't to be traded for speed.
 - Each reading of the record stands for the same length of time, and a year is 8,760 hours. A
   reading with a blank or out-of-range cell is refused, and not skipped.
 - Both inputs have to be UTF-8, even in a column that's ignored.

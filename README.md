@@ -19,6 +19,9 @@ The table has a line for each whole degree of measured direction and each whole 
 direction is where the wind comes from, clockwise from north. An angle is added to it to give the
 rotor's heading, so a positive one sends the wake to the left, looking downwind.
 
+The summary's year is reckoned at whole degrees and m/s. At its readings' own values, the example
+earns about 2% less gain than is printed, and a tight row with a steep cut-in can earn far less.
+
 If `--out` leads to standard output, as /dev/stdout does, the summary goes to standard error.
 
 It exits with 1 for a mistake in an input, 2 for a wrong command line or a file that can't be read,
