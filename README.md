@@ -93,8 +93,8 @@ The proofs are about runs that don't panic. They start from the farm and the rea
 - It has an entry for each of the 360 directions and each of the farm's speeds, with an angle for
   each turbine.
 - Every angle is a whole degree within its turbine's limit.
-- Every angle is 0 at each speed that was found to be a storm speed, and no other speed's limits are
-  lowered. Finding those speeds, and that their gain comes out as 0.00, are only tested.
+- Every angle is 0 at each speed that was found to be a storm speed. Finding those speeds, and that
+  their gain comes out as 0.00, are only tested.
 - No turbine's angle differs by more than the step between neighboring speeds or directions,
   including across north.
 - Each entry either faces the wind or has a reported gain of at least 0.
@@ -141,9 +141,10 @@ fail has made that save. The exit codes, and which stream gets the summary, are 
 - How good the angles are. The search matches an exhaustive one on two turbines, and gets 99% of its
   gain on three. On 80, test/quality.stet compares twelve entries with a slow climb, and each gets
   at least 99.5% of its gain. With a step of 4°, the whole table keeps 86% of a free step's gain.
-- Storm speeds are those of a plain version, on generated curves and at falls of exactly 1%. With a
-  free step, a storm changes no other speed's first pass. With steps of 5° to 14°, a pair's angles
-  beside a storm are the best that the step allows, in the three directions that are tried.
+- Storm speeds are those of a plain version, on generated curves and at falls of exactly 1%.
+- What a storm costs the other speeds. With a free step, the search's first angles for them are the
+  same as without the rule. With steps of 5° to 14°, a pair's angles beside a storm are the best that
+  the step allows, in three directions. A storm that's far from any steering changes none of them.
 - The quick reader counts what the full parser does. The printed year is what the saved file earns
   when each reading is looked up in turn, on generated records and on one of 30 years.
 - Parsing the inputs, and which speeds a farm's table has.
