@@ -15,6 +15,12 @@ None.
    1 to 3 hold into and out of a storm speed too.
 8. Facing the wind in a storm costs the other speeds no more steering than the step calls for, and
    no lighter wind is left turned for a storm's sake.
+9. In any wind that a row of the restrictions names, the entry that it calls for obeys that row.
+10. A stopped turbine is never counted for power or wake, in the table or in the summary.
+11. Rules 1 to 7 hold with any restrictions. For the step a stop is an angle of 0, and "facing the
+    wind" has the same stops as the entry.
+12. The farm is steered as well as the restrictions allow: to the other side if only that is allowed
+    and it gains, and beside a restricted entry as far as the step allows.
 
 ## Other rules
 - The model is the Gaussian wake of IEA Wind Task 37 with Jiménez's deflection, on a farm with one
@@ -34,7 +40,7 @@ None.
 - The search is fast enough, so its tables aren't to be traded for speed.
 - Each reading of the record stands for the same length of time, and a year is 8,760 hours. A
   reading with a blank or out-of-range cell is refused, and not skipped.
-- Both inputs have to be UTF-8, even in a column that's ignored.
+- All the inputs have to be UTF-8, even in a column that's ignored.
 - A reading counts as the nearest whole degree and whole m/s, and a half goes up. In a wind above
   the cut-out the whole farm stops, even the turbines that are in a wake.
 - The table's speeds run from the first whole m/s above the curve's first point, up to its last.
@@ -49,3 +55,5 @@ None.
   to stand at least a rotor diameter apart. An unknown field in the farm is refused.
 - A rotor is 0.1 to 1,000 m across and makes at most 1 GW, a curve ends by 100 m/s, and positions
   are within 100,000 km of the origin.
+- Restrictions that narrow no entry leave the table and the summary as they are without the option.
+- A row whose `from_deg` equals its `to_deg` names that one direction, and 360 to 0 names just north.
