@@ -120,11 +120,9 @@ pub fn Farm.is_storm(self, speed: Size) -> Bool {
   power_kw < storm_fraction * peak(@curve[..next], point => point.power_kw)
 }
 
-// How far a rotor may be turned either way, by speed and then by turbine.
-pub type Limits = List<List<Limit>>
-
-// A maker lowers the curve to spare the machine, and a rotor that was turned would get around that.
-pub fn Farm.limits(self) -> Limits {
+// Returns how far a rotor may be turned either way, by speed and then by turbine. In a storm, a
+// maker lowers the curve to spare the machine, and a rotor that was turned would get around that.
+pub fn Farm.limits(self) -> List<List<Limit>> {
   // A storm takes nothing from the limits at any other speed.
   claim result.size == @speed_count() and every s, row in result {
     row.size == @turbines.size and every t, limit in row {

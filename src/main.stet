@@ -6,6 +6,7 @@ import cli
 import io
 import system
 import ./farm { Farm }
+import ./limits { Limits }
 import ./model { Model }
 import ./record
 import ./report { Yearly }
@@ -72,7 +73,7 @@ fn directions_in(sector: Int) -> List<Int> {
   List.filled_by(sector_size, i => sector * sector_size + i)
 }
 
-fn steering_table(farm: Farm, wind: Wind) -> Table {
+fn steering_table(farm: Farm, allowed: Limits, wind: Wind) -> Table {
   claim keeps_rules(result, farm)
   claim every d, entries in result.angles {
     identical(
@@ -82,8 +83,8 @@ fn steering_table(farm: Farm, wind: Wind) -> Table {
   }
 
   rules.settle(
-    search.propose(farm, wind),
-    farm.limits(),
+    search.propose(farm, allowed, wind),
+    allowed,
     farm.max_step_deg,
     sector => Model.exact(farm, directions_in(sector)),
     (model, direction, entries) => model.powers(direction, entries),
@@ -163,7 +164,8 @@ fn run(options: Options) {
   refuse_to_overwrite(options.farm, options.out)
   refuse_to_overwrite(options.wind, options.out)
 
-  table = steering_table(farm, wind)
+  allowed = limits.for_farm(farm)
+  table = steering_table(farm, allowed, wind)
   {
     // This is asked first, since saving replaces the file.
     is_stdout_taken = io.is_same_file("/dev/stdout", options.out.path())

@@ -1,7 +1,8 @@
 // Turns any proposal into a table that keeps the rules. It only ever turns a rotor back toward the
 // wind, so the search that proposes the angles doesn't have to be trusted.
 import parallel
-import ./farm { Angle, Limits, Step }
+import ./farm { Angle, Step }
+import ./limits { Limits }
 import ./model { Entry, Power }
 
 // A table's entries, by direction and then by speed. The last direction is next to the first.
@@ -154,9 +155,10 @@ fn limited(take angles: Angles, limits: Limits) -> Angles {
     }
   }
 
-  angles.map(entries => List.filled_by(entries.size, s => List.filled_by(entries[s].size, t => {
-    Angle(Int(entries[s][t]).clamp(-limits[s][t], limits[s][t]))
-  })))
+  List.filled_by(angles.size, d => List.filled_by(angles[d].size, s => {
+    (entry, allowed) = (angles[d][s], limits[d][s])
+    List.filled_by(entry.size, t => Angle(Int(entry[t]).clamp(allowed[t].low, allowed[t].high)))
+  }))
 }
 
 fn without_losers(angles: Angles, powers: [List<Power>]) -> Angles {
@@ -282,7 +284,10 @@ spec fn within_limits(angles: Angles, limits: Limits) -> Bool {
   every d in 0..angles.size {
     every s in 0..angles[d].size {
       every t in 0..angles[d][s].size {
-        s < limits.size and t < limits[s].size and -limits[s][t] <= angles[d][s][t] <= limits[s][t]
+        d < limits.size
+          and s < limits[d].size
+          and t < limits[d][s].size
+          and limits[d][s][t].low <= angles[d][s][t] <= limits[d][s][t].high
       }
     }
   }

@@ -1,8 +1,12 @@
 import sim
 import ./farm { Limit }
+import ./limits { Allowed, either_way }
 
 // Makes a table for one turbine and one speed, with an angle for each direction.
 fn ring(angles: [Angle]) -> Angles { angles.map(angle => [[angle]]) }
+
+// Makes such a table's limits, of 25 degrees either way.
+fn ring_limits(directions: Size) -> Limits { List.filled(directions, [[either_way(25)]]) }
 
 fn judge_by(entries: [Entry], gain: fn(Entry) -> F64) -> List<Power> {
   entries.map(entry => Power { facing_kw: 100.0, gain_kw: gain(entry) })
@@ -28,7 +32,7 @@ test "an entry that loses faces the wind, and so does a neighbor that it makes l
   // Direction 0 always loses, and direction 1 only gains with more than 5 degrees.
   table = settle(
     ring([20; 8]),
-    [[25]],
+    ring_limits(8),
     5,
     sector => sector,
     (_, d, entries) => judge_by(entries, entry => {
@@ -43,7 +47,7 @@ test "an entry that loses faces the wind, and so does a neighbor that it makes l
 test "a speed whose limit is 0 holds its neighbors to the step, and no further" {
   table = settle(
     [List.filled(7, [-20])],
-    [[25], [25], [0], [25], [25], [25], [25]],
+    [[25, 25, 0, 25, 25, 25, 25].map(limit => [either_way(limit)])],
     7,
     sector => sector,
     (_, _, entries) => judge_by(entries, _ => 1.0),
@@ -52,10 +56,25 @@ test "a speed whose limit is 0 holds its neighbors to the step, and no further" 
   expect table.angles == [[[-14], [-7], [0], [-7], [-14], [-20], [-20]]]
 }
 
+test "a limit on one side in one direction holds its neighbors to the step, across north" {
+  var narrowed = ring_limits(5)
+  narrowed[0][0][0] = Allowed { low: -3, high: 25 }
+  (angle, expected) = each((Angle(-20), ring([-3, -10, -17, -17, -10])), (Angle(20), ring([20; 5])))
+  table = settle(
+    ring([angle; 5]),
+    narrowed,
+    7,
+    sector => sector,
+    (_, _, entries) => judge_by(entries, _ => 1.0),
+  )
+
+  expect table.angles == expected
+}
+
 test "a gain that isn't a number counts as a loss" {
   table = settle(
     ring([3, 3]),
-    [[25]],
+    ring_limits(2),
     5,
     sector => sector,
     (_, _, entries) => judge_by(entries, _ => F64.nan()),
@@ -67,7 +86,7 @@ test "each direction is judged with its own sector's model, and again if it chan
   // The loser is the last of its sector, so that falling back reaches into the next.
   table = settle(
     ring([10; 300]),
-    [[25]],
+    ring_limits(300),
     5,
     sector => sector,
     (sector, d, entries) => {
@@ -88,10 +107,16 @@ fn erratic(d: Int, entries: [Entry]) -> List<Power> {
   judge_by(entries, entry => F64((d + 3 * Int(entry[0]) + 7 * Int(entry[1])).floor_mod(5) - 1))
 }
 
-test "any proposal becomes a table that keeps the rules" (step: Step, own_limits: [Limit; 2]) {
+test "any proposal becomes a table that keeps the rules" (
+  step: Step,
+  own_limits: [Limit; 2],
+  lopsided: Allowed,
+) {
   (directions, speeds) = (1 + Sim.below(8), 1 + Sim.below(4))
-  limits: Limits =
-    List.filled_by(speeds, _ => if Sim.below(4) == 0 { [0, 0] } else { copy own_limits[..] })
+  limits: Limits = List.filled_by(directions, _ => List.filled_by(speeds, _ => {
+    own_limits.map(own => sim.one_of([either_way(own), either_way(own), either_way(0), lopsided]))
+  }))
+
   proposal = List.filled_by(directions, _ => List.filled_by(speeds, _ => {
     List.filled_by(2, _ => Angle(sim.one_of([20, 45, 7, 0, -1, -20, -45])))
   }))
@@ -103,7 +128,7 @@ test "any proposal becomes a table that keeps the rules" (step: Step, own_limits
     for s, entry in entries {
       expect table.powers[d][s].gain_kw >= 0.0 or entry == [0, 0]
       for t in 0..2 {
-        expect entry[t].abs() <= limits[s][t]
+        expect limits[d][s][t].low <= entry[t] <= limits[d][s][t].high
         expect (entry[t] - table.angles[(d + 1) % directions][s][t]).abs() <= step
         expect s == 0 or (entry[t] - entries[s - 1][t]).abs() <= step
       }

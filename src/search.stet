@@ -2,9 +2,10 @@
 // angles that do most for the whole farm while the others stay as they are.
 import parallel
 import ./chain { Chain, ruled_out }
-import ./farm { Angle, Farm, Limit, Limits, max_limit }
+import ./farm { Angle, Farm, Limit, max_limit }
 import ./lanes { lane_count }
 import ./layout { Downwind }
+import ./limits { Limits }
 import ./model { Entry, Model, Power, facing }
 import ./moves { Moves }
 import ./rules { Angles, smooth }
@@ -30,7 +31,7 @@ type Search {
   unwaked_kw: List<F64>,          // by speed
   weights: List<F64>,             // by speed
   coarse_moves: List<List<Int>>,  // by speed
-  limits: Limits,
+  limits: read Limits,
   widest_limit: Limit,
   price_kw: F64,  // of a degree
 }
@@ -44,14 +45,14 @@ spec fn has_every_entry(entries: [Entry], farm: Farm) -> Bool {
   entries.size == farm.speed_count() and every entry in entries { entry.size == farm.turbines.size }
 }
 
-pub fn propose(farm: Farm, wind: Wind) -> Angles {
+pub fn propose(farm: Farm, limits: Limits, wind: Wind) -> Angles {
   claim is_complete(result, farm)
 
   // The search takes the even directions and the odd ones in turn. With a wide error, each half
   // needs only half of the layouts.
   var angles = List.filled(direction_count, List<Entry>())
   for half in 0..2 {
-    found = for_half(farm, wind, half, (search, d) => search.best_alone(d))
+    found = for_half(farm, limits, wind, half, (search, d) => search.best_alone(d))
     for i, entries in take found { angles[2 * i + half] = entries }
   }
 
@@ -60,7 +61,7 @@ pub fn propose(farm: Farm, wind: Wind) -> Angles {
   angles = smooth(angles, farm.max_step_deg)
   moves = List.filled(farm.speed_count(), copy fine_moves[..])
   for turn in 0..2 * polish_rounds {
-    found = for_half(farm, wind, turn % 2, (search, d) => {
+    found = for_half(farm, limits, wind, turn % 2, (search, d) => {
       beside = [-1, 1].map(side => angles[(d + side).floor_mod(direction_count)])
       search.improved(d, angles[d], moves, beside)
     })
@@ -74,16 +75,18 @@ pub fn propose(farm: Farm, wind: Wind) -> Angles {
 // Returns the entries that `find` gives for every other direction, starting at `first`.
 fn for_half(
   farm: Farm,
+  limits: Limits,
   wind: Wind,
   first: Int,
   find: pure fn(Search, Direction) -> List<Entry>,
 ) -> Angles {
   directions = List.filled_by(direction_count / 2, i => 2 * i + first)
-  search = Search(farm, wind, directions)
+  search = Search(farm, limits, wind, directions)
   parallel.map(directions, direction => find(search, direction))
 }
 
-fn Search.new(farm: Farm, wind: Wind, directions: [Int]) -> Search {
+fn Search.new(farm: Farm, limits: Limits, wind: Wind, directions: [Int]) -> Search {
+  from limits
   claim identical(result.model.farm, farm)
 
   model = Model.rough(farm, directions)
@@ -92,7 +95,7 @@ fn Search.new(farm: Farm, wind: Wind, directions: [Int]) -> Search {
     unwaked_kw: model.unwaked_kw(),
     weights: List.filled_by(farm.speed_count(), s => max(wind.speed_share(s), least_share)),
     coarse_moves: coarse_moves(farm),
-    limits: farm.limits(),
+    limits,
     widest_limit: farm.turbines.map(turbine => turbine.limit_deg).max()
       else panic("a farm has turbines"),
     price_kw: price_per_degree * farm.peak_kw(),
@@ -151,7 +154,7 @@ fn Search.improved(
   for turbine in order {
     for speed, entry in entries {
       allowed = if speed < steered { moves[speed][..] } else { moves[speed][..0] }
-      (low, high) = @allowed_angles(turbine, speed, beside)
+      (low, high) = @allowed_angles(direction, speed, turbine, beside)
       starts[speed + 1] = starts[speed]
         + list_tries(speed, entry[turbine], allowed, low, high, edit tries[starts[speed]..])
     }
@@ -191,12 +194,18 @@ fn Search.costly_speeds(self, direction: Direction, steered: Size) -> Size {
   0
 }
 
-// Returns the lowest and highest angles that are within the turbine's limit at this speed, and
+// Returns the lowest and highest angles that are within the turbine's limits at this entry, and
 // within a step of the directions in `beside`.
-fn Search.allowed_angles(self, turbine: Size, speed: Size, beside: [List<Entry>]) -> (Int, Int) {
-  limit = @limits[speed][turbine]
+fn Search.allowed_angles(
+  self,
+  direction: Direction,
+  speed: Size,
+  turbine: Size,
+  beside: [List<Entry>],
+) -> (Int, Int) {
+  allowed = @limits[direction][speed][turbine]
   step = min(@model.farm.max_step_deg, 2 * max_limit)
-  var low = -limit, high: Int = limit
+  var low: Int = allowed.low, high: Int = allowed.high
   for side in beside {
     other = Int(side[speed][turbine])
     (low, high) = (max(low, other - step), min(high, other + step))
