@@ -164,7 +164,7 @@ fn run(options: Options) {
   refuse_to_overwrite(options.farm, options.out)
   refuse_to_overwrite(options.wind, options.out)
 
-  allowed = limits.for_farm(farm)
+  allowed = limits.for_farm(farm, [])
   table = steering_table(farm, allowed, wind)
   {
     // This is asked first, since saving replaces the file.

@@ -1,7 +1,8 @@
 // The plain version: one wind at a time, in F64, with every pair of turbines and no tables. It
-// shares nothing with the program but the Farm that it reads, and the tests judge the program by
+// shares nothing with the program but the inputs that it reads, and the tests judge the program by
 // it.
 import ./farm { CurvePoint, Farm, Tenths, Turbine, Wake }
+import ./limits { Allowed, Highest, Limits, Lowest, Restriction }
 
 pub data PlainRotor { wind_ms: F64, power_kw: F64, thrust: F64 }
 
@@ -22,6 +23,53 @@ fn read_curve(farm: Farm, speed: F64, column: fn(CurvePoint) -> F64) -> F64 {
 pub fn is_storm(farm: Farm, speed: Int) -> Bool {
   powers = List.filled_by(10 * speed + 1, i => read_curve(farm, F64(i) / 10.0, at => at.power_kw))
   powers.any(lighter => 100.0 * powers[10 * speed] < (99.0 - 1e-7) * lighter)
+}
+
+pub fn hundredths(number: F64) -> Int { (100.0 * number).round().to_int_clamped() }
+
+// Goes through a row's readings a hundredth at a time, and returns the directions and the whole m/s
+// that they call for. The row's numbers have two decimal places at most.
+fn called_for(farm: Farm, row: Restriction) -> (List<Int>, List<Int>) {
+  var directions = List<Int>(), speeds = List<Int>(), at = hundredths(row.winds.from_deg)
+  loop {
+    directions.push((at + 50) / 100 % 360)
+    if at == hundredths(row.winds.to_deg) { break }
+    at = (at + 1) % 36_001
+  }
+
+  cut_out = 10 * farm.curve[farm.curve.size - 1].speed_ms.units
+  for reading in hundredths(row.winds.from_ms)..=hundredths(row.winds.to_ms) {
+    speed = min((reading + 50) / 100, cut_out / 100)
+    if farm.lowest_speed() <= speed and reading <= cut_out { speeds.push_unique(speed) }
+  }
+
+  directions.dedup()
+  (directions, speeds)
+}
+
+pub fn limits(farm: Farm, rows: [Restriction]) -> Limits {
+  var found = List.filled(360, List.filled_by(farm.speed_count(), s => {
+    can_turn = Int(not is_storm(farm, farm.lowest_speed() + s))
+    farm.turbines.map(t => Allowed {
+      low: Lowest(-t.limit_deg * can_turn),
+      high: Highest(t.limit_deg * can_turn),
+    })
+  }))
+
+  for row in rows {
+    (directions, speeds) = called_for(farm, row)
+    for direction in directions {
+      for speed in speeds {
+        for t, edit allowed in found[direction][speed - farm.lowest_speed()] {
+          if row.turbine is some(named) and named != t { continue }
+          if allowed.low < row.allowed.low { allowed.low = row.allowed.low }
+          if allowed.high > row.allowed.high { allowed.high = row.allowed.high }
+        }
+      }
+    }
+  }
+
+  found
 }
 
 // Returns the fraction of the free wind that one wake takes away, x diameters behind the rotor that

@@ -21,7 +21,7 @@ fn angle_at(direction: Int, turbine: Int) -> Angle { Angle((direction + 7 * turb
 fn csv_for(farm: Farm, direction_count: Int) -> Text {
   table = rules.settle(
     List.filled_by(direction_count, d => [List.filled_by(farm.turbines.size, t => angle_at(d, t))]),
-    limits.for_farm(farm),
+    limits.for_farm(farm, []),
     90,
     sector => sector,
     (_, d, _) => [Power { facing_kw: F64(d), gain_kw: 0.5 }],

@@ -1,7 +1,9 @@
 // Generated farms, which lean toward crowded rows and the ends of each setting's range.
 import sim
 import ./farm { Angle, CurvePoint, Farm, Turbine, Wake }
+import ./limits { Allowed, Highest, Lowest, Restriction }
 import ./plain { example_farm, point }
+import ./wind { Winds }
 
 fn any_curve() -> List<CurvePoint> {
   if Sim.below(2) == 0 { return example_farm().curve }
@@ -95,4 +97,37 @@ pub fn any_entries(farm: Farm) -> List<List<Angle>> {
 
     entry
   })
+}
+
+// The rows' ends lean toward ties, north, the table's ends, and the directions that have a gain.
+pub fn any_restrictions(farm: Farm) -> List<Restriction> {
+  (lowest, cut_out) =
+    (100 * farm.lowest_speed(), 10 * farm.curve[farm.curve.size - 1].speed_ms.units)
+  List.filled_by(Sim.below(6), _ => {
+    degrees = List.filled_by(2, _ => {
+      sim.one_of([100 * any_direction(), 0, 35_900]) + sim.one_of([0, 49, 50, 100])
+    })
+
+    speeds = List
+      .filled_by(2, _ => {
+        sim.one_of([Sim.below(1200) / 50 * 50, 0, lowest - 51, cut_out, 9999]) + Sim.below(2)
+      })
+      .sorted()
+
+    Restriction {
+      turbine: if Sim.below(3) == 0 { none } else { Size(Sim.below(farm.turbines.size)) },
+      winds: Winds {
+        from_deg: F64(degrees[0]) / 100.0,
+        to_deg: F64(degrees[1]) / 100.0,
+        from_ms: F64(speeds[0]) / 100.0,
+        to_ms: F64(speeds[1]) / 100.0,
+      },
+      allowed: any_allowed(),
+    }
+  })
+}
+
+fn any_allowed() -> Allowed {
+  ends = List.filled_by(2, _ => sim.one_of([0, 45, Sim.below(20)]))
+  Allowed { low: Lowest(-ends[0]), high: Highest(ends[1]) }
 }

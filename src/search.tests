@@ -4,7 +4,7 @@ import ./samples
 import ./stepwise
 
 fn proposal_for(farm: Farm) -> Angles {
-  propose(farm, limits.for_farm(farm), Wind.parse("direction_deg,speed_ms\n270,8\n", farm))
+  propose(farm, limits.for_farm(farm, []), Wind.parse("direction_deg,speed_ms\n270,8\n", farm))
 }
 
 fn pair() -> Farm {
@@ -97,7 +97,7 @@ test "with a free step, a storm costs any farm's other speeds nothing" (size: u8
   own_limits = farm.turbines.map(turbine => limits.either_way(turbine.limit_deg))
   heedless = List.filled(360, List.filled(farm.speed_count(), own_limits))
   expected = Search(farm, heedless, wind, [direction]).best_alone(direction)
-  for s, entry in Search(farm, limits.for_farm(farm), wind, [direction]).best_alone(direction) {
+  for s, entry in Search(farm, limits.for_farm(farm, []), wind, [direction]).best_alone(direction) {
     expect farm.is_storm(s) or entry == expected[s]
   }
 }
@@ -134,7 +134,7 @@ fn compared(
   beside: [List<Entry>],
 ) -> List<Entry> {
   wind = Wind.parse("direction_deg,speed_ms\n270,8\n90,8\n10,11\n", farm)
-  allowed = limits.for_farm(farm)
+  allowed = limits.for_farm(farm, [])
   search = Search(farm, allowed, wind, [direction])
   found = search.improved(direction, entries, moves, beside)
   expect found == stepwise.rough(farm, direction).improved(search.weights, entries, moves, beside)

@@ -7,8 +7,8 @@ pub const direction_count = 360
 // Where the wind comes from, in whole degrees clockwise from north.
 pub type Direction = Int where 0 <= it < direction_count
 
-type Bearing = F64 where 0.0 <= it <= 360.0, "must be 0 to 360"
-type WindSpeed = F64 where 0.0 <= it <= F64(max_wind_speed), "must be 0 to 100"
+pub type Bearing = F64 where 0.0 <= it <= 360.0, "must be 0 to 360"
+pub type WindSpeed = F64 where 0.0 <= it <= F64(max_wind_speed), "must be 0 to 100"
 
 type WholeSpeed = Int where 0 <= it <= max_wind_speed
 
@@ -75,11 +75,7 @@ pub fn Wind.empty(farm: Farm) -> Wind {
 
   Wind {
     counts: List.filled(direction_count, List.filled(farm.speed_count(), 0)),
-    speeds: Speeds {
-      lowest: farm.lowest_speed(),
-      highest: farm.highest_speed(),
-      cut_out_ms: farm.cut_out_ms(),
-    },
+    speeds: Speeds(farm),
   }
 }
 
@@ -152,6 +148,38 @@ pub fn Wind.share(self, direction: Direction, speed: Size) -> F64 {
 // Returns the part of the year that the wind spends at one speed, from any direction.
 pub fn Wind.speed_share(self, speed: Size) -> F64 {
   F64(@counts.sum(row => row[speed])) / F64(@readings)
+}
+
+// The readings in two ranges, with their ends. The directions run clockwise, and may cross north.
+pub data Winds {
+  from_deg: Bearing = 0.0,
+  to_deg: Bearing = 360.0,
+  from_ms: WindSpeed = 0.0,
+  to_ms: WindSpeed = F64(max_wind_speed),
+} where from_ms <= to_ms
+
+// Whether any of these readings would call for an entry. `speed` counts from the table's lowest.
+pub fn Winds.calls_for(self, farm: Farm, direction: Direction, speed: Size) -> Bool {
+  @calls_for_direction(direction) and @calls_for_speed(Speeds(farm), speed)
+}
+
+fn Winds.calls_for_direction(self, direction: Direction) -> Bool {
+  (first, last) = (nearest_whole(@from_deg), nearest_whole(@to_deg))
+  if @from_deg > @to_deg { return first <= direction or direction <= last }
+  first <= direction <= last or (direction == 0 and last == 360)
+}
+
+fn Winds.calls_for_speed(self, speeds: Speeds, speed: Size) -> Bool {
+  first = min(nearest_whole(@from_ms), speeds.highest)
+  @from_ms <= speeds.cut_out_ms and first <= speeds.lowest + speed <= nearest_whole(@to_ms)
+}
+
+fn Speeds.new(farm: Farm) -> Speeds {
+  Speeds {
+    lowest: farm.lowest_speed(),
+    highest: farm.highest_speed(),
+    cut_out_ms: farm.cut_out_ms(),
+  }
 }
 
 // Returns which of the table's speeds is nearest, or none if the turbines stand still.

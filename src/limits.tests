@@ -1,0 +1,32 @@
+import sim
+import ./plain
+import ./samples
+
+test "every row that applies holds, along with the turbine's own limit" {
+  farm = plain.example_farm()
+  found = for_farm(farm, [
+    Restriction {
+      turbine: none,
+      winds: Winds { from_ms: 10.0 },
+      allowed: Allowed { low: -5, high: 20 },
+    },
+    Restriction {
+      turbine: 5,
+      winds: Winds { from_deg: 350.0, to_deg: 20.0 },
+      allowed: Allowed { low: 0, high: 25 },
+    },
+  ])
+
+  expect found[21][5][4..6] == [either_way(25), either_way(15)]
+  expect found[20][5][4..6] == [either_way(25), Allowed { low: 0, high: 15 }]
+  expect found[20][6][4..6] == [Allowed { low: -5, high: 20 }, Allowed { low: 0, high: 15 }]
+  expect found[21][6][4..6] == [Allowed { low: -5, high: 20 }, Allowed { low: -5, high: 15 }]
+}
+
+test "any rows give the plain version's limits, in any order" (size: u8) {
+  farm = samples.any_farm(1 + size % 4)
+  rows = samples.any_restrictions(farm)
+  trace((farm, rows))
+  found = for_farm(farm, rows)
+  expect found == plain.limits(farm, rows) and found == for_farm(farm, rows.reversed())
+}
