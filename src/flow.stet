@@ -1,16 +1,20 @@
 // Follows the wind through the farm, from the first turbine to the last.
 import ./farm { Angle }
-import ./lanes { AngleRow, Machine, Rotor, Row, add_wake, felt_speed, idle, zeros }
+import ./lanes {
+  AngleRow, Machine, Rotor, Row, StopRow, add_wake, becalmed, felt_speed, idle, zeros,
+}
 import ./layout { Layout, Link }
 
 // The wind in a row's lanes. It truly comes from `error` degrees clockwise of the measured
-// direction, and `layout` is for that true direction.
-pub data Inflow { layout: read Layout, free: Row, error: Angle }
+// direction, and `layout` is for that true direction. `stops` is by turbine.
+pub data Inflow { layout: read Layout, free: Row, stops: [StopRow], error: Angle }
+
+pub inline fn Inflow.free_at(self, turbine: Size) -> Row { becalmed(@free, @stops[turbine]) }
 
 // Works out every turbine's rotor.
 pub simd fn follow(machine: Machine, inflow: Inflow, angles: [AngleRow], edit rotors: [Rotor]) {
   var previous = inflow.layout.order[0]
-  var stance = machine.stance(inflow.free, angles[previous], inflow.error)
+  var stance = machine.stance(inflow.free_at(previous), angles[previous], inflow.error)
   var felt = felt_speed(stance.unwaked, zeros)
   for turbine in inflow.layout.order[1..] {
     // Only the last wake can come from the previous turbine, so the others don't wait for its
@@ -23,7 +27,7 @@ pub simd fn follow(machine: Machine, inflow: Inflow, angles: [AngleRow], edit ro
     for link in links[last..] { add_wake(edit squares, link, rotors[link.source].source) }
 
     previous = turbine
-    stance = machine.stance(inflow.free, angles[turbine], inflow.error)
+    stance = machine.stance(inflow.free_at(turbine), angles[turbine], inflow.error)
     felt = felt_speed(stance.unwaked, squares)
   }
 

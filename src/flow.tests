@@ -16,8 +16,15 @@ fn worst_difference_kw(farm: Farm, direction: Int, error: Int, angles: [List<Int
   }
 
   var rotors = List.filled(farm.turbines.size, idle), doubts = copy rotors, worst = 0.0
+  stops = rows.map(_ => [false; lane_count])
   for first in 0..farm.speed_count() by 8 {
-    inflow = Inflow { layout, free: free_wind(farm, k => first + k % 8), error: Angle(error) }
+    inflow = Inflow {
+      layout,
+      free: free_wind(farm, k => first + k % 8),
+      stops,
+      error: Angle(error),
+    }
+
     recheck.follow(farm, machine, direction, inflow, rows, edit rotors, edit doubts)
     for k, lane in angles {
       speed = F64(farm.lowest_speed() + first + k % 8)

@@ -9,6 +9,7 @@ pub type Lane = i32 where 0 <= it < lane_count
 pub type LaneRow = [Lane; lane_count]
 pub type Row = [F32; lane_count]
 pub type AngleRow = [Angle; lane_count]
+pub type StopRow = [Bool; lane_count]
 
 // What a turbine does to the wind in each lane. `skew` is the slope at which its wake leaves, to
 // the left.
@@ -85,6 +86,17 @@ pub fn free_wind(farm: Farm, speed_of: fn(Int) -> Int) -> Row {
   }
 
   tenths
+}
+
+// Returns the free wind for a turbine that's stopped in some lanes. Both curves start at rest, so
+// in a calm it makes no power and leaves no wake.
+pub inline fn becalmed(free: Row, stops: StopRow) -> Row {
+  var wind = zeros
+  for k in 0..lane_count {
+    wind[k] = if stops[k] { 0.0 } else { free[k] }
+  }
+
+  wind
 }
 
 // Returns a row whose lanes are copied from the given lanes of another.

@@ -7,7 +7,11 @@ import ./wind { Direction, Winds, direction_count }
 pub type Lowest = i8 where -max_limit <= it <= 0
 pub type Highest = i8 where 0 <= it <= max_limit
 
-pub data Allowed { low: Lowest, high: Highest }
+// A stopped turbine's angle counts as 0.
+pub data Allowed { low: Lowest, high: Highest, is_stopped: Bool = false }
+  where not is_stopped or (low == 0 and high == 0)
+
+pub const stop = Allowed { low: 0, high: 0, is_stopped: true }
 
 // By direction, then by speed, and then by turbine.
 pub type Limits = List<List<List<Allowed>>>
@@ -18,7 +22,11 @@ pub data Restriction { turbine: Size?, winds: Winds, allowed: Allowed }
 pub fn either_way(limit: Int) -> Allowed { Allowed { low: Lowest(-limit), high: Highest(limit) } }
 
 fn Allowed.narrowed(self, other: Allowed) -> Allowed {
-  Allowed { low: max(@low, other.low), high: min(@high, other.high) }
+  Allowed {
+    low: max(@low, other.low),
+    high: min(@high, other.high),
+    is_stopped: @is_stopped or other.is_stopped,
+  }
 }
 
 // Returns the farm's own limits, narrowed by each row that applies.

@@ -23,6 +23,13 @@ test "every row that applies holds, along with the turbine's own limit" {
   expect found[21][6][4..6] == [Allowed { low: -5, high: 20 }, Allowed { low: -5, high: 15 }]
 }
 
+test "a stop beats any range, and holds at a storm speed" {
+  var farm = plain.farm_at([(0.0, 0.0), (900.0, 0.0)])
+  farm.curve.push(plain.point(260, 0.0, 0.0))
+  rows = [stop, either_way(45)].map(allowed => Restriction { turbine: 1, winds: Winds {}, allowed })
+  expect for_farm(farm, rows)[0][21..] == [[either_way(25), stop], [either_way(0), stop]]
+}
+
 test "any rows give the plain version's limits, in any order" (size: u8) {
   farm = samples.any_farm(1 + size % 4)
   rows = samples.any_restrictions(farm)

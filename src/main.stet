@@ -78,7 +78,7 @@ fn steering_table(farm: Farm, allowed: Limits, wind: Wind) -> Table {
   claim every d, entries in result.angles {
     identical(
       result.powers[d],
-      Model.exact(farm, directions_in(d / sector_size)).powers(d, entries),
+      Model.exact(farm, directions_in(d / sector_size)).powers(d, entries, allowed[d]),
     )
   }
 
@@ -87,7 +87,7 @@ fn steering_table(farm: Farm, allowed: Limits, wind: Wind) -> Table {
     allowed,
     farm.max_step_deg,
     sector => Model.exact(farm, directions_in(sector)),
-    (model, direction, entries) => model.powers(direction, entries),
+    (model, direction, entries) => model.powers(direction, entries, allowed[direction]),
   )
 }
 
@@ -142,7 +142,8 @@ fn run(options: Options) {
       and every d, entries in written.angles {
         identical(
           written.powers[d],
-          Model.exact(given, directions_in(d / sector_size)).powers(d, entries),
+          Model.exact(given, directions_in(d / sector_size))
+            .powers(d, entries, limits.for_farm(given, [])[d]),
         )
       }
   }
@@ -154,7 +155,12 @@ fn run(options: Options) {
       and file == options.wind
       and identical(counted_for, given)
       and last report.table_csv(written, _, _) returned _
-      and printed == Yearly(written, Model.exact(given, []).unwaked_kw(), recorded).summary()
+      and printed
+        == Yearly(
+          written,
+          Model.exact(given, []).lone_kw().map(kw => kw * F64(given.turbines.size)),
+          recorded,
+        ).summary()
   }
 
   claim never uses Stdout except [print_summary, io.save_or_print]
@@ -170,7 +176,8 @@ fn run(options: Options) {
     // This is asked first, since saving replaces the file.
     is_stdout_taken = io.is_same_file("/dev/stdout", options.out.path())
     io.save_or_print(options.out.path(), add => report.table_csv(table, farm, add))
-    year = Yearly(table, Model.exact(farm, []).unwaked_kw(), wind)
+    year =
+      Yearly(table, Model.exact(farm, []).lone_kw().map(kw => kw * F64(farm.turbines.size)), wind)
     print_summary(year.summary(), is_stdout_taken)
   } catch e {
     fail Failure.write_failed("{e}")

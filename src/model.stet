@@ -2,8 +2,11 @@
 import parallel
 import ./farm { Angle, Farm, max_limit }
 import ./flow { Inflow }
-import ./lanes { AngleRow, Machine, Rotor, Row, felt_speed, free_wind, idle, lane_count, zeros }
+import ./lanes {
+  AngleRow, Machine, Rotor, Row, StopRow, becalmed, felt_speed, free_wind, idle, lane_count, zeros,
+}
 import ./layout { Layout }
+import ./limits { Allowed }
 import ./plateau { Plateau }
 import ./recheck { Recheck, max_doubt }
 import ./wind { Direction, direction_count }
@@ -97,14 +100,30 @@ pub fn facing(farm: Farm) -> List<Entry> {
   List.filled(farm.speed_count(), farm.turbines.map(_ => Angle(0)))
 }
 
-// Returns what the farm would make at each speed, if its turbines left no wakes.
-pub fn Model.unwaked_kw(self) -> List<F64> {
-  List.filled_by(@farm.speed_count(), speed => {
-    lone_kw = @misses.sum(
+// Returns what a turbine would make at each speed, if it were alone.
+pub fn Model.lone_kw(self) -> List<F64> {
+  List.filled_by(
+    @farm.speed_count(),
+    speed => @misses.sum(
       miss => miss.weight * F64(@lone_rotor(free_wind(@farm, _ => speed), miss.error).power[0])
-    )
-    lone_kw * F64(@farm.turbines.size)
-  })
+    ),
+  )
+}
+
+// Returns what the turbines that run at an entry would make, if they left no wakes.
+pub fn unwaked_kw(lone_kw: F64, entry: [Allowed]) -> F64 {
+  lone_kw * F64(entry.count(allowed => not allowed.is_stopped))
+}
+
+// Returns each turbine's stops, where `speed_of` picks one of a direction's speeds for each lane.
+pub fn stop_rows(allowed: [List<Allowed>], speed_of: fn(Int) -> Int) -> List<StopRow> {
+  var rows = List.filled(allowed[0].size, [false; lane_count])
+  for k in 0..lane_count {
+    entry = allowed.get(speed_of(k)) else continue
+    for turbine, own in entry { rows[turbine][k] = own.is_stopped }
+  }
+
+  rows
 }
 
 fn Model.lone_rotor(self, free: Row, error: Angle) -> Rotor {
@@ -132,8 +151,16 @@ pub fn widest_angle(entry: Entry) -> Int {
   widest
 }
 
-pub fn Model.inflow(self, direction: Direction, free: Row, error: Angle) -> Inflow {
-  Inflow { layout: @layout(true_direction(direction, error)), free, error }
+pub fn Model.inflow(
+  self,
+  direction: Direction,
+  free: Row,
+  stops: [StopRow],
+  error: Angle,
+) -> Inflow {
+  from self, stops
+
+  Inflow { layout: @layout(true_direction(direction, error)), free, stops, error }
 }
 
 pub fn true_direction(measured: Direction, error: Angle) -> Direction {
@@ -142,38 +169,59 @@ pub fn true_direction(measured: Direction, error: Angle) -> Direction {
 
 // Returns the power of each of one direction's entries, which are in order of speed. These are
 // what's reported and what decides a fallback, so every wind is followed, even on the plateau.
-pub fn Model.powers(self, direction: Direction, entries: [Entry]) -> List<Power> {
+// `allowed` is that direction's limits, which say which turbines are stopped.
+pub fn Model.powers(
+  self,
+  direction: Direction,
+  entries: [Entry],
+  allowed: [List<Allowed>],
+) -> List<Power> {
   claim never uses Model.safe_angle
   claim terminates
   claim result.size == entries.size
 
   var doubts = List.filled(@farm.turbines.size, idle)
-  @averaged(entries, (block, error, edit rotors) => {
-    inflow = @inflow(direction, block.free, error)
+  @averaged(entries, allowed, (block, error, edit rotors) => {
+    inflow = @inflow(direction, block.free, block.stops, error)
     @recheck.follow(@farm, @machine, direction, inflow, block.angles, edit rotors, edit doubts)
   })
 }
 
 // The same for the search, which trusts the lanes, and skips the winds that are sure to stay on the
 // plateau.
-pub fn Model.quick_powers(self, direction: Direction, entries: [Entry]) -> List<Power> {
+pub fn Model.quick_powers(
+  self,
+  direction: Direction,
+  entries: [Entry],
+  allowed: [List<Allowed>],
+) -> List<Power> {
   widest = entries.map(widest_angle)
-  @averaged(entries, (block, error, edit rotors) => {
+  @averaged(entries, allowed, (block, error, edit rotors) => {
     if every s in block.first..block.end { widest[s] <= @safe_angle(direction, s, error) } {
       rotors.fill(@lone_rotor(block.free, error))
+      for turbine, stops in block.stops {
+        if stops == [false; lane_count] { continue }
+        rotors[turbine] = @lone_rotor(becalmed(block.free, stops), error)
+      }
     } else {
-      flow.follow(@machine, @inflow(direction, block.free, error), block.angles, edit rotors)
+      flow.follow(
+        @machine,
+        @inflow(direction, block.free, block.stops, error),
+        block.angles,
+        edit rotors,
+      )
     }
   })
 }
 
-// The speeds from `first` to `end`, laid out in lanes. `angles` is by turbine.
-data Block { first: Size, end: Size, free: Row, angles: List<AngleRow> }
+// The speeds from `first` to `end`, laid out in lanes. `stops` and `angles` are by turbine.
+data Block { first: Size, end: Size, free: Row, stops: List<StopRow>, angles: List<AngleRow> }
 
 // `find_rotors` works out every turbine's rotor for a block, under one error.
 fn Model.averaged(
   self,
   entries: [Entry],
+  allowed: [List<Allowed>],
   find_rotors: fn(Block, Angle, edit [Rotor]),
 ) -> List<Power> {
   var powers = List<Power>(), rotors = List.filled(@farm.turbines.size, idle)
@@ -183,6 +231,7 @@ fn Model.averaged(
       first,
       end: first + own.size,
       free: free_wind(@farm, k => first + k % block_size),
+      stops: stop_rows(allowed, k => first + k % block_size),
       angles: facing_beside(own, rotors.size),
     }
 

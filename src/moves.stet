@@ -88,7 +88,7 @@ pub simd fn Moves.add_gains(
   flow.settle(layout, first, visit.number)
   waked = flow.squares(layout, first)
   for edit row in @rows {
-    row.stance = machine.stance(picked(inflow.free, row.lanes), row.angles, inflow.error)
+    row.stance = machine.stance(picked(inflow.free_at(first), row.lanes), row.angles, inflow.error)
     row.felt = felt_speed(row.stance.unwaked, picked(waked, row.lanes))
   }
 
@@ -130,7 +130,7 @@ pub simd fn Moves.add_gains(
     }
 
     run_starts[turbine] = u32(rank * rows.size)
-    stance = machine.stance(inflow.free, visit.angles[turbine], inflow.error)
+    stance = machine.stance(inflow.free_at(turbine), visit.angles[turbine], inflow.error)
     target = Target {
       links,
       changed: changed[..changed_count],

@@ -62,6 +62,7 @@ pub fn limits(farm: Farm, rows: [Restriction]) -> Limits {
       for speed in speeds {
         for t, edit allowed in found[direction][speed - farm.lowest_speed()] {
           if row.turbine is some(named) and named != t { continue }
+          if row.allowed.is_stopped { allowed = row.allowed }
           if allowed.low < row.allowed.low { allowed.low = row.allowed.low }
           if allowed.high > row.allowed.high { allowed.high = row.allowed.high }
         }
@@ -129,6 +130,20 @@ pub fn expected_kw(farm: Farm, direction: Int, speed: Int, angles: [Int]) -> F64
   }
 
   total / weights
+}
+
+// The same for the farm without the turbines that are stopped.
+pub fn running_kw(
+  farm: Farm,
+  direction: Int,
+  speed: Int,
+  angles: [Int],
+  allowed: [Allowed],
+) -> F64 {
+  running = List.filled_by(angles.size, t => t).filter(t => not allowed[t].is_stopped)
+  if running.is_empty() { return 0.0 }
+  standing = Farm { ..farm, turbines: running.map(t => farm.turbines[t]) }
+  expected_kw(standing, direction, speed, running.map(t => angles[t]))
 }
 
 pub fn point(tenths: Int, power_kw: F64, thrust: F64) -> CurvePoint {

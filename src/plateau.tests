@@ -59,7 +59,8 @@ test "so does each rotor of a large farm, in the lanes" (size: u8) {
       row
     })
 
-    inflow = Inflow { layout, free: [F32(10 * speed); lane_count], error: 0 }
+    stops = rows.map(_ => [false; lane_count])
+    inflow = Inflow { layout, free: [F32(10 * speed); lane_count], stops, error: 0 }
     flow.follow(machine, inflow, rows, edit rotors)
     expect rotors.all(rotor => rotor.power == [machine.segments[10 * speed].power; lane_count])
   }

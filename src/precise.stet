@@ -10,12 +10,13 @@ const still = Upwind { along: 0.0, left: 0.0, thrust: 0.0, skew: 0.0 }
 
 // Returns each turbine's power in kW. `yaws` has each rotor's angle to the true wind. In a long
 // enough row even an F64's last bit decides, so this has to round as the plain version does.
-pub fn powers(farm: Farm, direction: Int, speed_ms: F64, yaws: [Int]) -> List<F64> {
+pub fn powers(farm: Farm, direction: Int, speed_ms: F64, yaws: [Int], stops: [Bool]) -> List<F64> {
   (sin, cos) = (F64(direction).to_radians().sin(), F64(direction).to_radians().cos())
   along = farm.turbines.map(t => -(t.east_m * sin + t.north_m * cos) / farm.rotor_diameter_m)
   left = farm.turbines.map(t => (t.east_m * cos - t.north_m * sin) / farm.rotor_diameter_m)
   var powers = List.filled(along.size, 0.0), upwind = List.filled(along.size, still)
   for turbine in List.filled_by(along.size, i => i).sorted_by(i => along[i]) {
+    if stops[turbine] { continue }
     var squares = 0.0
     for source in upwind {
       (x, y) = (along[turbine] - source.along, left[turbine] - source.left)

@@ -48,7 +48,8 @@ pub fn Recheck.follow(
   for k, doubt_kw in @follow_lanes(machine, inflow, angles, edit rotors, edit doubts) {
     if doubt_kw <= @max_doubt_kw { continue }
     yaws = angles.map(row => Int(row[k]) - inflow.error)
-    powers = precise.powers(farm, direction + inflow.error, F64(inflow.free[k]) / 10.0, yaws)
+    (speed_ms, stops) = (F64(inflow.free[k]) / 10.0, inflow.stops.map(row => row[k]))
+    powers = precise.powers(farm, direction + inflow.error, speed_ms, yaws, stops)
     for turbine, edit rotor in rotors { rotor.power[k] = F32(powers[turbine]) }
   }
 }
@@ -73,7 +74,7 @@ simd fn Recheck.follow_lanes(
       add_doubt(edit spread, link, rotors[link.source].source, doubts[link.source].source)
     }
 
-    stance = machine.stance(inflow.free, angles[turbine], inflow.error)
+    stance = machine.stance(inflow.free_at(turbine), angles[turbine], inflow.error)
     felt = felt_speed(stance.unwaked, squares)
     rotors[turbine] = machine.rotor(stance, felt)
 

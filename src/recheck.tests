@@ -24,7 +24,8 @@ fn differences(
 
   (machine, layout) = (Machine(farm), Layout(farm, direction, 1e-7))
   recheck = Recheck(machine, 1e-7, F32(max_doubt * farm.peak_kw()))
-  inflow = Inflow { layout, free: free_wind(farm, k => first_speed + k % 8), error: 0 }
+  stops = rows.map(_ => [false; lane_count])
+  inflow = Inflow { layout, free: free_wind(farm, k => first_speed + k % 8), stops, error: 0 }
   var alone = List.filled(rows.size, idle), rotors = copy alone, doubts = copy alone
   flow.follow(machine, inflow, rows, edit alone)
   greatest = recheck.follow_lanes(machine, inflow, rows, edit rotors, edit doubts)

@@ -1,6 +1,6 @@
 import sim
 import ./farm { Limit }
-import ./limits { Allowed, either_way }
+import ./limits { Allowed, Highest, Lowest, either_way, stop }
 
 // Makes a table for one turbine and one speed, with an angle for each direction.
 fn ring(angles: [Angle]) -> Angles { angles.map(angle => [[angle]]) }
@@ -110,11 +110,17 @@ fn erratic(d: Int, entries: [Entry]) -> List<Power> {
 test "any proposal becomes a table that keeps the rules" (
   step: Step,
   own_limits: [Limit; 2],
-  lopsided: Allowed,
+  low: Lowest,
+  high: Highest,
 ) {
   (directions, speeds) = (1 + Sim.below(8), 1 + Sim.below(4))
   limits: Limits = List.filled_by(directions, _ => List.filled_by(speeds, _ => {
-    own_limits.map(own => sim.one_of([either_way(own), either_way(own), either_way(0), lopsided]))
+    own_limits.map(own => sim.one_of([
+      either_way(own),
+      either_way(own),
+      stop,
+      Allowed { low, high },
+    ]))
   }))
 
   proposal = List.filled_by(directions, _ => List.filled_by(speeds, _ => {

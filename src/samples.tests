@@ -1,7 +1,7 @@
 // Generated farms, which lean toward crowded rows and the ends of each setting's range.
 import sim
 import ./farm { Angle, CurvePoint, Farm, Turbine, Wake }
-import ./limits { Allowed, Highest, Lowest, Restriction }
+import ./limits { Allowed, Highest, Lowest, Restriction, either_way, stop }
 import ./plain { example_farm, point }
 import ./wind { Winds }
 
@@ -128,6 +128,20 @@ pub fn any_restrictions(farm: Farm) -> List<Restriction> {
 }
 
 fn any_allowed() -> Allowed {
+  if Sim.below(3) == 0 { return stop }
   ends = List.filled_by(2, _ => sim.one_of([0, 45, Sim.below(20)]))
   Allowed { low: Lowest(-ends[0]), high: Highest(ends[1]) }
+}
+
+// Returns one direction's limits, which allow any angle and stop nothing.
+pub fn no_stops(farm: Farm) -> List<List<Allowed>> {
+  List.filled(farm.speed_count(), farm.turbines.map(_ => either_way(45)))
+}
+
+// Half of these stop nothing either.
+pub fn any_stops(farm: Farm) -> List<List<Allowed>> {
+  one_in = sim.one_of([0, 0, 2, 6])
+  no_stops(farm).map(entry => entry.map(allowed => {
+    if one_in > 0 and Sim.below(one_in) == 0 { stop } else { allowed }
+  }))
 }

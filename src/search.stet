@@ -6,7 +6,7 @@ import ./farm { Angle, Farm, Limit, max_limit }
 import ./lanes { lane_count }
 import ./layout { Downwind }
 import ./limits { Limits }
-import ./model { Entry, Model, Power, facing }
+import ./model { Entry, Model, Power, facing, unwaked_kw }
 import ./moves { Moves }
 import ./rules { Angles, smooth }
 import ./trial { Move, Trial }
@@ -28,7 +28,7 @@ const least_share = 1e-3
 type Search {
   model: Model,
   downwind: List<Downwind?>,      // by true direction
-  unwaked_kw: List<F64>,          // by speed
+  lone_kw: List<F64>,             // by speed
   weights: List<F64>,             // by speed
   coarse_moves: List<List<Int>>,  // by speed
   limits: read Limits,
@@ -92,7 +92,7 @@ fn Search.new(farm: Farm, limits: Limits, wind: Wind, directions: [Int]) -> Sear
   model = Model.rough(farm, directions)
   Search {
     downwind: parallel.map(model.layouts, layout => layout.map(found => Downwind(found))),
-    unwaked_kw: model.unwaked_kw(),
+    lone_kw: model.lone_kw(),
     weights: List.filled_by(farm.speed_count(), s => max(wind.speed_share(s), least_share)),
     coarse_moves: coarse_moves(farm),
     limits,
@@ -140,11 +140,11 @@ fn Search.improved(
   claim result.size == old entries.size
   claim every s in 0..result.size { result[s].size == (old entries)[s].size }
 
-  var powers = @model.quick_powers(direction, entries)
-  steered = @steered_speeds(powers)
+  var powers = @model.quick_powers(direction, entries, @limits[direction])
+  steered = @steered_speeds(direction, powers)
   order = @model.layout(direction).order
   var trials = List.filled_by(@costly_speeds(direction, steered).ceil_div(lane_count), block => {
-    Trial(@model, @downwind, direction, block * lane_count, entries, order)
+    Trial(@model, @downwind, direction, block * lane_count, entries, @limits[direction], order)
   })
 
   max_tries = moves.sum(own => own.size + 1)
@@ -178,8 +178,11 @@ fn Search.improved(
 
 // Returns how many speeds are worth trying: those up to the last at which wakes cost power, and
 // enough after it for the widest angle to step down to 0.
-fn Search.steered_speeds(self, powers: [Power]) -> Size {
-  waked = List.filled_by(powers.size, s => powers[s].facing_kw < @unwaked_kw[s] * (1.0 - 1e-6))
+fn Search.steered_speeds(self, direction: Direction, powers: [Power]) -> Size {
+  waked = List.filled_by(powers.size, s => {
+    powers[s].facing_kw < unwaked_kw(@lone_kw[s], @limits[direction][s]) * (1.0 - 1e-6)
+  })
+
   last = waked.find_last_where(is_waked => is_waked) else return 0
   min(last + 1 + max(@widest_limit - 1, 0) / @model.farm.max_step_deg, powers.size)
 }

@@ -1,4 +1,5 @@
 import sim
+import ./limits { Restriction }
 import ./plain
 import ./samples
 import ./stepwise
@@ -132,12 +133,14 @@ fn compared(
   entries: List<Entry>,
   moves: [List<Int>],
   beside: [List<Entry>],
+  rows: [Restriction] = [],
 ) -> List<Entry> {
   wind = Wind.parse("direction_deg,speed_ms\n270,8\n90,8\n10,11\n", farm)
-  allowed = limits.for_farm(farm, [])
+  allowed = limits.for_farm(farm, rows)
   search = Search(farm, allowed, wind, [direction])
   found = search.improved(direction, entries, moves, beside)
-  expect found == stepwise.rough(farm, direction).improved(search.weights, entries, moves, beside)
+  expected = stepwise.rough(farm, direction, allowed[direction])
+  expect found == expected.improved(search.weights, entries, moves, beside)
   found
 }
 
@@ -172,5 +175,9 @@ test "any farm gets the stepwise version's angles" (size: u8) {
   shared = List.filled_by(Sim.below(7), i => sim.one_of([1, -1]) * (3 * i + 1 + Sim.below(3)))
   moves = List.filled_by(farm.speed_count(), _ => shared + [-19, 19][..Sim.below(3)])
   beside = List.filled_by(Sim.below(3) / 2, _ => samples.any_entries(farm))
-  _ = compared(farm, samples.any_direction(), samples.any_entries(farm), moves, beside)
+  (direction, entries) = (samples.any_direction(), samples.any_entries(farm))
+  _ = compared(farm, direction, entries, moves, beside)
+  rows = samples.any_restrictions(farm)
+  trace(rows)
+  _ = compared(farm, direction, entries, moves, beside, rows)
 }

@@ -2,6 +2,7 @@
 // from the first turbine. Unlike plain.tests it rounds as the lanes do, so the program has to match
 // it to the last bit. That matters because a last bit can decide between two angles.
 import ./farm { Angle, Farm }
+import ./limits { Allowed }
 import ./plain
 
 data Link { source: Size, choke: F32, level: F32, offset: F32, reach: F32 }
@@ -11,16 +12,24 @@ data Case { error: Int, weight: F64, order: List<Size>, links: List<List<Link>> 
 
 data Rotor { thrust: F32, skew: F32, power: F32 }
 
-// A farm in one measured direction.
-pub type Stepwise { farm: Farm, cases: List<Case> }
+// A farm in one measured direction, with that direction's limits.
+pub type Stepwise { farm: Farm, allowed: List<List<Allowed>>, cases: List<Case> }
 
-pub fn exact(farm: Farm, direction: Int) -> Stepwise { sampled(farm, direction, 1e-7, 1) }
-
-pub fn rough(farm: Farm, direction: Int) -> Stepwise {
-  sampled(farm, direction, 1e-3, if farm.direction_error_deg < 2.0 { 1 } else { 2 })
+pub fn exact(farm: Farm, direction: Int, allowed: [List<Allowed>]) -> Stepwise {
+  sampled(farm, direction, allowed, 1e-7, 1)
 }
 
-fn sampled(farm: Farm, direction: Int, cutoff: F64, spacing: Int) -> Stepwise {
+pub fn rough(farm: Farm, direction: Int, allowed: [List<Allowed>]) -> Stepwise {
+  sampled(farm, direction, allowed, 1e-3, if farm.direction_error_deg < 2.0 { 1 } else { 2 })
+}
+
+fn sampled(
+  farm: Farm,
+  direction: Int,
+  allowed: [List<Allowed>],
+  cutoff: F64,
+  spacing: Int,
+) -> Stepwise {
   deviation = farm.direction_error_deg
   reach = (3.0 * deviation).ceil().to_int_clamped() / spacing
   errors = List.filled_by(2 * reach + 1, i => (i - reach) * spacing)
@@ -30,7 +39,7 @@ fn sampled(farm: Farm, direction: Int, cutoff: F64, spacing: Int) -> Stepwise {
     Case { error: errors[i], weight: odds[i] / odds.sum(x => x), order, links }
   })
 
-  Stepwise { farm, cases }
+  Stepwise { farm, allowed, cases }
 }
 
 fn layout(farm: Farm, direction: Int, cutoff: F64) -> (List<Size>, List<List<Link>>) {
@@ -99,6 +108,7 @@ fn between(from: Int, to: Int, low: F64, high: F64, tenths: F32) -> F32 {
 fn Stepwise.flow(self, case: Case, speed: Size, angles: [Angle]) -> List<Rotor> {
   var rotors = angles.map(_ => Rotor { thrust: 0.0, skew: 0.0, power: 0.0 })
   for turbine in case.order {
+    if @allowed[speed][turbine].is_stopped { continue }
     var squares = F32(0.0)
     for link in case.links[turbine] { squares = with_wake(squares, link, rotors[link.source]) }
     rotors[turbine] = @rotor(speed, squares, Int(angles[turbine]) - case.error)
@@ -131,6 +141,7 @@ pub fn Stepwise.gain(self, speed: Size, angles: [Angle], turned: Size, angle: An
       links = case.links[turbine]
       if turbine != turned and not links.any(link => is_affected[link.source]) { continue }
       is_affected[turbine] = true
+      if @allowed[speed][turbine].is_stopped { continue }
       var squares = [F32(0.0); 2]
       for link in links {
         edit sum = squares[Int(is_affected[link.source])]
@@ -170,6 +181,7 @@ pub fn Stepwise.improved(
         angle = Int(entry[turbine]) + move
         if s >= steered or angle.abs() > @farm.turbines[turbine].limit_deg { continue }
         if is_storm[s] and angle != 0 { continue }
+        if angle < @allowed[s][turbine].low or angle > @allowed[s][turbine].high { continue }
         if beside.any(side => (angle - side[s][turbine]).abs() > step) { continue }
         gain_kw = @gain(s, entry, turbine, Angle(angle))
         if gain_kw >= 0.0 or gains_kw[s] + gain_kw >= 0.0 { offers.push((Angle(angle), gain_kw)) }
@@ -201,7 +213,8 @@ fn Stepwise.steered_speeds(self) -> Int {
   (turbines, speeds) = (@farm.turbines, @farm.speed_count())
   for s in reverse 0..speeds {
     unwaked_kw = @cases.sum(case => case.weight * F64(@rotor(s, 0.0, -case.error).power))
-    if @power(s, turbines.map(_ => Angle(0))).0 < unwaked_kw * F64(turbines.size) * (1.0 - 1e-6) {
+    running = turbines.size - @allowed[s].count(allowed => allowed.is_stopped)
+    if @power(s, turbines.map(_ => Angle(0))).0 < unwaked_kw * F64(running) * (1.0 - 1e-6) {
       widest = turbines.map(turbine => turbine.limit_deg).max() else panic("a farm has turbines")
       return s + 1 + max(widest - 1, 0) / @farm.max_step_deg
     }

@@ -3,10 +3,12 @@
 import ./farm { Angle }
 import ./flow { Flow }
 import ./lanes {
-  AngleRow, Felt, Lane, Row, Stance, calm, felt_speed, free_wind, lane_count, stopped,
+  AngleRow, Felt, Lane, Row, Stance, StopRow, becalmed, calm, felt_speed, free_wind, lane_count,
+  stopped,
 }
 import ./layout { Downwind, Layout }
-import ./model { Entry, Model, true_direction, widest_angle }
+import ./limits { Allowed }
+import ./model { Entry, Model, stop_rows, true_direction, widest_angle }
 import ./moves { Moves, Visit }
 import ./wind { Direction }
 
@@ -22,6 +24,7 @@ pub type Trial {
   safe_angles: List<Int>,    // by lane: `Model.always_safe_angle`
   widest_angles: List<Int>,  // by lane: no turbine is turned further than this
   visits: List<u32>,         // by turbine: how many others are visited before it
+  stops: List<StopRow>,      // by turbine
   angles: List<AngleRow>,    // by turbine
   cases: List<Case>,         // by miss
 }
@@ -40,19 +43,21 @@ type Case {
   felt: Felt = calm,
 }
 
-// `downwind` is by true direction, and `entries` are the whole direction's. The turbines have to be
-// visited in `order`.
+// `downwind` is by true direction, and `entries` and `allowed` are the whole direction's. The
+// turbines have to be visited in `order`.
 pub fn Trial.new(
   model: Model,
   downwind: [Downwind?],
   direction: Direction,
   first_speed: Size,
   entries: [Entry],
+  allowed: [List<Allowed>],
   order: [u32],
 ) -> Trial {
   from model, downwind
 
   free = free_wind(model.farm, k => first_speed + k)
+  stops = stop_rows(allowed, k => first_speed + k)
   own = entries[first_speed..].first_items(lane_count)
   safe_angles = List.filled_by(own.size, k => model.always_safe_angle(direction, first_speed + k))
   widest_angles = own.map(widest_angle)
@@ -68,11 +73,22 @@ pub fn Trial.new(
       weight: F32(miss.weight),
       layout: model.layout(truly),
       downwind: downwind[truly] else panic("each layout has one"),
-      flow: Flow(model.machine, model.inflow(direction, free, miss.error), angles, visits),
+      flow: Flow(model.machine, model.inflow(direction, free, stops, miss.error), angles, visits),
     })
   }
 
-  Trial { model, direction, first_speed, free, safe_angles, widest_angles, visits, angles, cases }
+  Trial {
+    model,
+    direction,
+    first_speed,
+    free,
+    safe_angles,
+    widest_angles,
+    visits,
+    stops,
+    angles,
+    cases,
+  }
 }
 
 // Fills in the gain of each of the turbine's moves, which are at this trial's speeds and in their
@@ -115,7 +131,7 @@ pub fn Trial.weigh(edit self, turbine: Size, edit moves: [Move], edit packed: Mo
 
     packed.add_gains(
       @model.machine,
-      @model.inflow(@direction, @free, case.error),
+      @model.inflow(@direction, @free, @stops, case.error),
       visit,
       edit case.flow,
     )
@@ -143,7 +159,8 @@ pub simd fn Trial.turn(edit self, turbine: Size, entries: [Entry]) {
     for i in longest_first {
       edit case = @cases[i]
       target = case.affected[rank]
-      case.stance = @model.machine.stance(@free, @angles[target], case.error)
+      free = becalmed(@free, @stops[target])
+      case.stance = @model.machine.stance(free, @angles[target], case.error)
       case.felt = felt_speed(case.stance.unwaked, case.flow.squares(case.layout, target))
     }
 

@@ -1,6 +1,7 @@
 import random
 import sim
 import ./farm { Farm }
+import ./limits { stop }
 import ./plain
 import ./samples
 import ./stepwise
@@ -11,16 +12,17 @@ fn check_tries(
   farm: Farm,
   direction: Direction,
   block: Size,
+  allowed: [List<Allowed>],
   tolerance: F64,
   pick: fn(Int) -> Int,
 ) {
-  (model, expected) = (Model.exact(farm, [direction]), stepwise.exact(farm, direction))
+  (model, expected) = (Model.exact(farm, [direction]), stepwise.exact(farm, direction, allowed))
   downwind = model.layouts.map(layout => layout.map(found => Downwind(found)))
   speeds = min((block + 1) * lane_count, farm.speed_count())
   most_moves = [3, 12][pick(2)]
   var entries = List.filled_by(speeds, _ => farm.turbines.map(_ => Angle(pick(31) - 15)))
   order = Layout(farm, if pick(2) == 0 { direction } else { pick(360) }, 1.0).order
-  var trial = Trial(model, downwind, direction, block * lane_count, entries, order)
+  var trial = Trial(model, downwind, direction, block * lane_count, entries, allowed, order)
   var packed = Moves(order.size)
   for turbine in order {
     var moves = List<Move>()
@@ -33,7 +35,8 @@ fn check_tries(
     for move in moves {
       entries[move.speed][turbine] = move.angle
       powers = [before[move.speed], entries[move.speed]].map(entry => {
-        plain.expected_kw(farm, direction, farm.lowest_speed() + move.speed, entry.map(a => Int(a)))
+        (speed, angles) = (farm.lowest_speed() + move.speed, entry.map(a => Int(a)))
+        plain.running_kw(farm, direction, speed, angles, allowed[move.speed])
       })
 
       expect (move.gain_kw - (powers[1] - powers[0])).abs() <= tolerance
@@ -51,7 +54,13 @@ fn check_tries(
 
 test "a try in the example gains what the plain version says, to a tenth of a kW" {
   var rng = random.new(1)
-  check_tries(plain.example_farm(), each(1, 268), each(0, 1), 0.1, n => rng.below(n))
+  farm = plain.example_farm()
+  var allowed = samples.no_stops(farm)
+  if each(false, true) {
+    for s, edit entry in allowed { entry[s % 12] = stop }
+  }
+
+  check_tries(farm, each(1, 268), each(0, 1), allowed, 0.1, n => rng.below(n))
 }
 
 test "a try in any farm gains what the plain version says" (size: u8) {
@@ -59,5 +68,12 @@ test "a try in any farm gains what the plain version says" (size: u8) {
   trace(farm)
   block = Sim.below(farm.speed_count().ceil_div(lane_count))
   tolerance = 1e-3 * farm.peak_kw() * F64(farm.turbines.size)
-  check_tries(farm, samples.any_direction(), block, tolerance, n => Sim.below(n))
+  check_tries(
+    farm,
+    samples.any_direction(),
+    block,
+    samples.any_stops(farm),
+    tolerance,
+    n => Sim.below(n),
+  )
 }

@@ -63,7 +63,8 @@ fn average_kw(farm: Farm, direction: Int, speed: Int, angles: [Int]) -> F64 {
   var total = 0.0, weights = 0.0
   for miss in -6..=6 {
     weight = (-0.5 * (F64(miss) / farm.direction_error_deg).powi(2)).exp()
-    powers = precise.powers(farm, direction + miss, F64(speed), angles.map(angle => angle - miss))
+    (yaws, stops) = (angles.map(angle => angle - miss), angles.map(_ => false))
+    powers = precise.powers(farm, direction + miss, F64(speed), yaws, stops)
     (total, weights) = (total + weight * powers.sum(kw => kw), weights + weight)
   }
 
