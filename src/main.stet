@@ -134,16 +134,16 @@ fn run(options: Options) {
 
   // The table that's written is for the farm that was read. It has every entry and keeps the rules,
   // and its powers are the exact model's for its own angles.
-  claim before report.table_csv(written, described, _) {
+  claim before report.table_csv(written, kept, described, _) {
     last read_farm(file) returned given
       and file == options.farm
       and identical(described, given)
+      and kept == limits.for_farm(given, [])
       and keeps_rules(written, given)
       and every d, entries in written.angles {
         identical(
           written.powers[d],
-          Model.exact(given, directions_in(d / sector_size))
-            .powers(d, entries, limits.for_farm(given, [])[d]),
+          Model.exact(given, directions_in(d / sector_size)).powers(d, entries, kept[d]),
         )
       }
   }
@@ -154,13 +154,8 @@ fn run(options: Options) {
       and last read_wind(file, counted_for) returned recorded
       and file == options.wind
       and identical(counted_for, given)
-      and last report.table_csv(written, _, _) returned _
-      and printed
-        == Yearly(
-          written,
-          Model.exact(given, []).lone_kw().map(kw => kw * F64(given.turbines.size)),
-          recorded,
-        ).summary()
+      and last report.table_csv(written, kept, _, _) returned _
+      and printed == Yearly(written, kept, Model.exact(given, []).lone_kw(), recorded).summary()
   }
 
   claim never uses Stdout except [print_summary, io.save_or_print]
@@ -175,9 +170,8 @@ fn run(options: Options) {
   {
     // This is asked first, since saving replaces the file.
     is_stdout_taken = io.is_same_file("/dev/stdout", options.out.path())
-    io.save_or_print(options.out.path(), add => report.table_csv(table, farm, add))
-    year =
-      Yearly(table, Model.exact(farm, []).lone_kw().map(kw => kw * F64(farm.turbines.size)), wind)
+    io.save_or_print(options.out.path(), add => report.table_csv(table, allowed, farm, add))
+    year = Yearly(table, allowed, Model.exact(farm, []).lone_kw(), wind)
     print_summary(year.summary(), is_stdout_taken)
   } catch e {
     fail Failure.write_failed("{e}")

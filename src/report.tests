@@ -1,8 +1,9 @@
 import json
 import sim
 import ./farm { Angle }
-import ./limits
+import ./limits { Restriction, stop }
 import ./plain
+import ./wind { Winds }
 
 test "the summary has the gain as a part of what facing the wind makes" {
   summary =
@@ -18,18 +19,25 @@ test "the summary has the gain as a part of what facing the wind makes" {
 // Each direction's angles are its own, and so are each turbine's.
 fn angle_at(direction: Int, turbine: Int) -> Angle { Angle((direction + 7 * turbine) % 26) }
 
-fn csv_for(farm: Farm, direction_count: Int) -> Text {
+fn csv_for(farm: Farm, direction_count: Int, rows: [Restriction] = []) -> Text {
+  allowed = limits.for_farm(farm, rows)
   table = rules.settle(
     List.filled_by(direction_count, d => [List.filled_by(farm.turbines.size, t => angle_at(d, t))]),
-    limits.for_farm(farm, []),
+    allowed,
     90,
     sector => sector,
     (_, d, _) => [Power { facing_kw: F64(d), gain_kw: 0.5 }],
   )
 
   var written = List<u8>()
-  table_csv(table, farm, piece => written.extend(piece))
+  table_csv(table, allowed, farm, piece => written.extend(piece))
   written.into_text() else panic("the table is UTF-8")
+}
+
+test "a stopped turbine's cell reads stop, in just the entries where it's stopped" {
+  rows = [Restriction { turbine: 1, winds: Winds { from_deg: 1.0, to_deg: 1.0 }, allowed: stop }]
+  expect csv_for(plain.farm_at([(0.0, 0.0), (900.0, 0.0)]), 3, rows).lines()[1..]
+    == ["0,4,0.00,0.50,0,7", "1,4,1.00,0.50,1,stop", "2,4,2.00,0.50,2,9"]
 }
 
 test "any farm that's accepted gets a table that can be read by its names" (odd: Text, size: u8) {
