@@ -1,4 +1,4 @@
-// wakesteer FARM WIND --out TABLE
+// wakesteer FARM WIND [--restrictions FILE] --out TABLE
 //
 // Finds the angles that steer a wind farm's wakes aside, saves them as a table, and prints what the
 // table gains in a year.
@@ -6,10 +6,11 @@ import cli
 import io
 import system
 import ./farm { Farm }
-import ./limits { Limits }
+import ./limits { Limits, Restriction }
 import ./model { Model }
 import ./record
 import ./report { Yearly }
+import ./restrictions
 import ./rules { Angles, Table, sector_size }
 import ./search
 import ./wind { Wind }
@@ -19,12 +20,15 @@ claim never uses files except [files.read, io.save_or_print]
 
 // Finds the turbine angles that steer a wind farm's wakes aside.
 data Options {
-  farm: cli.File,  // the turbines, their curves and the wake constants, as JSON
-  wind: cli.File,  // the wind record, as CSV with direction_deg and speed_ms
-  out: cli.File,   // where to save the table of angles, as CSV
+  farm: cli.File,           // the turbines, their curves and the wake constants, as JSON
+  wind: cli.File,           // the wind record, as CSV with direction_deg and speed_ms
+  restrictions: cli.File?,  // narrower angles and stops, by turbine and wind, as CSV
+  out: cli.File,            // where to save the table of angles, as CSV
 }
 
-Options is cli.Cli { farm as "FARM", wind as "WIND", out as "-o --out TABLE" }
+Options is cli.Cli {
+  farm as "FARM", wind as "WIND", restrictions as "--restrictions FILE", out as "-o --out TABLE"
+}
 
 // The ways that a run can fail. Each one holds the message for the user.
 type Failure = bad_input(Text) | read_failed(Text) | out_is_input | write_failed(Text)
@@ -50,6 +54,12 @@ fn read_wind(file: cli.File, farm: Farm) -> Wind {
   if record.read_usual(file.path(), farm) is some(wind) { return wind }
   text = read_text(file)
   Wind.parse(text, farm) catch e { fail Failure.bad_input("{file.text()}: {e}") }
+}
+
+fn read_restrictions(given: cli.File?, farm: Farm) -> List<Restriction> {
+  file = given else return []
+  text = read_text(file)
+  restrictions.parse(text, farm) catch e { fail Failure.bad_input("{file.text()}: {e}") }
 }
 
 fn refuse_to_overwrite(input: cli.File, out: cli.File) {
@@ -121,15 +131,17 @@ fn run(options: Options) {
   // A run that ends well has saved the table and printed the year.
   claim if succeeds { io.save_or_print returned _ and print_summary returned _ }
 
-  // Nothing is saved unless both inputs were good, and --out was found to be neither of them.
+  // Nothing is saved unless all the inputs were good, and --out was found to be none of them.
   claim io.save_or_print.calls.size <= 1
   claim before io.save_or_print(path, _) {
     read_farm(options.farm) returned _
       and read_wind(options.wind, _) returned _
+      and read_restrictions(options.restrictions, _) returned _
       and path is some(out)
       and out == options.out.path()
       and io.is_same_file(options.farm.path(), out) returned false
       and io.is_same_file(options.wind.path(), out) returned false
+      and if options.restrictions is some(file) { io.is_same_file(file.path(), out) returned false }
   }
 
   // The table that's written is for the farm that was read. It has every entry and keeps the rules,
@@ -138,7 +150,10 @@ fn run(options: Options) {
     last read_farm(file) returned given
       and file == options.farm
       and identical(described, given)
-      and kept == limits.for_farm(given, [])
+      and last read_restrictions(named, read_for) returned rows
+      and named == options.restrictions
+      and identical(read_for, given)
+      and kept == limits.for_farm(given, rows)
       and keeps_rules(written, given)
       and every d, entries in written.angles {
         identical(
@@ -162,10 +177,12 @@ fn run(options: Options) {
 
   farm = read_farm(options.farm)
   wind = read_wind(options.wind, farm)
+  rows = read_restrictions(options.restrictions, farm)
   refuse_to_overwrite(options.farm, options.out)
   refuse_to_overwrite(options.wind, options.out)
+  if options.restrictions is some(file) { refuse_to_overwrite(file, options.out) }
 
-  allowed = limits.for_farm(farm, [])
+  allowed = limits.for_farm(farm, rows)
   table = steering_table(farm, allowed, wind)
   {
     // This is asked first, since saving replaces the file.
@@ -183,8 +200,15 @@ fn report_error(exit_code: u8, message: Str) -> u8 {
   io.report(exit_code, "wakesteer: {system.unquoted_line(message)}")
 }
 
+// An option that's repeated takes its last value, which would quietly drop a file of restrictions.
+fn read_options() -> Options {
+  options = cli.read<Options>("wakesteer")
+  if options.restrictions is none { return options }
+  cli.read<Options>("wakesteer", reject_repeats: true)
+}
+
 fn main() -> u8 {
-  options = cli.read<Options>("wakesteer") catch e { return cli.report(e) }
+  options = read_options() catch e { return cli.report(e) }
   run(options) catch failure {
     return match failure {
       :bad_input(message) => report_error(1, message)

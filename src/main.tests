@@ -19,7 +19,15 @@ fn with_tool(farm: Farm, scene: fn()) {
   scenarios.run(main, autostart: false, files: files.map(file => (file.0[..], file.1[..])), scene)
 }
 
-data Line { direction: Int, speed: Int, facing_kw: F64, gain_kw: F64, angles: List<Int> }
+// A stopped turbine's angle is 0.
+data Line {
+  direction: Int,
+  speed: Int,
+  facing_kw: F64,
+  gain_kw: F64,
+  angles: List<Int>,
+  stops: List<Bool>,
+}
 
 fn saved_table() -> List<Line> {
   rows = csv.rows(read_file("table.csv") else panic("no table was saved"), ',')
@@ -28,19 +36,26 @@ fn saved_table() -> List<Line> {
     speed: row[1].to_int() else panic("not a speed"),
     facing_kw: row[2].to_float() else panic("not a power"),
     gain_kw: row[3].to_float() else panic("not a gain"),
-    angles: row[4..].map(cell => cell.to_int() else panic("not a whole degree")),
+    angles: row[4..].map(cell => if cell == "stop" {
+      0
+    } else {
+      cell.to_int() else panic("not a whole degree")
+    }),
+    stops: row[4..].map(cell => cell == "stop"),
   })
 }
 
 // Checks the spec's rules on the saved file, by the plain version. `tolerance` is for one power.
-fn check_saved_table(farm: Farm, tolerance: F64) {
-  (lines, speeds) = (saved_table(), farm.speed_count())
+fn check_saved_table(farm: Farm, tolerance: F64, rows: [Restriction] = []) {
+  (lines, speeds, expected) = (saved_table(), farm.speed_count(), plain.limits(farm, rows))
   expect lines.size == 360 * speeds
   is_storm = List.filled_by(speeds, s => plain.is_storm(farm, farm.lowest_speed() + s))
   for i, line in lines {
     expect (line.direction, line.speed) == (i / speeds, farm.lowest_speed() + i % speeds)
     expect line.angles.size == farm.turbines.size
+    allowed = expected[line.direction][i % speeds]
     for t, angle in line.angles {
+      expect allowed[t].low <= angle <= allowed[t].high and line.stops[t] == allowed[t].is_stopped
       expect angle.abs() <= farm.turbines[t].limit_deg
       expect (angle - lines[(i + speeds) % lines.size].angles[t]).abs() <= farm.max_step_deg
       expect i % speeds == 0 or (angle - lines[i - 1].angles[t]).abs() <= farm.max_step_deg
@@ -49,8 +64,8 @@ fn check_saved_table(farm: Farm, tolerance: F64) {
     if is_storm[i % speeds] { expect line.is_facing() }
     expect line.gain_kw >= 0.0
     if line.angles.all(angle => angle == 0) { expect line.gain_kw == 0.0 }
-    facing_kw = plain.expected_kw(farm, line.direction, line.speed, line.angles.map(_ => 0))
-    steered_kw = plain.expected_kw(farm, line.direction, line.speed, line.angles)
+    facing_kw = plain.running_kw(farm, line.direction, line.speed, line.angles.map(_ => 0), allowed)
+    steered_kw = plain.running_kw(farm, line.direction, line.speed, line.angles, allowed)
     expect (line.facing_kw - facing_kw).abs() <= tolerance
     expect (line.facing_kw + line.gain_kw - steered_kw).abs() <= tolerance
   }
@@ -75,7 +90,7 @@ fn check_year(farm: Farm, record: Str, summary: Str) {
     (direction, speed) = ((row[0] + 50) / 100 % 360, min((row[1] + 50) / 100, cut_out / 100))
     if row[1] > cut_out or speed < lines[0].speed { continue }
     line = lines[direction * (lines.size / 360) + speed - lines[0].speed]
-    unwaked_kw += lone_kw[speed] * F64(farm.turbines.size)
+    unwaked_kw += lone_kw[speed] * F64(line.stops.count(is_stopped => not is_stopped))
     (facing_kw, gain_kw) = (facing_kw + line.facing_kw, gain_kw + line.gain_kw)
   }
 
@@ -243,6 +258,112 @@ test "a dip in a light wind has no gain, and the speeds after it do" with scenar
   expect_year(farm, "267,6\n267,10\n", [57_640.8, 51_630.9, 53_348.1, 1717.2])
 }
 
+const columns = "turbine,from_deg,to_deg,from_ms,to_ms,allow\n"
+const restricted = "farm.json wind.csv --restrictions rows.csv --out table.csv"
+
+fn row_text(farm: Farm, row: Restriction) -> Text {
+  name = if row.turbine is some(t) { farm.turbines[t].name[..] } else { "" }
+  (winds, allowed) = (row.winds, row.allowed)
+  allow = if allowed.is_stopped { "stop" } else { "{allowed.low}..{allowed.high}" }
+  "{name},{winds.from_deg},{winds.to_deg},{winds.from_ms},{winds.to_ms},{allow}\n"
+}
+
+test "with any restrictions, the table obeys them, keeps the rules and earns what's printed" (
+  size: u8,
+) with scenarios {
+  set_time_limit(120s)
+  farm = samples.any_farm(1 + size % 3)
+  (record, rows) = (any_record(farm), samples.any_restrictions(farm))
+  trace((farm, record, rows))
+  with_tool(farm, () => {
+    write_file("wind.csv", record)
+    write_file("rows.csv", columns + rows.map(row => row_text(farm, row)).join(""))
+    outcome = run_command(restricted)
+    expect outcome.exit_code == 0
+    check_year(farm, record, outcome.stdout)
+    check_saved_table(farm, 1e-3 * farm.peak_kw() * F64(farm.turbines.size) + 0.01, rows)
+  })
+}
+
+test "restrictions that narrow nothing change nothing" with scenarios {
+  with_tool(pair(), () => {
+    (free, table) = (run_command(command), read_file("table.csv"))
+    write_file("rows.csv", columns + each("", "T1,,,,,-25..45\n,,,25.1,,stop\n"))
+    expect free.exit_code == 0 and run_command(restricted) == free
+    expect read_file("table.csv") == table
+  })
+}
+
+// Returns a farm in a line from west to east, like a free pair.
+fn free_row(places: [F64]) -> Farm {
+  var farm = free_pair_with(rising() + [point(250, 8000.0, 0.05)])
+  farm.turbines = plain.farm_at(places.map(east_m => (east_m, 0.0))).turbines
+  for edit turbine in farm.turbines[1..] { turbine.limit_deg = 0 }
+  farm
+}
+
+fn expect_restricted_year(farm: Farm, record: Str, rows: Str, mwh: [F64]) {
+  with_tool(farm, () => {
+    write_file("wind.csv", "direction_deg,speed_ms\n{record}")
+    write_file("rows.csv", "{columns}{rows}")
+    outcome = run_command(restricted)
+    expect outcome.exit_code == 0 and printed_mwh(outcome.stdout) == mwh
+  })
+}
+
+test "if the better side is forbidden, the other is used" with scenarios {
+  mwh = [54_662.4, 47_219.1, 47_963.7, 744.6]
+  expect_restricted_year(free_row([0.0, 1055.0]), "271,8\n269,8\n", "T1,,,,,0..25\n", mwh)
+}
+
+test "every row holds at the speeds that it reaches" with scenarios {
+  record = "268,7\n268,9.4\n268,9.5\n268,11\n272,11\n"
+  rows = "T1,,,,,-45..45\n,,,10.4,,-2..8\nT1,,,11,11,-6..4\n"
+  expect_restricted_year(free_row([0.0, 1010.0]), record, rows, [
+    96_360.0, 83_202.4, 84_400.9, 1198.5,
+  ])
+}
+
+test "the speed beside a restricted one is steered by a step" with scenarios {
+  farm = Farm { ..free_row([0.0, 1010.0]), max_step_deg: 4 }
+  expect_restricted_year(farm, "267,8\n267,9\n", ",,,9,,0..0\n", [
+    66_926.4, 57_004.3, 57_336.3, 332.0,
+  ])
+}
+
+test "the others are steered for the farm without its stopped turbines" with scenarios {
+  (farm, record) = (free_row([0.0, 810.0, 1520.0]), "269,8\n269,9\n269,10\n")
+  rows = "T2,260,280,9,,stop\nT2,,,,,-5..5\nT3,,,10,,stop\n"
+  expect_restricted_year(farm, record, rows, [71_014.4, 60_477.3, 61_940.9, 1463.6])
+}
+
+test "a stop goes by the entry, under direction error and in a storm" with scenarios {
+  var farm = free_pair_with(rising() + [point(200, 8000.0, 0.09), point(250, 4000.0, 0.03)])
+  (farm.direction_error_deg, farm.turbines[0].limit_deg) = (3.0, 0)
+  mwh = [41_353.1, 39_202.7, 39_202.7, 0.0]
+  expect_restricted_year(farm, "270,8\n271,8\n270,24\n", "T1,270,270,,,stop\n", mwh)
+}
+
+test "a row stops just the entries that its readings call for" with scenarios {
+  farm = Farm { ..free_row([0.0]), curve: [point(70, 0.0, 0.0), point(97, 2700.0, 0.8)] }
+  var expected = "direction_deg,speed_ms,facing_kw,gain_kw,T1\n"
+  for d in 0..360 {
+    expected.add(if d == 91 { "91,8,0.00,0.00,stop\n" } else { "{d},8,1000.00,0.00,0\n" })
+    expected.add(
+      if d is 359 | 0 | 1 | 180 { "{d},9,0.00,0.00,stop\n" } else { "{d},9,2000.00,0.00,0\n" }
+    )
+  }
+
+  with_tool(farm, () => {
+    write_file(
+      "rows.csv",
+      "{columns}T1,358.5,1.4,8.6,,stop\nT1,90.5,90.5,,8.49,stop\n"
+        + "T1,180,180,9.6,,stop\nT1,200,200,9.8,,stop\n",
+    )
+    expect run_command(restricted).exit_code == 0 and read_file("table.csv") == expected
+  })
+}
+
 test "the yearly figures are what the saved angles earn in the recorded wind" with scenarios {
   farm = pair()
   with_tool(farm, () => {
@@ -318,6 +439,24 @@ test "the table can't replace an input, or go where there's no folder" with scen
     expect read_file("wind.csv") == readings
     expect run_command("farm.json wind.csv -o no/table.csv")
       == refusal(3, `"no/table.csv": no such file or folder`)
+  })
+}
+
+test "bad restrictions are refused, and cost neither their file nor the last table" with scenarios {
+  with_tool(pair(), () => {
+    expect run_command(restricted) == refusal(2, `"rows.csv": no such file or folder`)
+    write_file("rows.csv", "{columns}T1,,,10,,-5..15\nT2,,,,,5..15\n")
+    range = "whole degrees from -45 to 45 that include 0, such as -5..15"
+    expect run_command(restricted)
+      == refusal(1, "rows.csv: allow: must be stop, or {range}, on line 3")
+    write_file("rows.csv", concat([columns, "S", [0xf8], "r,,,,,stop\n"]))
+    expect run_command(restricted) == refusal(1, "rows.csv: it isn't UTF-8 text, on line 2")
+    write_file("rows.csv", columns)
+    expect run_command("farm.json wind.csv --restrictions rows.csv -o ./rows.csv")
+      == refusal(2, "--out is one of the inputs")
+    twice = run_command("{restricted} --restrictions rows.csv")
+    expect twice.exit_code == 2 and twice.stderr.contains("--restrictions was given twice")
+    expect read_file("rows.csv") == columns and read_file("table.csv") == "last"
   })
 }
 

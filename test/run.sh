@@ -36,12 +36,13 @@ cat > farm.json << 'END'
 END
 printf 'direction_deg,speed_ms\n270,5\n' > wind.csv
 expect_exit 0 "$PROGRAM" farm.json wind.csv -o table.csv
-for input in farm.json wind.csv; do
+echo turbine,from_deg,to_deg,from_ms,to_ms,allow > rows.csv
+for input in farm.json wind.csv rows.csv; do
   cp "$input" before
   ln -sf "$input" soft
   ln -f "$input" hard
   for name in soft hard; do
-    expect_exit 2 "$PROGRAM" farm.json wind.csv -o "$name"
+    expect_exit 2 "$PROGRAM" farm.json wind.csv --restrictions rows.csv -o "$name"
     expect_text err '--out is one of the inputs'
     cmp "$input" before
   done
