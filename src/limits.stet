@@ -29,9 +29,14 @@ fn Allowed.narrowed(self, other: Allowed) -> Allowed {
   }
 }
 
+// Returns the limits that every direction has if there are no restrictions.
+pub fn unrestricted(farm: Farm) -> List<List<Allowed>> {
+  farm.limits().map(row => row.map(limit => either_way(limit)))
+}
+
 // Returns the farm's own limits, narrowed by each row that applies.
 pub fn for_farm(farm: Farm, rows: [Restriction]) -> Limits {
-  own = farm.limits().map(row => row.map(limit => either_way(limit)))
+  own = unrestricted(farm)
   parallel.filled_by(direction_count, direction => {
     List.filled_by(own.size, speed => at_entry(farm, rows, direction, speed, own[speed]))
   })

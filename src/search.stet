@@ -5,7 +5,7 @@ import ./chain { Chain, ruled_out }
 import ./farm { Angle, Farm, Limit, max_limit }
 import ./lanes { lane_count }
 import ./layout { Downwind }
-import ./limits { Limits }
+import ./limits { Limits, unrestricted }
 import ./model { Entry, Model, Power, facing, unwaked_kw }
 import ./moves { Moves }
 import ./rules { Angles, smooth }
@@ -17,6 +17,10 @@ const fine_moves = [-1, 1, -2, 2]
 
 // On a grid of 80 turbines, more rounds or wider moves add under a thousandth to the gain.
 const polish_rounds = 2
+
+// At two degrees a round, this makes up what any step's ramp to 45 degrees loses on the coarse
+// grid.
+const max_refit_rounds = 10
 
 // Each degree has to earn this part of a turbine's peak power, so that no rotor is turned for the
 // sake of a rounding error.
@@ -62,14 +66,66 @@ pub fn propose(farm: Farm, limits: Limits, wind: Wind) -> Angles {
   moves = List.filled(farm.speed_count(), copy fine_moves[..])
   for turn in 0..2 * polish_rounds {
     found = for_half(farm, limits, wind, turn % 2, (search, d) => {
-      beside = [-1, 1].map(side => angles[(d + side).floor_mod(direction_count)])
-      search.improved(d, angles[d], moves, beside)
+      search.improved(d, angles[d], moves, both_sides(angles, d))
     })
 
     for i, entries in take found { angles[2 * i + turn % 2] = entries }
   }
 
+  refitted(farm, limits, wind, angles)
+}
+
+// A restriction can hold an angle far from the coarse grid, or end a ramp that began on it, and the
+// polish is too short to make that up. So the entries that it could hold are searched again, for as
+// long as they or their neighbors change.
+fn refitted(farm: Farm, limits: Limits, wind: Wind, take angles: Angles) -> Angles {
+  claim if is_complete(old angles, farm) { is_complete(result, farm) }
+
+  moves = moves_near_restrictions(farm, limits)
+  var is_due = [true; direction_count]
+  for turn in 0..2 * max_refit_rounds {
+    directions = every_other(turn % 2).filter(d => is_due[d] and moves[d].any(own => own.size > 0))
+    if directions.is_empty() { continue }
+    search = Search(farm, limits, wind, directions)
+    found = parallel.map(directions, d => {
+      search.improved(d, angles[d], moves[d], both_sides(angles, d), tries_ends: true)
+    })
+
+    for i, entries in take found {
+      direction = directions[i]
+      is_due[direction] = false
+      if entries == angles[direction] { continue }
+      for side in -1..=1 { is_due[(direction + side).floor_mod(direction_count)] = true }
+      angles[direction] = entries
+    }
+  }
+
   angles
+}
+
+// Returns the fine moves for each entry that's less than a full swing from a restricted one, and
+// none for the rest. It's by direction and then by speed.
+fn moves_near_restrictions(farm: Farm, limits: Limits) -> List<List<List<Int>>> {
+  own = unrestricted(farm)
+  marks: Angles = parallel.map(limits, entries => {
+    List.filled_by(own.size, s => [Angle(if entries[s] == own[s] { max_limit } else { 0 })])
+  })
+
+  // Smoothing by a degree turns each mark into its distance from the nearest 0.
+  reach = min((2 * widest_limit(farm)).ceil_div(farm.max_step_deg), max_limit)
+  smooth(marks, 1).map(distances => distances.map(distance => {
+    if distance[0] < reach { copy fine_moves[..] } else { [] }
+  }))
+}
+
+fn every_other(first: Int) -> List<Int> { List.filled_by(direction_count / 2, i => 2 * i + first) }
+
+fn both_sides(angles: Angles, direction: Direction) -> Angles {
+  [-1, 1].map(side => angles[(direction + side).floor_mod(direction_count)])
+}
+
+fn widest_limit(farm: Farm) -> Limit {
+  farm.turbines.map(turbine => turbine.limit_deg).max() else panic("a farm has turbines")
 }
 
 // Returns the entries that `find` gives for every other direction, starting at `first`.
@@ -80,7 +136,7 @@ fn for_half(
   first: Int,
   find: pure fn(Search, Direction) -> List<Entry>,
 ) -> Angles {
-  directions = List.filled_by(direction_count / 2, i => 2 * i + first)
+  directions = every_other(first)
   search = Search(farm, limits, wind, directions)
   parallel.map(directions, direction => find(search, direction))
 }
@@ -96,8 +152,7 @@ fn Search.new(farm: Farm, limits: Limits, wind: Wind, directions: [Int]) -> Sear
     weights: List.filled_by(farm.speed_count(), s => max(wind.speed_share(s), least_share)),
     coarse_moves: coarse_moves(farm),
     limits,
-    widest_limit: farm.turbines.map(turbine => turbine.limit_deg).max()
-      else panic("a farm has turbines"),
+    widest_limit: widest_limit(farm),
     price_kw: price_per_degree * farm.peak_kw(),
     model,
   }
@@ -129,13 +184,15 @@ fn Search.best_alone(self, direction: Direction) -> List<Entry> {
 }
 
 // Gives each turbine one chance to make one of each speed's `moves`. It keeps to the limits, and
-// stays within a step of the next speeds and of the directions in `beside`.
+// stays within a step of the next speeds and of the directions in `beside`. With `tries_ends`, a
+// speed that has moves also tries 0 and the furthest that it may turn to each side.
 fn Search.improved(
   self,
   direction: Direction,
   take entries: List<Entry>,
   moves: [List<Int>],
   beside: [List<Entry>],
+  tries_ends: Bool = false,
 ) -> List<Entry> {
   claim result.size == old entries.size
   claim every s in 0..result.size { result[s].size == (old entries)[s].size }
@@ -147,7 +204,7 @@ fn Search.improved(
     Trial(@model, @downwind, direction, block * lane_count, entries, @limits[direction], order)
   })
 
-  max_tries = moves.sum(own => own.size + 1)
+  max_tries = moves.sum(own => own.size + if tries_ends { 4 } else { 1 })
   var packed = Moves(order.size), chain = Chain(max_tries)
   var tries = List.filled(max_tries, Move { speed: 0, angle: 0 })
   var starts = List.filled(entries.size + 1, Size(0))
@@ -157,6 +214,13 @@ fn Search.improved(
       (low, high) = @allowed_angles(direction, speed, turbine, beside)
       starts[speed + 1] = starts[speed]
         + list_tries(speed, entry[turbine], allowed, low, high, edit tries[starts[speed]..])
+      if not tries_ends or allowed.is_empty() { continue }
+      for angle in [0, low, high] {
+        listed = tries[starts[speed]..starts[speed + 1]]
+        if angle < low or angle > high or listed.any(move => move.angle == angle) { continue }
+        tries[starts[speed + 1]] = Move { speed, angle: Angle(angle) }
+        starts[speed + 1] += 1
+      }
     }
 
     for edit trial in trials {

@@ -1,11 +1,12 @@
 import sim
-import ./limits { Restriction }
+import ./limits { Allowed, Restriction, stop }
 import ./plain
 import ./samples
 import ./stepwise
+import ./wind { Winds }
 
-fn proposal_for(farm: Farm) -> Angles {
-  propose(farm, limits.for_farm(farm, []), Wind.parse("direction_deg,speed_ms\n270,8\n", farm))
+fn proposal_for(farm: Farm, rows: [Restriction] = []) -> Angles {
+  propose(farm, limits.for_farm(farm, rows), Wind.parse("direction_deg,speed_ms\n270,8\n", farm))
 }
 
 fn pair() -> Farm {
@@ -103,6 +104,72 @@ test "with a free step, a storm costs any farm's other speeds nothing" (size: u8
   }
 }
 
+fn row(turbine: Size, winds: Winds, allowed: Allowed) -> Restriction {
+  Restriction { turbine, winds, allowed }
+}
+
+// Returns the most that the pair would gain at an entry by another angle that its limits and its
+// four neighbors allow.
+fn gain_left_kw(farm: Farm, allowed: Limits, angles: Angles, d: Direction, s: Size) -> F64 {
+  (own, found) = (allowed[d][s], Int(angles[d][s][0]))
+  neighbors = [angles[d - 1][s], angles[d + 1][s], angles[d][s - 1], angles[d][s + 1]]
+  found_kw = plain.running_kw(farm, d, 4 + s, [found, 0], own)
+  var best_kw = found_kw
+  for angle in Int(own[0].low)..=Int(own[0].high) {
+    if neighbors.any(other => (angle - other[0]).abs() > farm.max_step_deg) { continue }
+    best_kw = max(best_kw, plain.running_kw(farm, d, 4 + s, [angle, 0], own))
+  }
+
+  best_kw - found_kw
+}
+
+test "at and beside a restricted entry, a pair gets the best angle that its neighbors allow" {
+  set_time_limit(120s)
+  var farm = Farm { ..plain.farm_at([(0.0, 0.0), (1010.0, 0.0)]), direction_error_deg: 0.0 }
+  (farm.max_step_deg, farm.turbines[1].limit_deg) = (each(1, 4, 7, 9, 20, 90), 0)
+  restriction = each(
+    row(0, Winds {}, Allowed { low: -3, high: 18 }),
+    row(0, Winds { from_ms: 10.0 }, Allowed { low: -2, high: 8 }),
+    row(0, Winds { from_deg: 260.0, to_deg: 271.0 }, Allowed { low: 0, high: 25 }),
+    row(
+      0,
+      Winds { from_deg: 267.0, to_deg: 267.0, from_ms: 8.0, to_ms: 8.0 },
+      Allowed { low: -25, high: 3 },
+    ),
+    row(0, Winds { from_deg: 267.0, to_deg: 267.0 }, stop),
+    row(1, Winds { from_ms: 10.0 }, stop),
+  )
+
+  (allowed, angles) = (limits.for_farm(farm, [restriction]), proposal_for(farm, [restriction]))
+  for d in 262..=278 {
+    // The search's price for 25 degrees is 0.4 kW.
+    for s in 1..9 { expect gain_left_kw(farm, allowed, angles, d, s) <= 0.4 }
+  }
+}
+
+test "a restriction changes no angle in directions that are far from it" {
+  farm = Farm { ..pair(), max_step_deg: each(1, 5, 90) }
+  restriction = row(1, Winds { from_deg: 80.0, to_deg: 100.0 }, Allowed { low: -3, high: 8 })
+  (free, found) = (proposal_for(farm), proposal_for(farm, [restriction]))
+  expect found[180..] == free[180..] and found[..180] != free[..180]
+}
+
+test "a proposal with any restrictions already keeps to them and to the step" (size: u8) {
+  set_time_limit(120s)
+  farm = samples.any_farm(1 + size % 3)
+  rows = samples.any_restrictions(farm)
+  trace((farm, rows))
+  (angles, allowed) = (proposal_for(farm, rows), plain.limits(farm, rows))
+  expect smooth(angles, farm.max_step_deg) == angles
+  for d, entries in angles {
+    for s, entry in entries {
+      for t, angle in entry {
+        expect allowed[d][s][t].low <= angle <= allowed[d][s][t].high
+      }
+    }
+  }
+}
+
 test "a lone turbine always faces the wind" {
   farm = plain.farm_at([(0.0, 0.0)])
   expect proposal_for(farm) == List.filled(360, facing(farm))
@@ -134,13 +201,14 @@ fn compared(
   moves: [List<Int>],
   beside: [List<Entry>],
   rows: [Restriction] = [],
+  tries_ends: Bool = false,
 ) -> List<Entry> {
   wind = Wind.parse("direction_deg,speed_ms\n270,8\n90,8\n10,11\n", farm)
   allowed = limits.for_farm(farm, rows)
   search = Search(farm, allowed, wind, [direction])
-  found = search.improved(direction, entries, moves, beside)
+  found = search.improved(direction, entries, moves, beside, tries_ends)
   expected = stepwise.rough(farm, direction, allowed[direction])
-  expect found == expected.improved(search.weights, entries, moves, beside)
+  expect found == expected.improved(search.weights, entries, moves, beside, tries_ends)
   found
 }
 
@@ -179,5 +247,5 @@ test "any farm gets the stepwise version's angles" (size: u8) {
   _ = compared(farm, direction, entries, moves, beside)
   rows = samples.any_restrictions(farm)
   trace(rows)
-  _ = compared(farm, direction, entries, moves, beside, rows)
+  _ = compared(farm, direction, entries, moves, beside, rows, tries_ends: Sim.below(2) == 0)
 }

@@ -169,6 +169,7 @@ pub fn Stepwise.improved(
   take entries: List<List<Angle>>,
   moves: [List<Int>],
   beside: [List<List<Angle>>],
+  tries_ends: Bool,
 ) -> List<List<Angle>> {
   (step, steered) = (@farm.max_step_deg, @steered_speeds())
   is_storm = List.filled_by(entries.size, s => plain.is_storm(@farm, @farm.lowest_speed() + s))
@@ -177,12 +178,20 @@ pub fn Stepwise.improved(
     var chains: List<Chain> = [Chain { offers: [], total: 0.0 }]
     for s, entry in entries {
       var offers: List<(Angle, F64)> = [(entry[turbine], 0.0)]
-      for move in moves[s] {
-        angle = Int(entry[turbine]) + move
-        if s >= steered or angle.abs() > @farm.turbines[turbine].limit_deg { continue }
-        if is_storm[s] and angle != 0 { continue }
-        if angle < @allowed[s][turbine].low or angle > @allowed[s][turbine].high { continue }
-        if beside.any(side => (angle - side[s][turbine]).abs() > step) { continue }
+      room = List.filled_by(91, i => i - 45).filter(angle => {
+        angle.abs() <= @farm.turbines[turbine].limit_deg
+          and (angle == 0 or not is_storm[s])
+          and @allowed[s][turbine].low <= angle <= @allowed[s][turbine].high
+          and beside.all(side => (angle - side[s][turbine]).abs() <= step)
+      })
+
+      var tried = moves[s].map(move => Int(entry[turbine]) + move)
+      if tries_ends and not tried.is_empty() and not room.is_empty() {
+        tried.extend([0, room[0], room[room.size - 1]])
+      }
+
+      for angle in tried {
+        if s >= steered or not room.has(angle) or angle == entry[turbine] { continue }
         gain_kw = @gain(s, entry, turbine, Angle(angle))
         if gain_kw >= 0.0 or gains_kw[s] + gain_kw >= 0.0 { offers.push((Angle(angle), gain_kw)) }
       }
