@@ -7,7 +7,9 @@ import io
 import json
 import parallel
 import /src/farm { Farm, Turbine }
+import /src/limits { Limits }
 import /src/precise
+import /src/restrictions
 
 const example: Str = embed "../examples/farm.json"
 const step = 4
@@ -28,6 +30,17 @@ const samples = [
   (313, 10),
 ]
 
+// The maker's limit, a side that's forbidden for each turbine of two rows, and some stops.
+fn site_rows() -> Text {
+  var rows = "turbine,from_deg,to_deg,from_ms,to_ms,allow\n,,,10,,-4..13\n"
+  for i in 0..10 {
+    rows.add("T{10 + i},,,,,0..25\nT{40 + i},180,274,,,-18..0\n")
+  }
+
+  for i in 0..80 by 7 { rows.add("T{i},270,90,8,,stop\n") }
+  rows
+}
+
 data Line { gain_kw: F64, angles: List<Int> }
 
 // A table's lines, by direction and then by speed from 4 m/s.
@@ -44,26 +57,41 @@ fn large_farm(max_step_deg: Int) -> Farm {
   Farm { ..Farm.parse(example), direction_error_deg: 2.0, max_step_deg, turbines }
 }
 
-fn saved_table(farm: Farm) -> Table {
+// `rows` is the file of restrictions, if there is one.
+fn saved_table(farm: Farm, rows: Str?) -> Table {
   io.save("farm.json", json.encode(farm))
   var record = "direction_deg,speed_ms\n"
   for speed in 4..=25 { record.add("0,{speed}\n") }
   io.save("wind.csv", record)
   program = Env.get("PROGRAM") else fail error.other("PROGRAM isn't set")
-  _ = exec.output("{program} farm.json wind.csv --out table.csv", timeout: 60s)
+  if rows is some(text) {
+    io.save("rows.csv", text)
+    _ = exec.output(
+      "{program} farm.json wind.csv --restrictions rows.csv --out table.csv",
+      timeout: 60s,
+    )
+  } else {
+    _ = exec.output("{program} farm.json wind.csv --out table.csv", timeout: 60s)
+  }
+
   lines = csv.rows(io.read_text("table.csv"), ',')[1..].map(row => Line {
     gain_kw: row[3].to_float() else panic("not a gain"),
-    angles: row[4..].map(cell => cell.to_int() else panic("not a whole degree")),
+    angles: row[4..].map(cell => if cell == "stop" {
+      0
+    } else {
+      cell.to_int() else panic("not a whole degree")
+    }),
   })
 
   List.filled_by(360, d => copy lines[22 * d..][..22])
 }
 
-fn average_kw(farm: Farm, direction: Int, speed: Int, angles: [Int]) -> F64 {
+fn average_kw(farm: Farm, allowed: Limits, direction: Int, speed: Int, angles: [Int]) -> F64 {
+  stops = allowed[direction][speed - 4].map(own => own.is_stopped)
   var total = 0.0, weights = 0.0
   for miss in -6..=6 {
     weight = (-0.5 * (F64(miss) / farm.direction_error_deg).powi(2)).exp()
-    (yaws, stops) = (angles.map(angle => angle - miss), angles.map(_ => false))
+    yaws = angles.map(angle => angle - miss)
     powers = precise.powers(farm, direction + miss, F64(speed), yaws, stops)
     (total, weights) = (total + weight * powers.sum(kw => kw), weights + weight)
   }
@@ -75,13 +103,14 @@ fn average_kw(farm: Farm, direction: Int, speed: Int, angles: [Int]) -> F64 {
 // Returns the power that it ends at.
 fn climb(
   farm: Farm,
+  allowed: Limits,
   direction: Int,
   speed: Int,
   take angles: List<Int>,
   strides: [Int],
   is_allowed: fn(Int, Int) -> Bool,
 ) -> F64 {
-  var best_kw = average_kw(farm, direction, speed, angles)
+  var best_kw = average_kw(farm, allowed, direction, speed, angles)
   for stride in strides {
     loop {
       before_kw = best_kw
@@ -89,9 +118,11 @@ fn climb(
         for move in [-stride, stride] {
           angle = angles[turbine] + move
           if angle.abs() > farm.turbines[turbine].limit_deg { continue }
+          own = allowed[direction][speed - 4][turbine]
+          if angle < own.low or angle > own.high { continue }
           if not is_allowed(turbine, angle) { continue }
           angles[turbine] = angle
-          kw = average_kw(farm, direction, speed, angles)
+          kw = average_kw(farm, allowed, direction, speed, angles)
           if kw > best_kw + 0.001 { best_kw = kw } else { angles[turbine] -= move }
         }
       }
@@ -107,26 +138,28 @@ fn climb(
 data Gains { found_kw: F64, climbed_kw: F64 }
 
 // With a free step, the climb starts afresh, so it doesn't share the search's mistakes.
-fn free_gains(farm: Farm, table: Table, direction: Int, speed: Int) -> Gains {
+fn free_gains(farm: Farm, allowed: Limits, table: Table, direction: Int, speed: Int) -> Gains {
   facing = farm.turbines.map(_ => 0)
-  facing_kw = average_kw(farm, direction, speed, facing)
+  facing_kw = average_kw(farm, allowed, direction, speed, facing)
   Gains {
-    found_kw: average_kw(farm, direction, speed, table[direction][speed - 4].angles) - facing_kw,
-    climbed_kw: climb(farm, direction, speed, facing, [10, 3, 1], (_, _) => true) - facing_kw,
+    found_kw: average_kw(farm, allowed, direction, speed, table[direction][speed - 4].angles)
+      - facing_kw,
+    climbed_kw: climb(farm, allowed, direction, speed, facing, [10, 3, 1], (_, _) => true)
+      - facing_kw,
   }
 }
 
 // With a real step, it starts from the entry, and takes what room the four neighbors leave.
-fn stepped_gains(farm: Farm, table: Table, direction: Int, speed: Int) -> Gains {
+fn stepped_gains(farm: Farm, allowed: Limits, table: Table, direction: Int, speed: Int) -> Gains {
   (own, s) = (table[direction][speed - 4].angles, speed - 4)
   neighbors = [(direction - 1, s), (direction + 1, s), (direction, s - 1), (direction, s + 1)]
-  facing_kw = average_kw(farm, direction, speed, own.map(_ => 0))
-  climbed_kw = climb(farm, direction, speed, own, [1], (turbine, angle) => {
+  facing_kw = average_kw(farm, allowed, direction, speed, own.map(_ => 0))
+  climbed_kw = climb(farm, allowed, direction, speed, own, [1], (turbine, angle) => {
     neighbors.all(((d, at)) => (table[d][at].angles[turbine] - angle).abs() <= step)
   })
 
   Gains {
-    found_kw: average_kw(farm, direction, speed, own) - facing_kw,
+    found_kw: average_kw(farm, allowed, direction, speed, own) - facing_kw,
     climbed_kw: climbed_kw - facing_kw,
   }
 }
@@ -149,12 +182,16 @@ fn all_reach(what: Str, gains: [Gains], least_each: F64, least_in_all: F64) -> B
   reaches("{what} in all", found_kw, climbed_kw, least_in_all) and each_reaches.all(ok => ok)
 }
 
-fn main() -> u8 {
+fn is_good(rows: Str?) -> Bool {
   (free_farm, stepped_farm) = (large_farm(90), large_farm(step))
-  (free, stepped) = (saved_table(free_farm), saved_table(stepped_farm))
-  free_found = parallel.map(samples, ((d, speed)) => free_gains(free_farm, free, d, speed))
+  (free, stepped) = (saved_table(free_farm, rows), saved_table(stepped_farm, rows))
+  allowed = limits.for_farm(
+    free_farm,
+    if rows is some(text) { restrictions.parse(text, free_farm) } else { [] },
+  )
+  free_found = parallel.map(samples, ((d, speed)) => free_gains(free_farm, allowed, free, d, speed))
   stepped_found =
-    parallel.map(samples, ((d, speed)) => stepped_gains(stepped_farm, stepped, d, speed))
+    parallel.map(samples, ((d, speed)) => stepped_gains(stepped_farm, allowed, stepped, d, speed))
 
   verdicts = [
     all_reach("A free step", free_found, least_each: 99.5, least_in_all: 99.9),
@@ -162,5 +199,11 @@ fn main() -> u8 {
     reaches("The real step's whole table", total_gain_kw(stepped), total_gain_kw(free), 86.0),
   ]
 
-  if verdicts.all(ok => ok) { 0 } else { 1 }
+  verdicts.all(ok => ok)
+}
+
+fn main() -> u8 {
+  is_good_unrestricted = is_good(none)
+  Console.print("With restrictions:")
+  if is_good(site_rows()) and is_good_unrestricted { 0 } else { 1 }
 }
