@@ -84,7 +84,8 @@ fn directions_in(sector: Int) -> List<Int> {
 }
 
 fn steering_table(farm: Farm, allowed: Limits, wind: Wind) -> Table {
-  claim keeps_rules(result, farm)
+  proved require is_within_farm(allowed, farm)
+  claim keeps_rules(result, farm) and rules.within_limits(result.angles, allowed)
   claim every d, entries in result.angles {
     identical(
       result.powers[d],
@@ -127,6 +128,17 @@ spec fn faces_storms(angles: Angles, farm: Farm) -> Bool {
   }
 }
 
+spec fn is_within_farm(allowed: Limits, farm: Farm) -> Bool {
+  every entries in allowed {
+    entries.size == farm.speed_count() and every s, entry in entries {
+      entry.size == farm.turbines.size and every t, own in entry {
+        limit = if farm.is_storm(s) { 0 } else { farm.turbines[t].limit_deg }
+        -limit <= own.low and own.high <= limit
+      }
+    }
+  }
+}
+
 fn run(options: Options) {
   // A run that ends well has saved the table and printed the year.
   claim if succeeds { io.save_or_print returned _ and print_summary returned _ }
@@ -144,8 +156,8 @@ fn run(options: Options) {
       and if options.restrictions is some(file) { io.is_same_file(file.path(), out) returned false }
   }
 
-  // The table that's written is for the farm that was read. It has every entry and keeps the rules,
-  // and its powers are the exact model's for its own angles.
+  // The table that's written is for the farm that was read. It has every entry, keeps the rules and
+  // obeys the restrictions, and its powers are the exact model's for its own angles and stops.
   claim before report.table_csv(written, kept, described, _) {
     last read_farm(file) returned given
       and file == options.farm
@@ -155,6 +167,8 @@ fn run(options: Options) {
       and identical(read_for, given)
       and kept == limits.for_farm(given, rows)
       and keeps_rules(written, given)
+      and rules.within_limits(written.angles, kept)
+      and limits.obeys(kept, given, rows)
       and every d, entries in written.angles {
         identical(
           written.powers[d],

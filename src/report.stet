@@ -1,7 +1,7 @@
 // What the operator gets: the table as CSV, and what it earns in a year.
 import csv
 import parallel
-import ./farm { Farm, entry_columns }
+import ./farm { Angle, Farm, entry_columns }
 import ./limits { Allowed, Limits }
 import ./model { Entry, Power, unwaked_kw }
 import ./rules { Table }
@@ -87,20 +87,22 @@ fn direction_csv(table: Table, limits: Limits, direction: Size, lowest_speed: In
     lines.extend(
       "{direction},{lowest_speed + speed},{power.facing_kw.to_fixed(2)},{power.gain_kw.to_fixed(2)}"
     )
-    allowed = limits[direction][speed]
-    for turbine, angle in entry {
-      lines.push(',')
-      if allowed[turbine].is_stopped {
-        lines.extend("stop")
-      } else {
-        lines.extend_number(angle, 10)
-      }
-    }
-
+    add_settings(edit lines, entry, limits[direction][speed])
     lines.push('\n')
   }
 
   lines
+}
+
+fn add_settings(edit lines: List<u8>, entry: Entry, allowed: [Allowed]) {
+  claim lines == old lines + settings(entry, allowed)
+
+  for turbine, angle in entry {
+    invariant lines == old lines + settings(entry[..turbine], allowed)
+
+    lines.push(',')
+    if allowed[turbine].is_stopped { lines.extend("stop") } else { lines.extend_number(angle, 10) }
+  }
 }
 
 // The rest defines the words of the claims above.
@@ -129,7 +131,7 @@ spec fn year_up_to(
   count = wind.counts.get(d)?.get(s - 1) else 0
   mwh_per_kw = F64(count) / F64(wind.readings) * 8760.0 / 1000.0
   running = if limits.get(d)?.get(s - 1) is some(entry) {
-    entry.count(own => not own.is_stopped)
+    Size.of(entry.count(own => not own.is_stopped)) else 0
   } else {
     0
   }
@@ -152,9 +154,15 @@ spec fn entry_line(
     + cell(signed_decimal(speed_ms))
     + cell(power.facing_kw.to_fixed(2).bytes)
     + cell(power.gain_kw.to_fixed(2).bytes)
-    + range_list(0, entry.size)
-      .flat_map(t => cell(setting(entry[t], allowed.get(t)?.is_stopped == true)))
+    + settings(entry, allowed)
     + ['\n']
+}
+
+spec fn settings(entry: [Angle], allowed: [Allowed]) -> [u8] {
+  angle = entry.last() else return []
+  turbine = entry.size - 1
+  settings(entry[..turbine], allowed)
+    + cell(setting(angle, allowed.get(turbine)?.is_stopped == true))
 }
 
 spec fn setting(angle: Int, is_stopped: Bool) -> [u8] {

@@ -280,7 +280,7 @@ spec fn turns_no_further(a: Angles, b: Angles) -> Bool {
   }
 }
 
-spec fn within_limits(angles: Angles, limits: Limits) -> Bool {
+pub spec fn within_limits(angles: Angles, limits: Limits) -> Bool {
   every d in 0..angles.size {
     every s in 0..angles[d].size {
       every t in 0..angles[d][s].size {
