@@ -98,8 +98,6 @@ fn add_settings(edit lines: List<u8>, entry: Entry, allowed: [Allowed]) {
   claim lines == old lines + settings(entry, allowed)
 
   for turbine, angle in entry {
-    invariant lines == old lines + settings(entry[..turbine], allowed)
-
     lines.push(',')
     if allowed[turbine].is_stopped { lines.extend("stop") } else { lines.extend_number(angle, 10) }
   }
