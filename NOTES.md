@@ -57,4 +57,5 @@ None.
   are within 100,000 km of the origin.
 - Restrictions that narrow no entry leave the table and the summary as they are without the option.
 - A row whose `from_deg` equals its `to_deg` names that one direction, and 360 to 0 names just north.
+- A name in the restrictions is matched as it's written, and then without the spaces around it.
 - With `--restrictions`, no option may be given twice, so that no file of them is quietly left out.

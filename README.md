@@ -43,13 +43,54 @@ height). Other columns are ignored. The farm is JSON, as in examples/farm.json:
 | `curve` | Points of `speed_ms` (to a tenth), `power_kw` and `thrust` (the coefficient, 0 to 1), joined by straight lines. The first has no power or thrust, and the last is the cut-out |
 | `turbines` | Each one's `name`, `east_m`, `north_m` and `limit_deg` (0 to 45, either way) |
 
+## Restrictions
+`--restrictions FILE` keeps the table to the maker's and the site's restrictions:
+
+    $ cat examples/restrictions.csv
+    turbine,from_deg,to_deg,from_ms,to_ms,allow
+    ,,,10,,-5..15
+    B2,350,20,,,0..25
+    A4,260,280,12,,stop
+    $ tmp/main examples/farm.json examples/wind.csv --restrictions examples/restrictions.csv -o tmp/table.csv
+    Without wakes       457,493.1 MWh a year
+    Facing the wind     441,850.6 MWh a year
+    With the table      443,726.4 MWh a year
+    Gain                  1,875.8 MWh a year (0.42%)
+    $ grep -E '^(265,12|275,(9|10)),' tmp/table.csv
+    265,12,82189.56,644.62,7,11,5,stop,8,14,10,1,8,14,10,1
+    275,9,42180.79,2163.24,-10,-10,-10,0,-10,-10,-10,0,-10,-10,-10,0
+    275,10,57853.41,1551.24,-5,-5,-5,0,-5,-5,-5,0,-5,-5,-5,0
+
+The file is CSV with these six columns, in any order. Others are ignored.
+
+| Column | Meaning |
+|-|-|
+| `turbine` | A name from the farm, or blank for all |
+| `from_deg`, `to_deg` | Measured directions, 0 to 360, clockwise, so 350 to 20 crosses north. Blanks are 0 and 360, which is the whole circle |
+| `from_ms`, `to_ms` | Speeds of the free wind, 0 to 100, with the lower first. Blanks are 0 and 100 |
+| `allow` | `stop`, or the lowest and highest angles, as in `-5..15`. They're whole degrees from -45 to 45, and must include 0 |
+
+Both ends of a range are included, and may have decimals. A row applies to an entry if any reading
+in its ranges would call for that entry, so "from 10.4 m/s" applies at 10 m/s and "from 10.5" doesn't.
+A row that reaches no entry is fine, and a mistake is refused with its line.
+
+Rows only narrow, and their order doesn't matter. Every row that applies holds, along with the
+turbine's own limit and the storm rule, and `stop` beats any range. The search works within them, so
+it uses the other side if the better one is forbidden and that still gains. Entries beside a
+restricted one keep within the step, and are steered as far as that allows.
+
+A stopped turbine makes no power and leaves no wake, however wrong the measured direction is, and
+the others are steered for the farm without it. Its cell reads `stop`, at a storm speed too, and
+counts as 0 for the step. It's stopped in `facing_kw` and in all of the summary, so the gain is from
+steering alone.
+
 ## Storms
 A speed of the table is a **storm speed** if the curve's power there is less than 99% of the most
 that it gives at any lower speed, whole or not. Storm control makes such speeds, and so do zeros
 after the turbines stop. It goes by the free wind and the curve alone, and each speed is judged by
 itself: a dip at 6 m/s counts, and the speeds after the curve recovers don't.
 
-At a storm speed, every direction's entry has all its angles 0 and a gain of 0.00. It still has its
+At a storm speed, every direction's entry has all its angles 0, but for stops, and a gain of 0.00. It still has its
 `facing_kw`, and its readings count toward the year. The speeds beside it keep within the step, and
 are steered as far as that allows.
 
@@ -72,11 +113,14 @@ are for four cores with AVX-512 and 30 years of ten-minute readings:
 
 | Turbines | Direction error | Step | Time | Memory |
 |-|-|-|-|-|
-| 80 | 3° | 5° | 0.3 s | 12 MB |
-| 80 | 15° | 1° | 2 s | 20 MB |
-| 200 | 3° | 5° | 1.4 s | 25 MB |
-| 200 | 5° | 3° | 2.6 s | 26 MB |
-| 500 | 3° | 5° | 10 s | 73 MB |
+| 80 | 3° | 5° | 0.3 s | 14 MB |
+| 80 | 15° | 1° | 2 s | 22 MB |
+| 200 | 3° | 5° | 1.4 s | 30 MB |
+| 200 | 5° | 3° | 2.6 s | 33 MB |
+| 500 | 3° | 5° | 10 s | 87 MB |
+
+Entries at and near a restriction are searched for longer. With 1,000 rows all around the circle, a
+run takes about twice as long.
 
 A record that comes through a pipe, or whose rows have quotes or numbers such as `1e1`, is read
 whole. That takes its size in memory, and about 0.15 s more for 30 years.
@@ -87,20 +131,25 @@ usual farms that's rare, but a tight one that goes from rest to full thrust in 0
 third longer.
 
 ## What's proved
-The proofs are about runs that don't panic. They start from the farm and the readings as parsed.
+The proofs are about runs that don't panic. They start from the farm, the readings and the
+restrictions as parsed.
 
 **The table** that's handed to the CSV writer, whatever the search proposes:
 - It has an entry for each of the 360 directions and each of the farm's speeds, with an angle for
   each turbine.
 - Every angle is a whole degree within its turbine's limit.
+- In any wind that a row of the restrictions names, the entry that it calls for has its angles within
+  the row's range, or has the turbine stopped if the row says so. An entry's limits are the widest
+  that its farm and the rows found to apply allow, with no stop that none of them gives. That a row
+  isn't applied to more entries than its winds call for is only tested.
 - Every angle is 0 at each speed that was found to be a storm speed. Finding those speeds, and that
   their gain comes out as 0.00, are only tested.
 - No turbine's angle differs by more than the step between neighboring speeds or directions,
-  including across north.
+  including across north. A stop counts as 0.
 - Each entry either faces the wind or has a reported gain of at least 0.
-- Its powers are the exact model's, for the farm that was read and the entry's final angles. They
-  don't come from the search's model, and never ask for the plateau's bound. That the exact model
-  gives the right numbers is only tested.
+- Its powers are the exact model's, for the farm that was read and the entry's final angles and
+  stops. They don't come from the search's model, and never ask for the plateau's bound. That the
+  exact model gives the right numbers, with no power or wake for a stopped turbine, is only tested.
 - Applying these rules only turns rotors back toward the wind, and leaves a proposal that already
   keeps them as it is. Most proposals have a few entries that lose. Then the table still has any
   part of the proposal that's within the limits, changes by at most half a step between neighbors,
@@ -109,8 +158,9 @@ The proofs are about runs that don't panic. They start from the farm and the rea
 - Smoothing ends, and there are no more rounds of falling back than degrees were proposed. Laying
   out a direction's wakes ends, and so does working out its powers. That the search ends, and the
   rest of building a model, is only tested.
-- A direction's text has one line for each speed, with that entry's powers and then its angles. The
-  header, and writing the directions in order, are only tested.
+- A direction's text has one line for each speed, with that entry's powers and then its angles, or
+  `stop` for just the stopped turbines. The header, and writing the directions in order, are only
+  tested.
 
 **The year:**
 - Each reading that's counted takes up the same part of the year. It counts once toward its nearest
@@ -120,12 +170,13 @@ The proofs are about runs that don't panic. They start from the farm and the rea
   at the starts of lines. Each part gives one reading for each line that isn't blank, and joining
   parts loses none. Handing each part to a core, and the numbers that it reads, are only tested.
 - The summary is made from the table that was written and the record that was read. It adds up each
-  entry once, weighted by its count. Its wording, its percentage and its sum "With the table" are
-  only tested.
+  entry once, weighted by its count, and "Without wakes" counts just the turbines that run there.
+  Its wording, its percentage and its sum "With the table" are only tested.
 
-**Your files.** The program changes no file but by one save to `--out`. That comes after both inputs
-were accepted, and after the system said that neither is the same file as `--out`. A run that doesn't
-fail has made that save. The exit codes, and which stream gets the summary, are only tested.
+**Your files.** The program changes no file but by one save to `--out`. That comes after all the
+inputs were accepted, and after the system said that none is the same file as `--out`. A run that
+doesn't fail has made that save. The exit codes, and which stream gets the summary, are only
+tested.
 
 ## What's only tested
 - Reported powers match the plain version in src/plain.tests: within 0.1% of peak power for each
@@ -141,6 +192,13 @@ fail has made that save. The exit codes, and which stream gets the summary, are 
 - How good the angles are. The search matches an exhaustive one on two turbines, and gets 99% of its
   gain on three. On 80, test/quality.stet compares twelve entries with a slow climb, and each gets
   at least 99.5% of its gain. With a step of 4°, the whole table keeps 86% of a free step's gain.
+- Restrictions. Each entry's limits are those of a plain version, which tries a row's readings a
+  hundredth at a time. Powers with stops are the plain version's for the farm without those turbines.
+- How good restricted angles are. With no direction error, a pair gets the best angle that its
+  neighboring entries allow, for six kinds of row and steps of 1° to 90°. On 80 turbines, twelve
+  entries get at least 99.5% of a slow climb's gain. The search doesn't give up gain in one direction
+  for more in the next, so where a restriction calls for it, a change of side can come a degree or
+  two from its best place.
 - Storm speeds are those of a plain version, on generated curves and at falls of exactly 1%.
 - What a storm costs the other speeds. With a free step, the search's first angles for them are the
   same as without the rule. With steps of 5° to 14°, a pair's angles beside a storm are the best that

@@ -285,6 +285,20 @@ test "with any restrictions, the table obeys them, keeps the rules and earns wha
   })
 }
 
+const example_restrictions: Str = embed "../examples/restrictions.csv"
+
+test "the example with its restrictions earns what the README says" with scenarios {
+  set_time_limit(120s)
+  farm = plain.example_farm()
+  with_tool(farm, () => {
+    write_file("wind.csv", example_record)
+    write_file("rows.csv", example_restrictions)
+    summary = run_command(restricted).stdout
+    expect printed_mwh(summary) == [457_493.1, 441_850.6, 443_726.4, 1875.8]
+    check_year(farm, example_record, summary)
+  })
+}
+
 test "restrictions that narrow nothing change nothing" with scenarios {
   with_tool(pair(), () => {
     (free, table) = (run_command(command), read_file("table.csv"))
