@@ -197,8 +197,8 @@ tested.
 - How good restricted angles are. With no direction error, a pair gets the best angle that its
   neighboring entries allow, for six kinds of row and steps of 1° to 90°. On 80 turbines, twelve
   entries get at least 99.5% of a slow climb's gain. The search doesn't give up gain in one direction
-  for more in the next, so where a restriction calls for it, a change of side can come a degree or
-  two from its best place.
+  for more in the next, so where a restriction calls for it, a change of side can miss its best
+  place. That's most costly with a small step.
 - Storm speeds are those of a plain version, on generated curves and at falls of exactly 1%.
 - What a storm costs the other speeds. With a free step, the search's first angles for them are the
   same as without the rule. With steps of 5° to 14°, a pair's angles beside a storm are the best that
