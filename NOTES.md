@@ -1,7 +1,10 @@
 # Notes
 
 ## Open questions about the spec
-None.
+- Should a rotor be let jump between 0 and the least angle when that's more than the step? The ticket
+  allows a `min_angle_deg` above `max_step_deg`, and then rules 2 and 13 leave a rotor no way to
+  leave 0. For now both rules are kept: the farm is accepted, faces the wind and gains nothing. The
+  example's step is 5°, so this begins at a least angle of 6°.
 
 ## Rules that must always hold
 1. No turbine is told to turn past its own limit, and every angle is a whole degree.
@@ -21,6 +24,8 @@ None.
     wind" has the same stops as the entry.
 12. The farm is steered as well as the restrictions allow: to the other side if only that is allowed
     and it gains, and beside a restricted entry as far as the step allows.
+13. No entry turns a rotor by more than 0 and less than the least angle. Rules 1 to 12 hold with any
+    least angle, so the powers and the yearly gain are those of the angles that were saved.
 
 ## Other rules
 - The model is the Gaussian wake of IEA Wind Task 37 with Jiménez's deflection, on a farm with one
@@ -59,3 +64,5 @@ None.
 - A row whose `from_deg` equals its `to_deg` names that one direction, and 360 to 0 names just north.
 - A name in the restrictions is matched as it's written, and then without the spaces around it.
 - With `--restrictions`, no option may be given twice, so that no file of them is quietly left out.
+- The least angle is about the table's angles, which are from the measured direction. Under direction
+  error, a rotor may still be nearer than that to the true wind.
