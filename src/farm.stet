@@ -17,6 +17,9 @@ pub type Angle = i8 where -max_limit <= it <= max_limit
 pub type Limit = Int where 0 <= it <= max_limit
 pub type Step = Int where it >= 1
 
+// A yaw drive can face the wind, or hold any angle from the `least` up, to either side.
+pub fn can_hold(angle: Int, least: Limit) -> Bool { angle == 0 or angle.abs() >= least }
+
 // Whole tenths keep the curve's slopes finite, and let it be read from an even grid exactly.
 pub type Tenths = Decimal(1)
 type CurveSpeed = Tenths where 0 <= it <= max_wind_speed

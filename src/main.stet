@@ -97,6 +97,7 @@ fn steering_table(farm: Farm, allowed: Limits, wind: Wind) -> Table {
     search.propose(farm, allowed, wind),
     allowed,
     farm.max_step_deg,
+    0,
     sector => Model.exact(farm, directions_in(sector)),
     (model, direction, entries) => model.powers(direction, entries, allowed[direction]),
   )

@@ -25,6 +25,7 @@ fn csv_for(farm: Farm, direction_count: Int, rows: [Restriction] = []) -> Text {
     List.filled_by(direction_count, d => [List.filled_by(farm.turbines.size, t => angle_at(d, t))]),
     allowed,
     90,
+    0,
     sector => sector,
     (_, d, _) => [Power { facing_kw: F64(d), gain_kw: 0.5 }],
   )

@@ -1,7 +1,7 @@
 // Turns any proposal into a table that keeps the rules. It only ever turns a rotor back toward the
 // wind, so the search that proposes the angles doesn't have to be trusted.
 import parallel
-import ./farm { Angle, Step }
+import ./farm { Angle, Limit, Step, can_hold }
 import ./limits { Limits }
 import ./model { Entry, Power }
 
@@ -14,17 +14,20 @@ pub type Table { pub readonly angles: Angles, pub readonly powers: List<List<Pow
 // The directions are judged a sector at a time, so that only one sector's model is in memory.
 pub const sector_size = 120
 
-// `judge` returns the powers of one direction's entries, given what `prepare` made for its sector.
+// `least` is the least angle that a rotor may be turned by. `judge` returns the powers of one
+// direction's entries, given what `prepare` made for its sector.
 pub fn settle<J: Owned>(
   take proposal: Angles,
   limits: Limits,
   step: Step,
+  least: Limit,
   prepare: pure fn(Int) -> J,
   judge: pure fn(J, Int, [Entry]) -> List<Power>,
 ) -> Table {
   require is_rectangular(proposal)
   claim within_limits(result.angles, limits)
   claim within_step(result.angles, step)
+  claim no_small_turns(result.angles, least)
   claim never_loses(result.angles, result.powers)
   claim every d in 0..result.angles.size {
     identical(result.powers[d], judge(prepare(d / sector_size), d, result.angles[d]))
@@ -34,6 +37,7 @@ pub fn settle<J: Owned>(
   spec proposed = old proposal
   spec is_sound = within_limits(proposed, limits)
     and within_step(proposed, step)
+    and no_small_turns(proposed, least)
     and every d in 0..proposed.size {
       all_gain(proposed[d], judge(prepare(d / sector_size), d, proposed[d]))
     }
@@ -43,7 +47,7 @@ pub fn settle<J: Owned>(
   // Most proposals aren't sound, since a few entries lose. Any gentle part that's clear of those is
   // still kept.
   claim every part: Angles {
-    if is_spared(part, proposed, limits, step, prepare, judge) {
+    if is_spared(part, proposed, limits, step, least, prepare, judge) {
       turns_no_further(part, result.angles)
     }
   }
@@ -54,9 +58,9 @@ pub fn settle<J: Owned>(
   // The loop ends: each round calls `smooth`, and takes back at least one of the proposed degrees.
   claim smooth.calls.size <= 1 + total_turn(proposed)
 
-  start = limited(proposal, limits)
+  start = limited(proposal, limits, least)
   spec clamped = start
-  var angles = smooth(start, step)
+  var angles = smooth(start, step, least)
   proof turning_back_twice(angles, clamped, clamped, limits)
   proof turning_back_lessens(angles, proposed)
   var powers = judged(angles, [], [], prepare, judge)
@@ -66,6 +70,7 @@ pub fn settle<J: Owned>(
     // The prover can find most of these by itself, but they show why each claim above holds.
     invariant turns_no_further(angles, proposed)
     invariant within_limits(angles, limits) and within_step(angles, step)
+    invariant no_small_turns(angles, least)
     invariant if is_sound { angles == proposed }
     invariant smooth.calls.size + total_turn(angles) <= 1 + total_turn(proposed)
     invariant has_each_power(angles, powers)
@@ -74,7 +79,9 @@ pub fn settle<J: Owned>(
     }
 
     invariant every part: Angles {
-      if is_spared(part, proposed, limits, step, prepare, judge) { turns_no_further(part, angles) }
+      if is_spared(part, proposed, limits, step, least, prepare, judge) {
+        turns_no_further(part, angles)
+      }
     }
 
     prove if is_sound { never_loses(angles, powers) }
@@ -82,17 +89,19 @@ pub fn settle<J: Owned>(
     if kept == angles { return Table { angles, powers } }
     spec unsmoothed = kept
     prove every part: Angles {
-      if is_spared(part, proposed, limits, step, prepare, judge) { never_loses(part, powers) }
+      if is_spared(part, proposed, limits, step, least, prepare, judge) {
+        never_loses(part, powers)
+      }
     }
 
     prove every part: Angles {
-      if is_spared(part, proposed, limits, step, prepare, judge) {
-        is_gentle_part(part, unsmoothed, step)
+      if is_spared(part, proposed, limits, step, least, prepare, judge) {
+        is_gentle_part(part, unsmoothed, step, least)
       }
     }
 
     proof turning_back_lessens(unsmoothed, angles)
-    next = smooth(kept, step)
+    next = smooth(kept, step, least)
     proof turning_back_twice(next, unsmoothed, angles, limits)
     proof turning_back_lessens(next, unsmoothed)
     powers = judged(next, angles, powers, prepare, judge)
@@ -146,19 +155,32 @@ fn judged<J: Owned>(
   powers
 }
 
-fn limited(take angles: Angles, limits: Limits) -> Angles {
+fn limited(take angles: Angles, limits: Limits, least: Limit) -> Angles {
   claim turns_no_further(result, old angles) and within_limits(result, limits)
-  claim if within_limits(old angles, limits) { result == old angles }
+  claim no_small_turns(result, least)
+  claim if within_limits(old angles, limits) and no_small_turns(old angles, least) {
+    result == old angles
+  }
+
   claim every part: Angles {
-    if turns_no_further(part, old angles) and within_limits(part, limits) {
+    if turns_no_further(part, old angles)
+        and within_limits(part, limits)
+        and no_small_turns(part, least) {
       turns_no_further(part, result)
     }
   }
 
   List.filled_by(angles.size, d => List.filled_by(angles[d].size, s => {
     (entry, allowed) = (angles[d][s], limits[d][s])
-    List.filled_by(entry.size, t => Angle(Int(entry[t]).clamp(allowed[t].low, allowed[t].high)))
+    List.filled_by(
+      entry.size,
+      t => held(Int(entry[t]).clamp(allowed[t].low, allowed[t].high), least),
+    )
   }))
+}
+
+fn held(angle: Int, least: Limit) -> Angle {
+  if can_hold(angle, least) { Angle(angle) } else { 0 }
 }
 
 fn without_losers(angles: Angles, powers: [List<Power>]) -> Angles {
@@ -178,46 +200,49 @@ fn without_losers(angles: Angles, powers: [List<Power>]) -> Angles {
   }))
 }
 
-// Turns rotors back toward the wind until each is within a step of all its neighbors.
-pub fn smooth(take start: Angles, step: Step) -> Angles {
+// Turns rotors back toward the wind until each is within a step of all its neighbors. One that
+// would be left short of the `least` angle goes on to 0.
+pub fn smooth(take start: Angles, step: Step, least: Limit) -> Angles {
   require is_rectangular(start)
   claim terminates
   claim turns_no_further(result, old start) and within_step(result, step)
   claim if within_step(old start, step) { result == old start }
+  claim if no_small_turns(old start, least) { no_small_turns(result, least) }
 
   // One jump doesn't cost the whole table: whatever part of it is gentle enough is still there.
   claim every part: Angles {
-    if is_gentle_part(part, old start, step) { turns_no_further(part, result) }
+    if is_gentle_part(part, old start, step, least) { turns_no_further(part, result) }
   }
 
   var angles = start
   loop {
     decreases total_turn(angles)
 
-    next = eased_table(angles, step)
+    next = eased_table(angles, step, least)
     if next == angles { return angles }
     proof turning_back_lessens(next, angles)
     angles = next
   }
 }
 
-fn eased_table(angles: Angles, step: Step) -> Angles {
+fn eased_table(angles: Angles, step: Step, least: Limit) -> Angles {
   proved require is_rectangular(angles)
   claim turns_no_further(result, angles)
   claim if result == angles { within_step(angles, step) }
   claim if within_step(angles, step) { result == angles }
+  claim if no_small_turns(angles, least) { no_small_turns(result, least) }
   claim every part: Angles {
-    if is_gentle_part(part, angles, step) { turns_no_further(part, result) }
+    if is_gentle_part(part, angles, step, least) { turns_no_further(part, result) }
   }
 
   parallel.filled_by(angles.size, d => {
-    List.filled_by(angles[d].size, s => eased_entry(angles, d, s, step))
+    List.filled_by(angles[d].size, s => eased_entry(angles, d, s, step, least))
   })
 }
 
-fn eased_entry(angles: Angles, d: Size, s: Size, step: Step) -> Entry {
+fn eased_entry(angles: Angles, d: Size, s: Size, step: Step, least: Limit) -> Entry {
   claim every part: Angles {
-    if is_gentle_part(part, angles, step) {
+    if is_gentle_part(part, angles, step, least) {
       every t, angle in result { min(angle, 0) <= part[d][s][t] <= max(angle, 0) }
     }
   }
@@ -230,24 +255,24 @@ fn eased_entry(angles: Angles, d: Size, s: Size, step: Step) -> Entry {
   List.filled_by(angles[d][s].size, t => {
     lowest = min(min(before[t], after[t]), min(slower[t], faster[t]))
     highest = max(max(before[t], after[t]), max(slower[t], faster[t]))
-    eased(angles[d][s][t], lowest, highest, step)
+    eased(angles[d][s][t], lowest, highest, step, least)
   })
 }
 
 // An angle comes within a step of its neighbors, but where they're turned the other way it may keep
 // half a step, and leave the rest to them.
-fn eased(angle: Angle, lowest: Angle, highest: Angle, step: Step) -> Angle {
+fn eased(angle: Angle, lowest: Angle, highest: Angle, step: Step, least: Limit) -> Angle {
   if angle > 0 {
     if angle - lowest <= step {
       angle
     } else {
-      Angle(min(Int(angle), max(lowest + step, step / 2)))
+      held(min(Int(angle), max(lowest + step, step / 2)), least)
     }
   } else {
     if highest - angle <= step {
       angle
     } else {
-      Angle(max(Int(angle), min(highest - step, -step / 2)))
+      held(max(Int(angle), min(highest - step, -step / 2)), least)
     }
   }
 }
@@ -307,9 +332,21 @@ pub spec fn within_step(angles: Angles, step: Int) -> Bool {
   }
 }
 
-// `part` fits under `whole`, and its own neighbors are at most half a step apart.
-spec fn is_gentle_part(part: Angles, whole: Angles, step: Int) -> Bool {
-  turns_no_further(part, whole) and within_step(part, step / 2)
+// No rotor is turned by more than 0 and less than `least`.
+pub spec fn no_small_turns(angles: Angles, least: Int) -> Bool {
+  every d in 0..angles.size {
+    every s in 0..angles[d].size {
+      every t in 0..angles[d][s].size {
+        not (0 < angles[d][s][t] < least) and not (-least < angles[d][s][t] < 0)
+      }
+    }
+  }
+}
+
+// `part` fits under `whole`, has no small turns, and its own neighbors are at most half a step
+// apart.
+spec fn is_gentle_part(part: Angles, whole: Angles, step: Int, least: Int) -> Bool {
+  turns_no_further(part, whole) and no_small_turns(part, least) and within_step(part, step / 2)
 }
 
 pub spec fn never_loses(angles: Angles, powers: [List<Power>]) -> Bool {
@@ -332,16 +369,19 @@ spec fn is_spared<J: Owned>(
   proposed: Angles,
   limits: Limits,
   step: Int,
+  least: Int,
   prepare: pure fn(Int) -> J,
   judge: pure fn(J, Int, [Entry]) -> List<Power>,
 ) -> Bool {
-  is_gentle_part(part, proposed, step) and within_limits(part, limits) and every tried: Angles {
-    if turns_no_further(part, tried) and turns_no_further(tried, proposed) {
-      every d in 0..part.size {
-        gains_where_turned(part[d], judge(prepare(d / sector_size), d, tried[d]))
+  is_gentle_part(part, proposed, step, least)
+    and within_limits(part, limits)
+    and every tried: Angles {
+      if turns_no_further(part, tried) and turns_no_further(tried, proposed) {
+        every d in 0..part.size {
+          gains_where_turned(part[d], judge(prepare(d / sector_size), d, tried[d]))
+        }
       }
     }
-  }
 }
 
 spec fn gains_where_turned(entries: [Entry], powers: [Power]) -> Bool {

@@ -1,5 +1,4 @@
 import sim
-import ./farm { Limit }
 import ./limits { Allowed, Highest, Lowest, either_way, stop }
 
 // Makes a table for one turbine and one speed, with an angle for each direction.
@@ -13,19 +12,47 @@ fn judge_by(entries: [Entry], gain: fn(Entry) -> F64) -> List<Power> {
 }
 
 test "a peak is lowered, and its neighbors aren't raised" {
-  expect smooth(ring([0, 20, 20, 20, 20, 20, 0, 0]), 5) == ring([0, 5, 10, 15, 10, 5, 0, 0])
+  expect smooth(ring([0, 20, 20, 20, 20, 20, 0, 0]), 5, 0) == ring([0, 5, 10, 15, 10, 5, 0, 0])
 }
 
 test "a change of side is shared between the two sides, and goes on across north" {
-  expect smooth(ring([20, 20, 20, -20, -20, -20]), 4) == ring([2, 6, 2, -2, -6, -2])
+  expect smooth(ring([20, 20, 20, -20, -20, -20]), 4, 0) == ring([2, 6, 2, -2, -6, -2])
 }
 
 test "neighboring speeds are a step apart at most, but the slowest isn't next to the fastest" {
-  expect smooth([[[0], [20], [20], [20]]], 5) == [[[0], [5], [10], [15]]]
+  expect smooth([[[0], [20], [20], [20]]], 5, 0) == [[[0], [5], [10], [15]]]
 }
 
 test "a step that's wider than any swing changes nothing" {
-  expect smooth(ring([45, -45]), each(90, Int.max_value())) == ring([45, -45])
+  expect smooth(ring([45, -45]), each(90, Int.max_value()), 0) == ring([45, -45])
+}
+
+test "a change of side goes through 0 if half a step is less than the least angle" {
+  sides = ring([20, 20, 20, -20, -20, -20])
+  expect smooth(sides, 6, 3) == ring([3, 9, 3, -3, -9, -3])
+  expect smooth(sides, 5, 3) == ring([0, 5, 0, 0, -5, 0])
+}
+
+test "no rotor leaves 0 if the least angle is more than the step" {
+  peak = ring([0, 20, 20, 20, 20, 20])
+  expect smooth(peak, 5, 5) == ring([0, 5, 10, 15, 10, 5])
+  expect smooth(peak, 5, 6) == ring([0; 6])
+}
+
+test "an angle that's too small, or that a limit makes too small, faces the wind" {
+  var narrowed = ring_limits(8)
+  narrowed[7][0][0] = Allowed { low: -2, high: 25 }
+  table = settle(
+    ring([-3, -2, -1, 0, 1, 2, 3, -20]),
+    narrowed,
+    90,
+    3,
+    sector => sector,
+    (_, _, entries) => judge_by(entries, entry => F64(entry[0].abs())),
+  )
+
+  expect table.angles == ring([-3, 0, 0, 0, 0, 0, 3, 0])
+  expect table.powers.map(powers => powers[0].gain_kw) == [3.0, 0.0, 0.0, 0.0, 0.0, 0.0, 3.0, 0.0]
 }
 
 test "an entry that loses faces the wind, and so does a neighbor that it makes lose" {
@@ -34,6 +61,7 @@ test "an entry that loses faces the wind, and so does a neighbor that it makes l
     ring([20; 8]),
     ring_limits(8),
     5,
+    0,
     sector => sector,
     (_, d, entries) => judge_by(entries, entry => {
       if entry[0] == 0 { 0.0 } else if d == 0 or (d == 1 and entry[0] <= 5) { -1.0 } else { 1.0 }
@@ -49,6 +77,7 @@ test "a speed whose limit is 0 holds its neighbors to the step, and no further" 
     [List.filled(7, [-20])],
     [[25, 25, 0, 25, 25, 25, 25].map(limit => [either_way(limit)])],
     7,
+    0,
     sector => sector,
     (_, _, entries) => judge_by(entries, _ => 1.0),
   )
@@ -64,6 +93,7 @@ test "a limit on one side in one direction holds its neighbors to the step, acro
     ring([angle; 5]),
     narrowed,
     7,
+    0,
     sector => sector,
     (_, _, entries) => judge_by(entries, _ => 1.0),
   )
@@ -76,6 +106,7 @@ test "a gain that isn't a number counts as a loss" {
     ring([3, 3]),
     ring_limits(2),
     5,
+    0,
     sector => sector,
     (_, _, entries) => judge_by(entries, _ => F64.nan()),
   )
@@ -88,6 +119,7 @@ test "each direction is judged with its own sector's model, and again if it chan
     ring([10; 300]),
     ring_limits(300),
     5,
+    0,
     sector => sector,
     (sector, d, entries) => {
       judge_by(entries, entry => if d == sector_size - 1 {
@@ -109,6 +141,7 @@ fn erratic(d: Int, entries: [Entry]) -> List<Power> {
 
 test "any proposal becomes a table that keeps the rules" (
   step: Step,
+  least: Limit,
   own_limits: [Limit; 2],
   low: Lowest,
   high: Highest,
@@ -127,7 +160,8 @@ test "any proposal becomes a table that keeps the rules" (
     List.filled_by(2, _ => Angle(sim.one_of([20, 45, 7, 0, -1, -20, -45])))
   }))
 
-  table = settle(proposal, limits, step, sector => sector, (_, d, entries) => erratic(d, entries))
+  table =
+    settle(proposal, limits, step, least, sector => sector, (_, d, entries) => erratic(d, entries))
   expect table.angles.size == directions
   for d, entries in table.angles {
     expect entries.size == speeds and table.powers[d] == erratic(d, entries)
@@ -135,6 +169,7 @@ test "any proposal becomes a table that keeps the rules" (
       expect table.powers[d][s].gain_kw >= 0.0 or entry == [0, 0]
       for t in 0..2 {
         expect limits[d][s][t].low <= entry[t] <= limits[d][s][t].high
+        expect not (0 < entry[t].abs() < least)
         expect (entry[t] - table.angles[(d + 1) % directions][s][t]).abs() <= step
         expect s == 0 or (entry[t] - entries[s - 1][t]).abs() <= step
       }
@@ -145,6 +180,7 @@ test "any proposal becomes a table that keeps the rules" (
     table.angles,
     limits,
     step,
+    least,
     sector => sector,
     (_, d, entries) => erratic(d, entries),
   ).angles == table.angles

@@ -62,7 +62,7 @@ pub fn propose(farm: Farm, limits: Limits, wind: Wind) -> Angles {
 
   // Smoothing only turns rotors back, so each direction then takes what room its neighbors leave,
   // while they hold still.
-  angles = smooth(angles, farm.max_step_deg)
+  angles = smooth(angles, farm.max_step_deg, 0)
   moves = List.filled(farm.speed_count(), copy fine_moves[..])
   for turn in 0..2 * polish_rounds {
     found = for_half(farm, limits, wind, turn % 2, (search, d) => {
@@ -113,7 +113,7 @@ fn moves_near_restrictions(farm: Farm, limits: Limits) -> List<List<List<Int>>> 
 
   // Smoothing by a degree turns each mark into its distance from the nearest 0.
   reach = min((2 * widest_limit(farm)).ceil_div(farm.max_step_deg), max_limit)
-  smooth(marks, 1).map(distances => distances.map(distance => {
+  smooth(marks, 1, least: 0).map(distances => distances.map(distance => {
     if distance[0] < reach { copy fine_moves[..] } else { [] }
   }))
 }

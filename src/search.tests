@@ -160,7 +160,7 @@ test "a proposal with any restrictions already keeps to them and to the step" (s
   rows = samples.any_restrictions(farm)
   trace((farm, rows))
   (angles, allowed) = (proposal_for(farm, rows), plain.limits(farm, rows))
-  expect smooth(angles, farm.max_step_deg) == angles
+  expect smooth(angles, farm.max_step_deg, 0) == angles
   for d, entries in angles {
     for s, entry in entries {
       for t, angle in entry {
@@ -180,7 +180,7 @@ test "a proposal for any farm already keeps to the limits and the step" (size: u
   farm = samples.any_farm(1 + size % 3)
   trace(farm)
   angles = proposal_for(farm)
-  expect smooth(angles, farm.max_step_deg) == angles
+  expect smooth(angles, farm.max_step_deg, 0) == angles
   for entries in angles {
     for s, entry in entries {
       for t, angle in entry { expect angle.abs() <= farm.turbines[t].limit_deg }
