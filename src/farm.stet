@@ -65,6 +65,7 @@ pub data Farm {
   rotor_diameter_m: Diameter,
   direction_error_deg: DirectionError,  // the standard deviation of the measured direction
   max_step_deg: Step,
+  min_angle_deg: Limit = 0,  // no rotor is turned by less than this, unless it faces the wind
   wake: Wake,
   curve: Curve,
   turbines: Turbines,

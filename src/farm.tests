@@ -28,6 +28,28 @@ test "a number that's out of range is refused with its place" {
   expect complaint(`"expansion": 0.03`, `"expansion": 1e999`) == `"wake.expansion": is out of range`
 }
 
+test "the least angle is 0 unless it's given" {
+  expect Farm.parse(example).min_angle_deg == 0
+  for least in 0..=45 {
+    source = example.replace(`"wake"`, `"min_angle_deg": ` + "{least}" + `, "wake"`)
+    expect Farm.parse(source).min_angle_deg == least
+  }
+}
+
+test "the least angle has to be a whole number from 0 to 45" {
+  (given, problem) = each(
+    ("46", "must be 0 to 45"),
+    ("-1", "must be 0 to 45"),
+    ("2.5", "must be a whole number"),
+    (`"3"`, "must be a whole number"),
+    ("null", "is null"),
+    ("true", "must be a whole number"),
+  )
+
+  expect complaint(`"wake"`, `"min_angle_deg": ` + given + `, "wake"`)
+    == `"min_angle_deg": ` + problem
+}
+
 test "a misspelled setting is refused" {
   expect complaint(`"wake": {`, `"wake": {"rotor_avrage": false, `)
     == `"wake": line 5: rotor_avrage isn't allowed here. Did you mean rotor_average?`

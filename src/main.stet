@@ -97,7 +97,7 @@ fn steering_table(farm: Farm, allowed: Limits, wind: Wind) -> Table {
     search.propose(farm, allowed, wind),
     allowed,
     farm.max_step_deg,
-    0,
+    farm.min_angle_deg,
     sector => Model.exact(farm, directions_in(sector)),
     (model, direction, entries) => model.powers(direction, entries, allowed[direction]),
   )
@@ -107,6 +107,7 @@ spec fn keeps_rules(table: Table, farm: Farm) -> Bool {
   search.is_complete(table.angles, farm)
     and within_own_limits(table.angles, farm)
     and rules.within_step(table.angles, farm.max_step_deg)
+    and rules.no_small_turns(table.angles, farm.min_angle_deg)
     and rules.never_loses(table.angles, table.powers)
     and faces_storms(table.angles, farm)
 }

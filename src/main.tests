@@ -57,6 +57,7 @@ fn check_saved_table(farm: Farm, tolerance: F64, rows: [Restriction] = []) {
     for t, angle in line.angles {
       expect allowed[t].low <= angle <= allowed[t].high and line.stops[t] == allowed[t].is_stopped
       expect angle.abs() <= farm.turbines[t].limit_deg
+      expect not (0 < angle.abs() < farm.min_angle_deg)
       expect (angle - lines[(i + speeds) % lines.size].angles[t]).abs() <= farm.max_step_deg
       expect i % speeds == 0 or (angle - lines[i - 1].angles[t]).abs() <= farm.max_step_deg
     }
@@ -268,11 +269,7 @@ fn row_text(farm: Farm, row: Restriction) -> Text {
   "{name},{winds.from_deg},{winds.to_deg},{winds.from_ms},{winds.to_ms},{allow}\n"
 }
 
-test "with any restrictions, the table obeys them, keeps the rules and earns what's printed" (
-  size: u8,
-) with scenarios {
-  set_time_limit(120s)
-  farm = samples.any_farm(1 + size % 3)
+fn check_with_any_restrictions(farm: Farm) {
   (record, rows) = (any_record(farm), samples.any_restrictions(farm))
   trace((farm, record, rows))
   with_tool(farm, () => {
@@ -283,6 +280,13 @@ test "with any restrictions, the table obeys them, keeps the rules and earns wha
     check_year(farm, record, outcome.stdout)
     check_saved_table(farm, 1e-3 * farm.peak_kw() * F64(farm.turbines.size) + 0.01, rows)
   })
+}
+
+test "with any restrictions, the table obeys them, keeps the rules and earns what's printed" (
+  size: u8,
+) with scenarios {
+  set_time_limit(120s)
+  check_with_any_restrictions(samples.any_farm(1 + size % 3))
 }
 
 const example_restrictions: Str = embed "../examples/restrictions.csv"
@@ -375,6 +379,40 @@ test "a row stops just the entries that its readings call for" with scenarios {
         + "T1,180,180,9.6,,stop\nT1,200,200,9.8,,stop\n",
     )
     expect run_command(restricted).exit_code == 0 and read_file("table.csv") == expected
+  })
+}
+
+test "with any least angle, the table keeps the rules and earns what's printed" (size: u8)
+    with scenarios {
+  set_time_limit(120s)
+  check_with_any_restrictions(samples.with_any_least(samples.any_farm(1 + size % 3)))
+}
+
+test "a least angle of 0 or 1 changes nothing" with scenarios {
+  with_tool(pair(), () => {
+    write_file("farm.json", json.encode(pair()).replace(`"min_angle_deg":0,`, ""))
+    expect not (read_file("farm.json") else "").contains("min_angle_deg")
+    (without, table) = (run_command(command), read_file("table.csv"))
+    expect saved_table().any(line => line.angles[0] == 1)
+    write_file("farm.json", json.encode(Farm { ..pair(), min_angle_deg: each(0, 1) }))
+    expect without.exit_code == 0 and run_command(command) == without
+    expect read_file("table.csv") == table
+  })
+}
+
+test "a least angle that's more than the step leaves the farm facing the wind" with scenarios {
+  with_tool(Farm { ..pair(), max_step_deg: 5, min_angle_deg: each(6, 25) }, () => {
+    outcome = run_command(command)
+    expect outcome.exit_code == 0 and printed_mwh(outcome.stdout)[3] == 0.0
+    expect saved_table().all(line => line.is_facing())
+  })
+}
+
+test "a wrong least angle is refused with its file and field" with scenarios {
+  with_tool(pair(), () => {
+    write_file("farm.json", json.encode(pair()).replace(`"min_angle_deg":0`, `"min_angle_deg":46`))
+    expect run_command(command) == refusal(1, `farm.json: "min_angle_deg": must be 0 to 45`)
+    expect read_file("table.csv") == "last"
   })
 }
 

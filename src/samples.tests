@@ -51,6 +51,14 @@ pub fn any_farm(max_turbines: Int) -> Farm {
   }
 }
 
+// The least angle leans toward the step and half of it, which decide how a rotor can leave 0 and
+// change sides.
+pub fn with_any_least(farm: Farm) -> Farm {
+  step = sim.one_of([farm.max_step_deg, 5, 8, 12])
+  least = sim.one_of([3, 2, step, step / 2, step / 2 + 1, step + 1, Sim.below(46)])
+  Farm { ..farm, max_step_deg: step, min_angle_deg: min(least, 45) }
+}
+
 // Returns a farm whose turbines are in one line from west to east, where each feels the one before.
 pub fn any_row(count: Int) -> Farm {
   spacing = sim.one_of([500.0, 167.0, 334.0, 1100.0, 1e6])
