@@ -100,6 +100,9 @@ pub fn Farm.parse(source: [u8]) -> Farm {
 pub fn Farm.peak_kw(self) -> F64 { peak(@curve, point => point.power_kw) }
 pub fn Farm.peak_thrust(self) -> F64 { peak(@curve, point => point.thrust) }
 
+// Whether any whole angle is too small to hold.
+pub fn Farm.has_gap(self) -> Bool { @min_angle_deg > 1 }
+
 // In a stronger wind than this, the whole farm stops.
 pub fn Farm.cut_out_ms(self) -> F64 { @curve[@curve.size - 1].ms() }
 

@@ -388,6 +388,39 @@ test "with any least angle, the table keeps the rules and earns what's printed" 
   check_with_any_restrictions(samples.with_any_least(samples.any_farm(1 + size % 3)))
 }
 
+fn pair_with_least(east_m: F64, min_angle_deg: Int) -> Farm {
+  Farm { ..free_row([0.0, east_m]), min_angle_deg }
+}
+
+test "where the best angle is too small, the least angle or 0 is used" with scenarios {
+  (least_10, least_1) = (pair_with_least(1169.0, 10), pair_with_least(1206.0, 1))
+  unsure = Farm { ..pair_with_least(1182.0, 8), direction_error_deg: 3.0 }
+  (farm, rows, mwh) = each(
+    (least_10, "279,8\n261,9\n", [66_926.4, 64_699.4, 65_243.3, 543.9]),
+    (least_10, "275,8\n282,8\n", [54_662.4, 52_282.6, 53_067.1, 784.5]),
+    (unsure, "282,8\n286,8\n", [54_579.5, 54_038.7, 54_092.4, 53.7]),
+    (least_1, "282,8\n", [54_662.4, 54_294.7, 54_361.7, 67.0]),
+  )
+
+  expect_year(farm, rows, mwh)
+}
+
+test "a turbine turns if its limit is the least angle, and not if it's less" with scenarios {
+  (east_m, limit, rows, mwh) = each(
+    (1174.0, 12, "273,8\n279,8\n", [54_662.4, 50_995.0, 51_980.0, 985.0]),
+    (1171.0, 11, "273,8\n", [54_662.4, 48_748.6, 48_748.6, 0.0]),
+  )
+
+  var farm = pair_with_least(east_m, 12)
+  farm.turbines[0].limit_deg = limit
+  expect_year(farm, rows, mwh)
+}
+
+test "if the better side has only angles that are too small, the other is used" with scenarios {
+  mwh = [54_662.4, 46_369.9, 46_567.9, 198.0]
+  expect_restricted_year(pair_with_least(892.0, 5), "271,8\n", "T1,,,,,-4..25\n", mwh)
+}
+
 test "a least angle of 0 or 1 changes nothing" with scenarios {
   with_tool(pair(), () => {
     write_file("farm.json", json.encode(pair()).replace(`"min_angle_deg":0,`, ""))

@@ -2,7 +2,7 @@
 // angles that do most for the whole farm while the others stay as they are.
 import parallel
 import ./chain { Chain, ruled_out }
-import ./farm { Angle, Farm, Limit, max_limit }
+import ./farm { Angle, Farm, Limit, can_hold, max_limit }
 import ./lanes { lane_count }
 import ./layout { Downwind }
 import ./limits { Limits, unrestricted }
@@ -62,7 +62,7 @@ pub fn propose(farm: Farm, limits: Limits, wind: Wind) -> Angles {
 
   // Smoothing only turns rotors back, so each direction then takes what room its neighbors leave,
   // while they hold still.
-  angles = smooth(angles, farm.max_step_deg, 0)
+  angles = smooth(angles, farm.max_step_deg, farm.min_angle_deg)
   moves = List.filled(farm.speed_count(), copy fine_moves[..])
   for turn in 0..2 * polish_rounds {
     found = for_half(farm, limits, wind, turn % 2, (search, d) => {
@@ -183,9 +183,9 @@ fn Search.best_alone(self, direction: Direction) -> List<Entry> {
   @improved(direction, facing(@model.farm), @coarse_moves, [])
 }
 
-// Gives each turbine one chance to make one of each speed's `moves`. It keeps to the limits, and
-// stays within a step of the next speeds and of the directions in `beside`. With `tries_ends`, a
-// speed that has moves also tries 0 and the furthest that it may turn to each side.
+// Gives each turbine one chance to make one of each speed's `moves`. It keeps to the limits and the
+// least angle, and stays within a step of the next speeds and of the directions in `beside`. With
+// `tries_ends`, a speed that has moves also tries 0 and the furthest that it may turn to each side.
 fn Search.improved(
   self,
   direction: Direction,
@@ -204,7 +204,11 @@ fn Search.improved(
     Trial(@model, @downwind, direction, block * lane_count, entries, @limits[direction], order)
   })
 
-  max_tries = moves.sum(own => own.size + if tries_ends { 4 } else { 1 })
+  // Moves can't be relied on to cross the angles that are too small, or to land beside them.
+  least = @model.farm.min_angle_deg
+  edges: List<Int> = if @model.farm.has_gap() { [0, -least, least] } else { [] }
+
+  max_tries = moves.sum(own => own.size + edges.size + if tries_ends { 4 } else { 1 })
   var packed = Moves(order.size), chain = Chain(max_tries)
   var tries = List.filled(max_tries, Move { speed: 0, angle: 0 })
   var starts = List.filled(entries.size + 1, Size(0))
@@ -213,13 +217,16 @@ fn Search.improved(
       allowed = if speed < steered { moves[speed][..] } else { moves[speed][..0] }
       (low, high) = @allowed_angles(direction, speed, turbine, beside)
       starts[speed + 1] = starts[speed]
-        + list_tries(speed, entry[turbine], allowed, low, high, edit tries[starts[speed]..])
-      if not tries_ends or allowed.is_empty() { continue }
-      for angle in [0, low, high] {
-        listed = tries[starts[speed]..starts[speed + 1]]
-        if angle < low or angle > high or listed.any(move => move.angle == angle) { continue }
-        tries[starts[speed + 1]] = Move { speed, angle: Angle(angle) }
-        starts[speed + 1] += 1
+        + list_tries(speed, entry[turbine], allowed, low, high, least, edit tries[starts[speed]..])
+      if allowed.is_empty() { continue }
+      ends = [0, low, high]
+      for angles in [edges[..], ends[..if tries_ends { 3 } else { 0 }]] {
+        for angle in angles {
+          if angle < low or angle > high or not can_hold(angle, least) { continue }
+          if tries[starts[speed]..starts[speed + 1]].any(move => move.angle == angle) { continue }
+          tries[starts[speed + 1]] = Move { speed, angle: Angle(angle) }
+          starts[speed + 1] += 1
+        }
       }
     }
 
@@ -281,21 +288,22 @@ fn Search.allowed_angles(
   (low, high)
 }
 
-// Lists the current angle, and then each that a move reaches from `low` to `high`. Returns how
-// many.
+// Lists the current angle, and then each that a move reaches from `low` to `high`, if a drive can
+// hold it. Returns how many.
 inline fn list_tries(
   speed: Size,
   current: Angle,
   moves: [Int],
   low: Int,
   high: Int,
+  least: Limit,
   edit tries: [Move],
 ) -> Size {
   tries[0] = Move { speed, angle: current }
   var count: Size = 1
   for move in moves {
     angle = Int(current) + move
-    if angle < low or angle > high { continue }
+    if angle < low or angle > high or not can_hold(angle, least) { continue }
     tries[count] = Move { speed, angle: Angle(angle) }
     count += 1
   }

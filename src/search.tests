@@ -154,20 +154,29 @@ test "a restriction changes no angle in directions that are far from it" {
   expect found[180..] == free[180..] and found[..180] != free[..180]
 }
 
-test "a proposal with any restrictions already keeps to them and to the step" (size: u8) {
-  set_time_limit(120s)
-  farm = samples.any_farm(1 + size % 3)
+fn check_proposal_with_any_restrictions(farm: Farm) {
   rows = samples.any_restrictions(farm)
   trace((farm, rows))
   (angles, allowed) = (proposal_for(farm, rows), plain.limits(farm, rows))
-  expect smooth(angles, farm.max_step_deg, 0) == angles
+  expect smooth(angles, farm.max_step_deg, farm.min_angle_deg) == angles
   for d, entries in angles {
     for s, entry in entries {
       for t, angle in entry {
         expect allowed[d][s][t].low <= angle <= allowed[d][s][t].high
+        expect not (0 < angle.abs() < farm.min_angle_deg)
       }
     }
   }
+}
+
+test "a proposal with any restrictions already keeps to them and to the step" (size: u8) {
+  set_time_limit(120s)
+  check_proposal_with_any_restrictions(samples.any_farm(1 + size % 3))
+}
+
+test "a proposal with any least angle already keeps to it, the limits and the step" (size: u8) {
+  set_time_limit(120s)
+  check_proposal_with_any_restrictions(samples.with_any_least(samples.any_farm(1 + size % 3)))
 }
 
 test "a lone turbine always faces the wind" {
@@ -180,7 +189,7 @@ test "a proposal for any farm already keeps to the limits and the step" (size: u
   farm = samples.any_farm(1 + size % 3)
   trace(farm)
   angles = proposal_for(farm)
-  expect smooth(angles, farm.max_step_deg, 0) == angles
+  expect smooth(angles, farm.max_step_deg, farm.min_angle_deg) == angles
   for entries in angles {
     for s, entry in entries {
       for t, angle in entry { expect angle.abs() <= farm.turbines[t].limit_deg }
@@ -236,9 +245,7 @@ test "70 turbines get the stepwise version's angles" {
   expect coarse != compared(farm, 266, coarse, at_each_speed(farm, fine_moves), [coarse])
 }
 
-test "any farm gets the stepwise version's angles" (size: u8) {
-  set_time_limit(120s)
-  farm = samples.any_farm(1 + size % 6)
+fn compare_any_moves(farm: Farm) {
   trace(farm)
   shared = List.filled_by(Sim.below(7), i => sim.one_of([1, -1]) * (3 * i + 1 + Sim.below(3)))
   moves = List.filled_by(farm.speed_count(), _ => shared + [-19, 19][..Sim.below(3)])
@@ -248,4 +255,14 @@ test "any farm gets the stepwise version's angles" (size: u8) {
   rows = samples.any_restrictions(farm)
   trace(rows)
   _ = compared(farm, direction, entries, moves, beside, rows, tries_ends: Sim.below(2) == 0)
+}
+
+test "any farm gets the stepwise version's angles" (size: u8) {
+  set_time_limit(120s)
+  compare_any_moves(samples.any_farm(1 + size % 6))
+}
+
+test "any least angle gets the stepwise version's angles" (size: u8) {
+  set_time_limit(120s)
+  compare_any_moves(samples.with_any_least(samples.any_farm(1 + size % 6)))
 }

@@ -171,7 +171,7 @@ pub fn Stepwise.improved(
   beside: [List<List<Angle>>],
   tries_ends: Bool,
 ) -> List<List<Angle>> {
-  (step, steered) = (@farm.max_step_deg, @steered_speeds())
+  (step, least, steered) = (@farm.max_step_deg, @farm.min_angle_deg, @steered_speeds())
   is_storm = List.filled_by(entries.size, s => plain.is_storm(@farm, @farm.lowest_speed() + s))
   var gains_kw = List.filled_by(entries.size, s => @power(s, entries[s]).1)
   for turbine in @cases[@cases.size / 2].order {
@@ -186,12 +186,14 @@ pub fn Stepwise.improved(
       })
 
       var tried = moves[s].map(move => Int(entry[turbine]) + move)
+      if least >= 2 and not tried.is_empty() { tried.extend([0, -least, least]) }
       if tries_ends and not tried.is_empty() and not room.is_empty() {
         tried.extend([0, room[0], room[room.size - 1]])
       }
 
       for angle in tried {
         if s >= steered or not room.has(angle) or angle == entry[turbine] { continue }
+        if 0 < angle.abs() < least { continue }
         gain_kw = @gain(s, entry, turbine, Angle(angle))
         if gain_kw >= 0.0 or gains_kw[s] + gain_kw >= 0.0 { offers.push((Angle(angle), gain_kw)) }
       }
