@@ -75,13 +75,18 @@ pub fn propose(farm: Farm, limits: Limits, wind: Wind) -> Angles {
   refitted(farm, limits, wind, angles)
 }
 
-// A restriction can hold an angle far from the coarse grid, or end a ramp that began on it, and the
-// polish is too short to make that up. So the entries that it could hold are searched again, for as
-// long as they or their neighbors change.
+// A restriction or the least angle can hold an angle far from the coarse grid, or end a ramp that
+// began on it, and the polish is too short to make that up. So the entries that they could hold are
+// searched again, for as long as they or their neighbors change. The least angle could hold any.
 fn refitted(farm: Farm, limits: Limits, wind: Wind, take angles: Angles) -> Angles {
   claim if is_complete(old angles, farm) { is_complete(result, farm) }
 
-  moves = moves_near_restrictions(farm, limits)
+  moves = if farm.has_gap() {
+    List.filled(direction_count, List.filled(farm.speed_count(), copy fine_moves[..]))
+  } else {
+    moves_near_restrictions(farm, limits)
+  }
+
   var is_due = [true; direction_count]
   for turn in 0..2 * max_refit_rounds {
     directions = every_other(turn % 2).filter(d => is_due[d] and moves[d].any(own => own.size > 0))

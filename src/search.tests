@@ -1,5 +1,5 @@
 import sim
-import ./limits { Allowed, Restriction, stop }
+import ./limits { Allowed, Lowest, Restriction, stop }
 import ./plain
 import ./samples
 import ./stepwise
@@ -108,14 +108,15 @@ fn row(turbine: Size, winds: Winds, allowed: Allowed) -> Restriction {
   Restriction { turbine, winds, allowed }
 }
 
-// Returns the most that the pair would gain at an entry by another angle that its limits and its
-// four neighbors allow.
+// Returns the most that the pair would gain at an entry by another angle that its limits, its four
+// neighbors and the least angle allow.
 fn gain_left_kw(farm: Farm, allowed: Limits, angles: Angles, d: Direction, s: Size) -> F64 {
   (own, found) = (allowed[d][s], Int(angles[d][s][0]))
   neighbors = [angles[d - 1][s], angles[d + 1][s], angles[d][s - 1], angles[d][s + 1]]
   found_kw = plain.running_kw(farm, d, 4 + s, [found, 0], own)
   var best_kw = found_kw
   for angle in Int(own[0].low)..=Int(own[0].high) {
+    if 0 < angle.abs() < farm.min_angle_deg { continue }
     if neighbors.any(other => (angle - other[0]).abs() > farm.max_step_deg) { continue }
     best_kw = max(best_kw, plain.running_kw(farm, d, 4 + s, [angle, 0], own))
   }
@@ -145,6 +146,36 @@ test "at and beside a restricted entry, a pair gets the best angle that its neig
     // The search's price for 25 degrees is 0.4 kW.
     for s in 1..9 { expect gain_left_kw(farm, allowed, angles, d, s) <= 0.4 }
   }
+}
+
+test "with a least angle, a pair gets the best angle that's left and that its neighbors allow" {
+  set_time_limit(120s)
+  var farm = Farm { ..plain.farm_at([(0.0, 0.0), (1010.0, 0.0)]), direction_error_deg: 0.0 }
+  farm.turbines[1].limit_deg = 0
+  (farm.min_angle_deg, farm.max_step_deg) =
+    each((2, 2), (2, 5), (3, 5), (5, 5), (4, 7), (7, 7), (12, 20), (3, 90), (12, 90), (22, 90))
+  rows: List<Restriction> = match each(0..4) {
+    0 => []
+    1 => [row(0, Winds {}, Allowed { low: Lowest(1 - farm.min_angle_deg), high: 25 })]
+    2 => [row(0, Winds { from_ms: 10.0 }, Allowed { low: -2, high: 8 })]
+    else => [row(0, Winds { from_deg: 267.0, to_deg: 267.0 }, stop)]
+  }
+
+  (allowed, angles) = (limits.for_farm(farm, rows), proposal_for(farm, rows))
+  for d in 250..=290 {
+    for s in 1..10 { expect gain_left_kw(farm, allowed, angles, d, s) <= 0.4 }
+  }
+}
+
+test "with a least angle, a pair rises from a storm speed as far as the step allows" {
+  set_time_limit(120s)
+  var farm = Farm { ..pair(), direction_error_deg: 0.0 }
+  (farm.min_angle_deg, farm.max_step_deg) = each((3, 3), (3, 5), (7, 7), (6, 9))
+  farm.curve.retain(point => point.ms() <= 10.0)
+  farm.curve.push(plain.point(110, 5800.0, 0.62))
+  (angles, step) = (proposal_for(farm), farm.max_step_deg)
+  expect angles[265][7] == [0, 0] and angles[265][6][0] == step and angles[275][6][0] == -step
+  expect angles[0] == facing(farm)
 }
 
 test "a restriction changes no angle in directions that are far from it" {
