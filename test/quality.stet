@@ -46,7 +46,7 @@ data Line { gain_kw: F64, angles: List<Int> }
 // A table's lines, by direction and then by speed from 4 m/s.
 type Table = List<List<Line>>
 
-fn large_farm(max_step_deg: Int) -> Farm {
+fn large_farm(max_step_deg: Int, min_angle_deg: Int) -> Farm {
   turbines = List.filled_by(80, i => Turbine {
     name: "T{i}",
     east_m: F64(1100 * (i % 10) + 15 * i),
@@ -54,7 +54,7 @@ fn large_farm(max_step_deg: Int) -> Farm {
     limit_deg: if i % 3 == 0 { 10 } else { 25 },
   })
 
-  Farm { ..Farm.parse(example), direction_error_deg: 2.0, max_step_deg, turbines }
+  Farm { ..Farm.parse(example), direction_error_deg: 2.0, max_step_deg, min_angle_deg, turbines }
 }
 
 // `rows` is the file of restrictions, if there is one.
@@ -100,7 +100,8 @@ fn average_kw(farm: Farm, allowed: Limits, direction: Int, speed: Int, angles: [
 }
 
 // Moves one turbine at a time by each stride in turn, until no move that's allowed earns a watt.
-// Returns the power that it ends at.
+// A move that ends short of the least angle goes on to it, or to 0. Returns the power that it ends
+// at.
 fn climb(
   farm: Farm,
   allowed: Limits,
@@ -116,14 +117,16 @@ fn climb(
       before_kw = best_kw
       for turbine in 0..angles.size {
         for move in [-stride, stride] {
-          angle = angles[turbine] + move
+          from = angles[turbine]
+          var angle = from + move
+          while 0 < angle.abs() < farm.min_angle_deg { angle += move.sign() }
           if angle.abs() > farm.turbines[turbine].limit_deg { continue }
           own = allowed[direction][speed - 4][turbine]
           if angle < own.low or angle > own.high { continue }
           if not is_allowed(turbine, angle) { continue }
           angles[turbine] = angle
           kw = average_kw(farm, allowed, direction, speed, angles)
-          if kw > best_kw + 0.001 { best_kw = kw } else { angles[turbine] -= move }
+          if kw > best_kw + 0.001 { best_kw = kw } else { angles[turbine] = from }
         }
       }
 
@@ -173,8 +176,16 @@ fn reaches(what: Str, found: F64, reference: F64, least_percent: F64) -> Bool {
   reference > 10.0 and percent >= least_percent
 }
 
-fn all_reach(what: Str, gains: [Gains], least_each: F64, least_in_all: F64) -> Bool {
+// With `may_face`, a sample passes if it faces the wind and the climb finds no way to leave that.
+fn all_reach(
+  what: Str,
+  gains: [Gains],
+  least_each: F64,
+  least_in_all: F64,
+  may_face: Bool = false,
+) -> Bool {
   each_reaches = List.filled_by(samples.size, i => {
+    if may_face and gains[i].found_kw == 0.0 and gains[i].climbed_kw == 0.0 { return true }
     reaches("{what} at {samples[i]}", gains[i].found_kw, gains[i].climbed_kw, least_each)
   })
 
@@ -182,8 +193,8 @@ fn all_reach(what: Str, gains: [Gains], least_each: F64, least_in_all: F64) -> B
   reaches("{what} in all", found_kw, climbed_kw, least_in_all) and each_reaches.all(ok => ok)
 }
 
-fn is_good(rows: Str?) -> Bool {
-  (free_farm, stepped_farm) = (large_farm(90), large_farm(step))
+fn is_good(rows: Str?, min_angle_deg: Int = 0) -> Bool {
+  (free_farm, stepped_farm) = (large_farm(90, min_angle_deg), large_farm(step, min_angle_deg))
   (free, stepped) = (saved_table(free_farm, rows), saved_table(stepped_farm, rows))
   allowed = limits.for_farm(
     free_farm,
@@ -193,9 +204,11 @@ fn is_good(rows: Str?) -> Bool {
   stepped_found =
     parallel.map(samples, ((d, speed)) => stepped_gains(stepped_farm, allowed, stepped, d, speed))
 
+  // A change of side has to go through 0 if it can't be made in one step, and 49 degrees is at one.
+  may_face = 2 * min_angle_deg > step
   verdicts = [
     all_reach("A free step", free_found, least_each: 99.5, least_in_all: 99.9),
-    all_reach("A real step", stepped_found, least_each: 99.5, least_in_all: 99.9),
+    all_reach("A real step", stepped_found, least_each: 99.5, least_in_all: 99.9, may_face),
     reaches("The real step's whole table", total_gain_kw(stepped), total_gain_kw(free), 86.0),
   ]
 
@@ -205,5 +218,8 @@ fn is_good(rows: Str?) -> Bool {
 fn main() -> u8 {
   is_good_unrestricted = is_good(none)
   Console.print("With restrictions:")
-  if is_good(site_rows()) and is_good_unrestricted { 0 } else { 1 }
+  is_good_restricted = is_good(site_rows())
+  Console.print("With a least angle:")
+  is_good_with_least = is_good(none, min_angle_deg: 3)
+  if is_good_unrestricted and is_good_restricted and is_good_with_least { 0 } else { 1 }
 }

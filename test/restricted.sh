@@ -1,6 +1,6 @@
 #!/bin/sh
 # Runs the built program, $PROGRAM, on 200 turbines and 1,000 rows of restrictions, and checks the
-# whole table that it saves.
+# whole table that it saves. It does so without a least angle, and then with one.
 set -eu
 
 awk 'BEGIN {
@@ -34,46 +34,56 @@ awk 'BEGIN {
   }
 }' > rows.csv
 
-"$PROGRAM" farm.json wind.csv --restrictions rows.csv --out table.csv > summary
-cat summary
+# Takes the farm's file and its least angle.
+check() {
+  "$PROGRAM" "$1" wind.csv --restrictions rows.csv --out table.csv > summary
+  cat summary
 
-awk -F, '
-function abs(x) { return x < 0 ? -x : x }
-function refuse(why) { print why; failed = 1; exit 1 }
-FNR == 1 { next }
-FILENAME == "table.csv" {
-  if (NF != 204 || $4 < 0) refuse("line " FNR " is short, or loses power")
-  lines++
-  for (t = 0; t < 200; t++) {
-    cell[($1 * 26 + $2) * 200 + t] = $(t + 5)
-    stops += $(t + 5) == "stop"
-  }
-}
-FILENAME == "rows.csv" {
-  split($6, ends, /\.\./)
-  first = $1 == "" ? 0 : substr($1, 2) + 0
-  last = $1 == "" ? 199 : first
-  for (d = $2; d <= $2 + ($3 - $2 + 360) % 360; d++) for (s = $4; s <= $5; s++) {
-    for (t = first; t <= last; t++) {
-      at = (d % 360 * 26 + s) * 200 + t
-      if ($6 == "stop" && !ordered[at]++) stops--
-      if (cell[at] == "stop") continue
-      if ($6 == "stop" || cell[at] < ends[1] || cell[at] > ends[2]) refuse("row " FNR " is broken")
+  awk -F, -v least="$2" '
+  function abs(x) { return x < 0 ? -x : x }
+  function refuse(why) { print why; failed = 1; exit 1 }
+  FNR == 1 { next }
+  FILENAME == "table.csv" {
+    if (NF != 204 || $4 < 0) refuse("line " FNR " is short, or loses power")
+    lines++
+    for (t = 0; t < 200; t++) {
+      cell[($1 * 26 + $2) * 200 + t] = $(t + 5)
+      stops += $(t + 5) == "stop"
     }
   }
-}
-END {
-  if (failed) exit 1
-  if (lines != 360 * 22 || stops != 0) refuse("lines are missing, or a stop has no row")
-  for (d = 0; d < 360; d++) for (s = 4; s <= 25; s++) for (t = 0; t < 200; t++) {
-    at = (d * 26 + s) * 200 + t
-    own = cell[at] + 0
-    if (abs(own) > 25) refuse("past a limit at " d ", " s)
-    if (abs(own - cell[((d + 1) % 360 * 26 + s) * 200 + t]) > 4) refuse("a jump at " d ", " s)
-    if (s > 4 && abs(own - cell[at - 200]) > 4) refuse("a jump in speed at " d ", " s)
+  FILENAME == "rows.csv" {
+    split($6, ends, /\.\./)
+    first = $1 == "" ? 0 : substr($1, 2) + 0
+    last = $1 == "" ? 199 : first
+    for (d = $2; d <= $2 + ($3 - $2 + 360) % 360; d++) for (s = $4; s <= $5; s++) {
+      for (t = first; t <= last; t++) {
+        at = (d % 360 * 26 + s) * 200 + t
+        if ($6 == "stop" && !ordered[at]++) stops--
+        if (cell[at] == "stop") continue
+        if ($6 == "stop" || cell[at] < ends[1] || cell[at] > ends[2]) {
+          refuse("row " FNR " is broken")
+        }
+      }
+    }
   }
-}' table.csv rows.csv
+  END {
+    if (failed) exit 1
+    if (lines != 360 * 22 || stops != 0) refuse("lines are missing, or a stop has no row")
+    for (d = 0; d < 360; d++) for (s = 4; s <= 25; s++) for (t = 0; t < 200; t++) {
+      at = (d * 26 + s) * 200 + t
+      own = cell[at] + 0
+      if (abs(own) > 25) refuse("past a limit at " d ", " s)
+      if (own != 0 && abs(own) < least) refuse("too small a turn at " d ", " s)
+      if (abs(own - cell[((d + 1) % 360 * 26 + s) * 200 + t]) > 4) refuse("a jump at " d ", " s)
+      if (s > 4 && abs(own - cell[at - 200]) > 4) refuse("a jump in speed at " d ", " s)
+    }
+  }' table.csv rows.csv
 
-# A table of zeros and stops would pass all of that.
-gain=$(sed -n 's/^Gain .*(\(.*\)%)$/\1/p' summary)
-awk -v gain="$gain" 'BEGIN { exit !(0.4 < gain && gain < 0.7) }'
+  # A table of zeros and stops would pass all of that.
+  gain=$(sed -n 's/^Gain .*(\(.*\)%)$/\1/p' summary)
+  awk -v gain="$gain" 'BEGIN { exit !(0.4 < gain && gain < 0.7) }'
+}
+
+check farm.json 0
+sed 's/"max_step_deg"/"min_angle_deg": 3, &/' farm.json > least.json
+check least.json 3
