@@ -88,6 +88,7 @@ pub fn settle<J: Owned>(
     kept = without_losers(angles, powers)
     if kept == angles { return Table { angles, powers } }
     spec unsmoothed = kept
+    prove no_small_turns(unsmoothed, least)
     prove every part: Angles {
       if is_spared(part, proposed, limits, step, least, prepare, judge) {
         never_loses(part, powers)
@@ -187,6 +188,9 @@ fn without_losers(angles: Angles, powers: [List<Power>]) -> Angles {
   claim turns_no_further(result, angles)
   claim if powers.size == angles.size { never_loses(result, powers) }
   claim if never_loses(angles, powers) { result == angles }
+  claim every least: Int {
+    if no_small_turns(angles, least) { no_small_turns(result, least) }
+  }
 
   // One entry's loss doesn't cost any other its angles.
   claim every part: Angles {
