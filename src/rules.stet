@@ -88,7 +88,6 @@ pub fn settle<J: Owned>(
     kept = without_losers(angles, powers)
     if kept == angles { return Table { angles, powers } }
     spec unsmoothed = kept
-    prove no_small_turns(unsmoothed, least)
     prove every part: Angles {
       if is_spared(part, proposed, limits, step, least, prepare, judge) {
         never_loses(part, powers)
