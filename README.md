@@ -36,12 +36,25 @@ height). Other columns are ignored. The farm is JSON, as in examples/farm.json:
 | `rotor_diameter_m` | The same for every turbine |
 | `direction_error_deg` | The standard deviation of the measured direction, 0 to 15 |
 | `max_step_deg` | The most that a turbine's angle may differ between neighboring entries, at least 1 |
+| `min_angle_deg` | Optional. The least angle that a rotor is turned by, to either side: a whole number from 0 to 45, the same for every turbine. 0 and 1 change nothing |
 | `wake.expansion` | How fast a wake widens: k below, 0 to 1 |
 | `wake.deflection_decay` | How fast a steered wake straightens: b below, 0 to 1 |
 | `wake.yaw_loss_exponent` | How a turned rotor loses power: p below, 0 to 5 |
 | `wake.rotor_average` | Optional. With `false`, wakes are felt at the hub and not over the whole rotor |
 | `curve` | Points of `speed_ms` (to a tenth), `power_kw` and `thrust` (the coefficient, 0 to 1), joined by straight lines. The first has no power or thrust, and the last is the cut-out |
 | `turbines` | Each one's `name`, `east_m`, `north_m` and `limit_deg` (0 to 45, either way) |
+
+## The least angle
+A yaw drive can't hold an offset of a degree or two. With `"min_angle_deg": 3`, every angle in the
+table is 0, or at least 3 to one side or the other, and the example gains 1,964.8 MWh a year.
+
+The search chooses among the angles that are left, so in place of a small one it may use the least
+angle, 0 or the other side. A turbine whose `limit_deg` is below the least angle faces the wind. With
+a least angle of 5, a restriction of `-4..25` leaves 0, and 5 to 25.
+
+The step still holds, so **keep `max_step_deg` at least as large as `min_angle_deg`.** If it's
+smaller, a rotor has no way to leave 0, so the farm faces the wind and gains nothing. If it's less
+than twice as large, a rotor changes sides by way of an entry at 0.
 
 ## Restrictions
 `--restrictions FILE` keeps the table to the maker's and the site's restrictions:
@@ -120,7 +133,8 @@ are for four cores with AVX-512 and 30 years of ten-minute readings:
 | 500 | 3° | 5° | 10 s | 87 MB |
 
 Entries at and near a restriction are searched for longer. With 1,000 rows all around the circle, a
-run takes about twice as long.
+run takes about twice as long. With a least angle of 2° or more, every entry is, and a run takes up
+to about twice as long too.
 
 A record that comes through a pipe, or whose rows have quotes or numbers such as `1e1`, is read
 whole. That takes its size in memory, and about 0.15 s more for 30 years.
@@ -138,6 +152,7 @@ restrictions as parsed.
 - It has an entry for each of the 360 directions and each of the farm's speeds, with an angle for
   each turbine.
 - Every angle is a whole degree within its turbine's limit.
+- No entry turns a rotor by more than 0 and less than the least angle.
 - In any wind that a row of the restrictions names, the entry that it calls for has its angles within
   the row's range, or has the turbine stopped if the row says so. An entry's limits are the widest
   that its farm and the rows found to apply allow, with no stop that none of them gives. That a row
@@ -152,9 +167,9 @@ restrictions as parsed.
   exact model gives the right numbers, with no power or wake for a stopped turbine, is only tested.
 - Applying these rules only turns rotors back toward the wind, and leaves a proposal that already
   keeps them as it is. Most proposals have a few entries that lose. Then the table still has any
-  part of the proposal that's within the limits, changes by at most half a step between neighbors,
-  and is clear of entries that could lose. With a step of 1° that says almost nothing, and keeping
-  more than that is only tested.
+  part of the proposal that keeps to the limits and the least angle, changes by at most half a step
+  between neighbors, and is clear of entries that could lose. With a step of 1°, or a least angle of
+  more than half the step, that says almost nothing, and keeping more than that is only tested.
 - Smoothing ends, and there are no more rounds of falling back than degrees were proposed. Laying
   out a direction's wakes ends, and so does working out its powers. That the search ends, and the
   rest of building a model, is only tested.
@@ -199,6 +214,12 @@ tested.
   entries get at least 99.5% of a slow climb's gain. The search doesn't give up gain in one direction
   for more in the next, so where a restriction calls for it, a change of side can miss its best
   place. That's most costly with a small step.
+- How good the angles are with a least angle. With no direction error, a pair gets the best angle
+  that's left and that its neighboring entries allow, for least angles of 2° to 22°, with and without
+  restrictions. On 80 turbines with a least angle of 3°, twelve entries get at least 99.5% of a slow
+  climb's gain. A change of side that has to go through 0 can miss its best place, as above. That a
+  least angle of 0 or 1 changes nothing, and that one above the step leaves the farm facing the wind,
+  are tested on a pair.
 - Storm speeds are those of a plain version, on generated curves and at falls of exactly 1%.
 - What a storm costs the other speeds. With a free step, the search's first angles for them are the
   same as without the rule. With steps of 5° to 14°, a pair's angles beside a storm are the best that
