@@ -53,8 +53,8 @@ angle, 0 or the other side. A turbine whose `limit_deg` is below the least angle
 a least angle of 5, a restriction of `-4..25` leaves 0, and 5 to 25.
 
 The step still holds, so **keep `max_step_deg` at least as large as `min_angle_deg`.** If it's
-smaller, a rotor has no way to leave 0, so the farm faces the wind and gains nothing. If it's less
-than twice as large, a rotor changes sides by way of an entry at 0.
+smaller, a rotor that's at 0 in any entry has to be at 0 in all of them, so a real farm faces the wind
+and gains nothing. If it's less than twice as large, a rotor changes sides by way of an entry at 0.
 
 ## Restrictions
 `--restrictions FILE` keeps the table to the maker's and the site's restrictions:
