@@ -62,7 +62,9 @@ pub fn propose(farm: Farm, limits: Limits, wind: Wind) -> Angles {
 
   // Smoothing only turns rotors back, so each direction then takes what room its neighbors leave,
   // while they hold still.
+  prove is_complete(angles, farm)  // These two spare the prover its longer search.
   angles = smooth(angles, farm.max_step_deg, farm.min_angle_deg)
+  prove is_complete(angles, farm)  // Smoothing keeps the table's shape.
   moves = List.filled(farm.speed_count(), copy fine_moves[..])
   for turn in 0..2 * polish_rounds {
     found = for_half(farm, limits, wind, turn % 2, (search, d) => {
