@@ -145,48 +145,49 @@ usual farms that's rare, but a tight one that goes from rest to full thrust in 0
 third longer.
 
 ## What's proved
-The proofs are about runs that don't panic. They start from the farm, the readings and the
-restrictions as parsed.
+The proofs are about runs that don't panic, and start from the inputs as parsed. They say that the
+table keeps the rules, and not that it's a good one. That the angles gain anything, and that the wake
+model gives the right powers, with none from a stopped turbine and no wake behind it, are only tested.
 
-**The table** that's handed to the CSV writer, whatever the search proposes:
+**The table:**
 - It has an entry for each of the 360 directions and each of the farm's speeds, with an angle for
   each turbine.
 - Every angle is a whole degree within its turbine's limit.
 - No entry turns a rotor by more than 0 and less than the least angle.
-- In any wind that a row of the restrictions names, the entry that it calls for has its angles within
-  the row's range, or has the turbine stopped if the row says so. An entry's limits are the widest
-  that its farm and the rows found to apply allow, with no stop that none of them gives. That a row
-  isn't applied to more entries than its winds call for is only tested.
-- Every angle is 0 at each speed that was found to be a storm speed. Finding those speeds, and that
-  their gain comes out as 0.00, are only tested.
 - No turbine's angle differs by more than the step between neighboring speeds or directions,
   including across north. A stop counts as 0.
-- Each entry either faces the wind or has a reported gain of at least 0.
-- Its powers are the exact model's, for the farm that was read and the entry's final angles and
-  stops. They don't come from the search's model, and never ask for the plateau's bound. That the
-  exact model gives the right numbers, with no power or wake for a stopped turbine, is only tested.
-- Applying these rules only turns rotors back toward the wind, and leaves a proposal that already
-  keeps them as it is. Most proposals have a few entries that lose. Then the table still has any
-  part of the proposal that keeps to the limits and the least angle, changes by at most half a step
-  between neighbors, and is clear of entries that could lose. With a step of 1°, or a least angle of
-  more than half the step, that says almost nothing, and keeping more than that is only tested.
-- Smoothing ends, and there are no more rounds of falling back than degrees were proposed. Laying
-  out a direction's wakes ends, and so does working out its powers. That the search ends, and the
-  rest of building a model, is only tested.
-- A direction's text has one line for each speed, with that entry's powers and then its angles, or
-  `stop` for just the stopped turbines. The header, and writing the directions in order, are only
+- In any wind that a row of the restrictions names, the entry that it calls for keeps to the row's
+  range, or has the turbine stopped if the row says so.
+- An entry is restricted no further than its farm and the rows applied to it require. That a row
+  isn't applied beyond the winds that it names is only tested.
+- Every angle is 0 at each speed that was found to be a storm speed. Finding those speeds is only
   tested.
+- Each entry either faces the wind or has a reported gain of at least 0. That facing the wind shows a
+  gain of 0.00, as in a storm, is only tested.
+- Each entry's powers are worked out for its final angles and stops, on the farm that was read, and
+  not by the rougher model that the search uses.
+- Each entry becomes one line of CSV, with its own powers and then its angles, or `stop` for just the
+  stopped turbines. The header, that the lines' speeds start at the right m/s, and that all the lines
+  reach the file in order are only tested.
+
+**The last pass,** which holds the search's angles to those rules:
+- It only turns rotors back toward the wind, and changes nothing if the angles already keep the rules.
+- When a few entries lose power, it keeps the steering that's clear of them. This is proved just for
+  steering that keeps the rules and changes by at most half a step between neighbors. So with a step
+  of 1°, or a least angle of more than half the step, how much it keeps is only tested.
+- Its loops end, and so does working out a direction's wakes and powers. That the search and the
+  rest of a run end is only tested.
 
 **The year:**
 - Each reading that's counted takes up the same part of the year. It counts once toward its nearest
   entry, or toward none in a calm or above the cut-out.
-- The full parser counts each row that it decodes once.
-- If the file doesn't change, the quick reader's parts cover all of it after the header and begin
-  at the starts of lines. Each part gives one reading for each line that isn't blank, and joining
-  parts loses none. Handing each part to a core, and the numbers that it reads, are only tested.
+- A plain record is read in parts, by a quick reader. If the file doesn't change, the parts cover all
+  of its rows, and each row gives one reading. Handing the parts to the cores, and the numbers that
+  they read, are only tested.
+- Any other record goes to the full parser, which counts each row that it decodes once.
 - The summary is made from the table that was written and the record that was read. It adds up each
-  entry once, weighted by its count, and "Without wakes" counts just the turbines that run there.
-  Its wording, its percentage and its sum "With the table" are only tested.
+  entry once, weighted by its readings, and "Without wakes" counts just the turbines that run there.
+  Printing those totals, with the percentage and the sum "With the table", is only tested.
 
 **Your files.** The program changes no file but by one save to `--out`. That comes after all the
 inputs were accepted, and after the system said that none is the same file as `--out`. A run that
