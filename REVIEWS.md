@@ -35,3 +35,38 @@ These are gaps that README.md or NOTES.md names, worst first.
 The gaps that the owner has already accepted are no worse with a least angle of 3° or 5°. At its
 readings' own speeds the example still earns about 2% less gain than is printed, and fewer of its
 entries are turned for no gain (18 and 22, against 44).
+
+## 2027-01-09, at 571a0e0 (a second look at the same code)
+**No bug found.** I looked where the review above didn't.
+
+### What I tried
+- 1,241 random farms at the ends of the allowed ranges, against a model written from README.md: curves
+  of up to 301 points and 100 m/s, thrusts of 0 and 1, wake constants at both ends, rotors a diameter
+  apart, and restrictions that begin and end on halves. Nothing panicked. The step, the year and the
+  sampled stops and ranges all held. So did the sampled powers, but for two farms with noise for a
+  curve, where my model's own answer moves as much with the last bits of an input.
+- Four layouts, mirrored, rotated, moved to map coordinates, listed backward and with 100 times the
+  power. The gain stayed within 0.1 MWh, and it never fell as the step or the limits were widened.
+- The best change of any one angle, for 255° to 285°, on 66 farms with steps of 1° to 90°. They had
+  storms, speeds up to 50 m/s, stops and one-sided restrictions. It added under 0.6% to the gain, or
+  up to 3% where the curve sags at full power.
+- 47 odd files of restrictions, 22 odd farms, and records with odd line endings and numbers. Three
+  records of 1.5 million rows gave the same table from a file and from a pipe, and the right year.
+- 30 command lines, with standard input, pipes, appending, closed output, empty paths and the
+  program piped into itself. No input was harmed.
+- Time. 200 turbines took 4 to 10 s with cliffs at both ends of the curve or with 72,000 restrictions,
+  and 37 s with an error of 15° and a step of 1°. 1,000 turbines took 159 s.
+
+### For the owner to decide
+Both follow from rules that are already accepted, but their size isn't on record. Worst first.
+1. **A fall of under 1% can turn rotors to their limit at the cut-out.** Take the example with
+   `"max_step_deg": 2`, and 7,925 kW in place of 8,000 at 25 m/s. At 25 m/s, rotors are then turned
+   in all 360 directions. At 327° it saves `25,-15,-15,-13,-11,-3,-11,-7,-11,-11,-11,25`, for 90 kW on
+   95,112. With the level curve, or with a step of 5°, all face the wind there. README.md says that
+   "a rotor may be turned there", but this is what the storm rule was meant to stop, and the year's
+   gain is only 10 MWh more.
+2. **Zeros after the cut-out count a stopped farm as running, for up to half a m/s.** Add points with
+   no power or thrust at 25.1 and 50 m/s to the example's curve. A record of just `0,25.4` then makes
+   840,960.0 MWh a year, and without those points it makes 0.0. It's the rule that a reading counts
+   as its nearest whole m/s. The example's three totals each rise by 576 MWh (0.13%), and its gain
+   doesn't change.
