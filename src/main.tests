@@ -239,12 +239,43 @@ test "readings under storm control count toward the year, with no gain" with sce
 
 test "a wobble at full power is steered, but a fall of more than 1% isn't" with scenarios {
   (level_kw, mwh) = each(
-    (7960.0, [139_459.2, 136_749.4, 139_830.2, 3080.8]),
+    (7960.0, [139_459.2, 136_749.4, 139_821.9, 3072.5]),
     (7900.0, [138_408.0, 136_223.8, 136_223.8, 0.0]),
   )
 
   points = [point(100, 8000.0, 0.8), point(110, level_kw, 0.75), point(140, level_kw, 0.4)]
   expect_year(free_pair_with(points), "266,11\n", mwh)
+}
+
+test "a curve that sags by under 1% turns no rotor in a gale" with scenarios {
+  set_time_limit(120s)
+  var farm = Farm { ..plain.example_farm(), max_step_deg: 2 }
+  farm.curve[farm.curve.size - 1].power_kw = 7925.0
+  with_tool(farm, () => {
+    write_file("wind.csv", example_record)
+    expect run_command(command).exit_code == 0
+    expect saved_table().count(line => line.speed >= 20 and not line.is_facing()) == 0
+  })
+}
+
+test "a wobble earns no gain, and the year still goes by the curve that was given" with scenarios {
+  sag = rising() + [point(200, 8000.0, 0.09), point(250, 7930.0, 0.05)]
+  wobble = rising() + [
+    point(220, 8000.0, 0.07),
+    point(230, 7980.0, 0.06),
+    point(240, 8000.0, 0.055),
+    point(250, 7980.0, 0.05),
+  ]
+
+  sagging = Farm { ..pair_with(sag), max_step_deg: 2 }
+  var (farm, east_m, rows, mwh) = each(
+    (sagging, 1010.0, "285,25\n", [138_938.8, 138_940.3, 138_940.3, 0.0]),
+    (pair_with(wobble), 1005.0, "280,25\n250,23\n", [139_816.7, 139_822.0, 139_822.0, 0.0]),
+    (free_pair_with(wobble), 1070.0, "267,8\n267,25\n", [97_236.0, 94_041.5, 95_025.6, 984.1]),
+  )
+
+  farm.turbines[1].east_m = east_m
+  expect_year(farm, rows, mwh)
 }
 
 test "a dip in a light wind has no gain, and the speeds after it do" with scenarios {
