@@ -1,4 +1,5 @@
 import sim
+import ./farm { CurvePoint }
 import ./limits { Allowed, Lowest, Restriction, stop }
 import ./plain
 import ./samples
@@ -88,6 +89,28 @@ test "a storm that's far from any steering changes no lighter wind's angles" {
   for direction, entries in proposal_for(Farm { ..farm, curve: farm.curve + tail }) {
     expect entries[..22] == expected[direction]
   }
+}
+
+// Any curve is led on to a plateau at its peak, which then wobbles, and may end in a storm.
+test "a fall of 1% or less changes no angle that's proposed for any farm" (size: u8) {
+  set_time_limit(120s)
+  var level = samples.any_farm(1 + size % 3)
+  if Sim.below(3) == 0 { level = samples.with_any_least(level) }
+  var wobbly = copy level, tenths = level.curve[level.curve.size - 1].speed_ms.units
+  falls = List.filled_by(1 + Sim.below(4), _ => sim.one_of([0.01, 0.0, 0.0006, 0.005]))
+  storm: List<F64> = if Sim.below(3) == 0 { [0.0, sim.one_of([1.0, 0.02])] } else { [] }
+  for fall in [0.0] + falls + storm {
+    tenths += sim.one_of([30, 1, 7, 10, 50])
+    given = plain.point(tenths, (1.0 - fall) * level.peak_kw(), sim.one_of([0.05, 0.4, 0.8]))
+    wobbly.curve.push(given)
+    level.curve.push(
+      if fall > 0.01 { given } else { CurvePoint { ..given, power_kw: level.peak_kw() } }
+    )
+  }
+
+  trace(wobbly)
+  (found, expected) = (proposal_for(wobbly), proposal_for(level))
+  for direction, entries in found { expect entries == expected[direction] }
 }
 
 test "with a free step, a storm costs any farm's other speeds nothing" (size: u8) {
