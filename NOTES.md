@@ -26,6 +26,8 @@
     and it gains, and beside a restricted entry as far as the step allows.
 13. No entry turns a rotor by more than 0 and less than the least angle. Rules 1 to 12 hold with any
     least angle, so the powers and the yearly gain are those of the angles that were saved.
+14. A fall of 1% or less in the curve is never a reason to turn a rotor. Rules 3 to 5 go by the
+    curve as I gave it.
 
 ## Other rules
 - The model is the Gaussian wake of IEA Wind Task 37 with Jiménez's deflection, on a farm with one
@@ -56,6 +58,7 @@
   compete, the one that blows more often counts for more.
 - The search charges two millionths of a turbine's peak power for each degree, so that rounding
   alone doesn't turn a rotor. That charge isn't in any figure that's reported.
+- A rise in the curve, however small, can be a reason to turn a rotor: only falls are leveled.
 - Turbines need names that differ from each other and from the table's first four columns, and have
   to stand at least a rotor diameter apart. An unknown field in the farm is refused.
 - A rotor is 0.1 to 1,000 m across and makes at most 1 GW, a curve ends by 100 m/s, and positions

@@ -107,8 +107,10 @@ At a storm speed, every direction's entry has all its angles 0, but for stops, a
 `facing_kw`, and its readings count toward the year. The speeds beside it keep within the step, and
 are steered as far as that allows.
 
-The 1% is for measured curves, which wobble at full power. So a fall of 1% or less isn't seen as a
-storm, and a rotor may be turned there.
+The 1% is for measured curves, which wobble at full power. A fall of 1% or less isn't a storm, and
+isn't a reason to turn a rotor either. Wherever the curve is that little below the most that it gives
+at a lower speed, the angles are chosen as if it gave that most. The powers and the year go by the
+curve as it's given, and an entry that loses power by that curve still falls back to facing the wind.
 
 ## The model
 A rotor at an angle γ to a wind of speed u reads both curves at u cos(γ)^(p/3), and its thrust T is
@@ -221,6 +223,7 @@ tested.
   climb's gain. A change of side that has to go through 0 can miss its best place, as above. That a
   least angle of 0 or 1 changes nothing, and that one above the step leaves the farm facing the wind,
   are tested on a pair.
+- A wobble of up to exactly 1% changes no angle that the search proposes, on generated farms.
 - Storm speeds are those of a plain version, on generated curves and at falls of exactly 1%.
 - What a storm costs the other speeds. With a free step, the search's first angles for them are the
   same as without the rule. With steps of 5° to 14°, a pair's angles beside a storm are the best that

@@ -9,7 +9,7 @@ pub const max_direction_error = 15.0
 pub const max_wind_speed = 100
 
 // This is a hair under 99%, so that rounding can't make a storm of a fall of exactly 1%.
-const storm_fraction = 0.99 - 1e-14
+pub const storm_fraction = 0.99 - 1e-14
 
 // Whole degrees clockwise from the measured direction, for a rotor or for the true wind.
 pub type Angle = i8 where -max_limit <= it <= max_limit
@@ -125,6 +125,16 @@ pub fn Farm.is_storm(self, speed: Size) -> Bool {
   (past, left) = (tenths - low.speed_ms.units, high.speed_ms.units - tenths)
   power_kw = (low.power_kw * F64(left) + high.power_kw * F64(past)) / F64(past + left)
   power_kw < storm_fraction * peak(@curve[..next], point => point.power_kw)
+}
+
+// Whether the curve falls anywhere short of a speed that isn't a storm speed.
+pub fn Farm.has_dip(self) -> Bool {
+  speeds = List.filled_by(@speed_count(), s => s)
+  last = speeds.find_last_where(s => not @is_storm(s)) else return false
+  tenths = 10 * (@lowest_speed() + last)
+  not every i in 1..@curve.size {
+    @curve[i - 1].speed_ms.units >= tenths or @curve[i - 1].power_kw <= @curve[i].power_kw
+  }
 }
 
 // Returns how far a rotor may be turned either way, by speed and then by turbine. In a storm, a

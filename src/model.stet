@@ -37,19 +37,26 @@ pub type Model {
 // Every power that's reported or that decides a fallback comes from this model. The wakes that it
 // leaves out are about as small as an F32's rounding.
 pub fn Model.exact(farm: Farm, directions: [Int]) -> Model {
-  Model.sampled(farm, directions, cutoff: 1e-7, error_spacing: 1)
+  Model.sampled(farm, Machine(farm), directions, cutoff: 1e-7, error_spacing: 1)
 }
 
-// The search's model leaves out faint wakes, and every other degree of a wide error.
+// The search's model leaves out the curve's wobbles, faint wakes, and every other degree of a wide
+// error.
 pub fn Model.rough(farm: Farm, directions: [Int]) -> Model {
   error_spacing = if farm.direction_error_deg < 2.0 { 1 } else { 2 }
-  Model.sampled(farm, directions, cutoff: 1e-3, error_spacing)
+  Model.sampled(farm, Machine.leveled(farm), directions, cutoff: 1e-3, error_spacing)
 }
 
-fn Model.sampled(farm: Farm, directions: [Int], cutoff: F64, error_spacing: Int) -> Model {
+fn Model.sampled(
+  farm: Farm,
+  take machine: Machine,
+  directions: [Int],
+  cutoff: F64,
+  error_spacing: Int,
+) -> Model {
   claim identical(result.farm, farm)
 
-  (machine, misses) = (Machine(farm), normal_misses(farm.direction_error_deg, error_spacing))
+  misses = normal_misses(farm.direction_error_deg, error_spacing)
   var is_needed = [false; direction_count]
   for direction in directions {
     for miss in misses { is_needed[true_direction(direction, miss.error)] = true }

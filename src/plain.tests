@@ -25,6 +25,14 @@ pub fn is_storm(farm: Farm, speed: Int) -> Bool {
   powers.any(lighter => 100.0 * powers[10 * speed] < (99.0 - 1e-7) * lighter)
 }
 
+// Returns the power that angles are chosen by: the most at any lower speed if the curve is below
+// that by 1% or less, and otherwise the curve's.
+pub fn leveled_kw(farm: Farm, speed: F64) -> F64 {
+  given = read_curve(farm, speed, at => at.power_kw)
+  most = farm.curve.filter(at => at.ms() <= speed).map(at => at.power_kw).max() else return given
+  if 100.0 * given < (99.0 - 1e-7) * most { given } else { max(given, most) }
+}
+
 pub fn hundredths(number: F64) -> Int { (100.0 * number).round().to_int_clamped() }
 
 // Goes through a row's readings a hundredth at a time, and returns the directions and the whole m/s

@@ -13,14 +13,26 @@ data Case { error: Int, weight: F64, order: List<Size>, links: List<List<Link>> 
 data Rotor { thrust: F32, skew: F32, power: F32 }
 
 // A farm in one measured direction, with that direction's limits.
-pub type Stepwise { farm: Farm, allowed: List<List<Allowed>>, cases: List<Case> }
+pub type Stepwise {
+  farm: Farm,
+  allowed: List<List<Allowed>>,
+  cases: List<Case>,
+  is_leveled: List<Bool>,  // by speed: whether a fall of 1% or less is read as no fall
+}
 
 pub fn exact(farm: Farm, direction: Int, allowed: [List<Allowed>]) -> Stepwise {
   sampled(farm, direction, allowed, 1e-7, 1)
 }
 
 pub fn rough(farm: Farm, direction: Int, allowed: [List<Allowed>]) -> Stepwise {
-  sampled(farm, direction, allowed, 1e-3, if farm.direction_error_deg < 2.0 { 1 } else { 2 })
+  // At a storm speed, the powers only decide how many speeds are tried. The program doesn't level
+  // a curve just for that.
+  is_leveled = List.filled_by(farm.speed_count(), s => {
+    farm.has_dip() or not plain.is_storm(farm, farm.lowest_speed() + s)
+  })
+
+  spacing = if farm.direction_error_deg < 2.0 { 1 } else { 2 }
+  Stepwise { ..sampled(farm, direction, allowed, 1e-3, spacing), is_leveled }
 }
 
 fn sampled(
@@ -39,7 +51,7 @@ fn sampled(
     Case { error: errors[i], weight: odds[i] / odds.sum(x => x), order, links }
   })
 
-  Stepwise { farm, allowed, cases }
+  Stepwise { farm, allowed, cases, is_leveled: List.filled(farm.speed_count(), false) }
 }
 
 fn layout(farm: Farm, direction: Int, cutoff: F64) -> (List<Size>, List<List<Link>>) {
@@ -91,10 +103,12 @@ fn Stepwise.rotor(self, speed: Size, squares: F32, yaw: Int) -> Rotor {
   (low, high) = (@farm.curve[at], @farm.curve[at + 1])
   (from, to) = (low.speed_ms.units, high.speed_ms.units)
   thrust = between(from, to, low.thrust, high.thrust, tenths) * F32(radians.cos().powi(2))
+  power = between(from, to, low.power_kw, high.power_kw, tenths)
+  most = F32(@farm.curve[..at + 1].map(point => point.power_kw).max() else 0.0)
   Rotor {
     thrust: min(thrust, 1.0),
     skew: min(thrust, 1.0) * F32(0.5 * radians.sin()),
-    power: between(from, to, low.power_kw, high.power_kw, tenths),
+    power: if @is_leveled[speed] and power >= 0.989999 * most { max(power, most) } else { power },
   }
 }
 
