@@ -464,11 +464,22 @@ test "a least angle of 0 or 1 changes nothing" with scenarios {
   })
 }
 
-test "a least angle that's more than the step leaves the farm facing the wind" with scenarios {
-  with_tool(Farm { ..pair(), max_step_deg: 5, min_angle_deg: each(6, 25) }, () => {
-    outcome = run_command(command)
-    expect outcome.exit_code == 0 and printed_mwh(outcome.stdout)[3] == 0.0
-    expect saved_table().all(line => line.is_facing())
+// Returns the text of a pair's farm, which may be one that's refused.
+fn pair_text(least: Int, step: Int) -> Text {
+  json.encode(pair())
+    .replace(`"min_angle_deg":0`, `"min_angle_deg":` + "{least}")
+    .replace(`"max_step_deg":5`, `"max_step_deg":` + "{step}")
+}
+
+const least_above_step = "farm.json: min_angle_deg can't be more than max_step_deg"
+
+test "a least angle that's more than the step is refused, and the last table is kept"
+    with scenarios {
+  (least, step) = each((6, 5), (25, 5), (2, 1))
+  with_tool(pair(), () => {
+    write_file("farm.json", pair_text(least, step))
+    expect run_command(command) == refusal(1, least_above_step)
+    expect read_file("table.csv") == "last"
   })
 }
 
