@@ -483,6 +483,24 @@ test "a least angle that's more than the step is refused, and the last table is 
   })
 }
 
+test "any least angle and step either steer a pair, or leave the last table alone" (size: u8)
+    with scenarios {
+  set_time_limit(120s)
+  least = Int(size) % 26
+  step = max(sim.one_of([least, least - 1, least + 1, 1 + Sim.below(30), Int.max_value()]), 1)
+  trace((least, step))
+  with_tool(pair(), () => {
+    write_file("farm.json", pair_text(least, step))
+    outcome = run_command(command)
+    if outcome.exit_code == 0 {
+      expect saved_table().any(line => line.gain_kw > 0.0)
+    } else {
+      expect least > step and outcome == refusal(1, least_above_step)
+      expect read_file("table.csv") == "last"
+    }
+  })
+}
+
 test "a wrong least angle is refused with its file and field" with scenarios {
   with_tool(pair(), () => {
     write_file("farm.json", json.encode(pair()).replace(`"min_angle_deg":0`, `"min_angle_deg":46`))
