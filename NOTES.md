@@ -1,10 +1,7 @@
 # Notes
 
 ## Open questions about the spec
-- Should a rotor be let jump between 0 and the least angle when that's more than the step? The ticket
-  allows a `min_angle_deg` above `max_step_deg`, and then rules 2 and 13 leave a rotor no way to
-  leave 0. For now both rules are kept: the farm is accepted, faces the wind and gains nothing. The
-  example's step is 5°, so this begins at a least angle of 6°.
+None.
 
 ## Rules that must always hold
 1. No turbine is told to turn past its own limit, and every angle is a whole degree.
@@ -13,7 +10,8 @@
    least what facing the wind would, or else it faces the wind.
 4. The powers are those of the plain version, within tolerance.
 5. The yearly gain is what the table that I was given earns in the wind that I recorded.
-6. Bad input is refused with its place, and never costs me an input file or my last table.
+6. Bad input, such as a farm whose least angle is above its step, is refused with its place, and
+   never costs me an input file or my last table.
 7. At a storm speed, as README.md defines it, no rotor is ever turned and no gain is counted. Rules
    1 to 3 hold into and out of a storm speed too.
 8. Facing the wind in a storm costs the other speeds no more steering than the step calls for, and

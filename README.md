@@ -36,7 +36,7 @@ height). Other columns are ignored. The farm is JSON, as in examples/farm.json:
 | `rotor_diameter_m` | The same for every turbine |
 | `direction_error_deg` | The standard deviation of the measured direction, 0 to 15 |
 | `max_step_deg` | The most that a turbine's angle may differ between neighboring entries, at least 1 |
-| `min_angle_deg` | Optional. The least angle that a rotor is turned by, to either side: a whole number from 0 to 45, the same for every turbine. 0 and 1 change nothing |
+| `min_angle_deg` | Optional. The least angle that a rotor is turned by, to either side: a whole number from 0 to 45 and at most `max_step_deg`, the same for every turbine. 0 and 1 change nothing |
 | `wake.expansion` | How fast a wake widens: k below, 0 to 1 |
 | `wake.deflection_decay` | How fast a steered wake straightens: b below, 0 to 1 |
 | `wake.yaw_loss_exponent` | How a turned rotor loses power: p below, 0 to 5 |
@@ -52,9 +52,9 @@ The search chooses among the angles that are left, so in place of a small one it
 angle, 0 or the other side. A turbine whose `limit_deg` is below the least angle faces the wind. With
 a least angle of 5, a restriction of `-4..25` leaves 0, and 5 to 25.
 
-The step still holds, so **keep `max_step_deg` at least as large as `min_angle_deg`.** If it's
-smaller, a rotor that's at 0 in any entry has to be at 0 in all of them, so a real farm faces the wind
-and gains nothing. If it's less than twice as large, a rotor changes sides by way of an entry at 0.
+The step always holds, and a rotor never jumps. So a farm whose `min_angle_deg` is more than its
+`max_step_deg` is refused, since no rotor could leave 0. If the step is less than twice the least
+angle, a rotor changes sides by way of an entry at 0.
 
 ## Restrictions
 `--restrictions FILE` keeps the table to the maker's and the site's restrictions:
@@ -221,8 +221,8 @@ tested.
   that's left and that its neighboring entries allow, for least angles of 2° to 22°, with and without
   restrictions. On 80 turbines with a least angle of 3°, twelve entries get at least 99.5% of a slow
   climb's gain. A change of side that has to go through 0 can miss its best place, as above. That a
-  least angle of 0 or 1 changes nothing, and that one above the step leaves the farm facing the wind,
-  are tested on a pair.
+  least angle of 0 or 1 changes nothing, and that one above the step is refused, are tested on a
+  pair.
 - A wobble of up to exactly 1% changes no angle that the search proposes, on generated farms.
 - Storm speeds are those of a plain version, on generated curves and at falls of exactly 1%.
 - What a storm costs the other speeds. With a free step, the search's first angles for them are the

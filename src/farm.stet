@@ -61,6 +61,7 @@ pub data Wake {
 
 type Turbines = List<Turbine> where not it.is_empty(), "needs at least one turbine"
 
+// With a least angle above the step, a rotor would have no way to leave 0.
 pub data Farm {
   rotor_diameter_m: Diameter,
   direction_error_deg: DirectionError,  // the standard deviation of the measured direction
@@ -69,7 +70,7 @@ pub data Farm {
   wake: Wake,
   curve: Curve,
   turbines: Turbines,
-}
+} where min_angle_deg <= max_step_deg, "min_angle_deg can't be more than max_step_deg"
 
 pub Farm is Json
 

@@ -31,7 +31,8 @@ test "a number that's out of range is refused with its place" {
 test "the least angle is 0 unless it's given" {
   expect Farm.parse(example).min_angle_deg == 0
   for least in 0..=45 {
-    source = example.replace(`"wake"`, `"min_angle_deg": ` + "{least}" + `, "wake"`)
+    source =
+      example.replace(`"max_step_deg": 5`, `"max_step_deg": 45, "min_angle_deg": ` + "{least}")
     expect Farm.parse(source).min_angle_deg == least
   }
 }

@@ -55,8 +55,8 @@ pub fn any_farm(max_turbines: Int) -> Farm {
 // change sides.
 pub fn with_any_least(farm: Farm) -> Farm {
   step = sim.one_of([farm.max_step_deg, 5, 8, 12])
-  least = sim.one_of([3, 2, step, step / 2, step / 2 + 1, step + 1, Sim.below(46)])
-  Farm { ..farm, max_step_deg: step, min_angle_deg: min(least, 45) }
+  least = sim.one_of([3, 2, step, step / 2, step / 2 + 1, step - 1, Sim.below(step + 1)])
+  Farm { ..farm, max_step_deg: step, min_angle_deg: min(least, min(step, 45)) }
 }
 
 // Returns a farm whose turbines are in one line from west to east, where each feels the one before.
