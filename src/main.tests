@@ -224,6 +224,30 @@ test "a year of wind that stops the turbines has no gain" with scenarios {
   expect_year(Farm { ..pair_with(points), max_step_deg: 1 }, "286,26\n", [0.0, 0.0, 0.0, 0.0])
 }
 
+test "a reading at or above where the curve's zeros begin earns nothing" with scenarios {
+  points = rising() + [point(250, 8000.0, 0.05), point(251, 0.0, 0.0), point(500, 0.0, 0.0)]
+  var farm = free_pair_with(points)
+  farm.turbines.truncate(1)
+  (direction_error_deg, rows, mwh) = each(
+    (0.0, "0,25.4\n", 0.0),
+    (0.0, "0,25\n0,25.05\n0,25.1\n0,25.4\n", 35_040.0),
+    (15.0, "0,26\n0,9\n", 18_654.8),
+  )
+
+  expect_year(Farm { ..farm, direction_error_deg }, rows, [mwh, mwh, mwh, 0.0])
+}
+
+test "zeros after the cut-out leave the example's year as it is" with scenarios {
+  set_time_limit(120s)
+  var farm = plain.example_farm()
+  farm.curve.extend([point(251, 0.0, 0.0), point(500, 0.0, 0.0)])
+  with_tool(farm, () => {
+    write_file("wind.csv", example_record)
+    expect printed_mwh(run_command(command).stdout) == [458_306.0, 442_638.2, 444_625.3, 1987.1]
+    expect saved_table().size == 360 * 47
+  })
+}
+
 test "readings under storm control count toward the year, with no gain" with scenarios {
   points = rising() + [point(220, 8000.0, 0.07), point(280, 3000.0, 0.03)]
   (step_1, step_2) =
