@@ -89,7 +89,7 @@ fn check_year(farm: Farm, record: Str, summary: Str) {
   var unwaked_kw = 0.0, facing_kw = 0.0, gain_kw = 0.0
   for row in rows {
     (direction, speed) = ((row[0] + 50) / 100 % 360, min((row[1] + 50) / 100, cut_out / 100))
-    if row[1] > cut_out or speed < lines[0].speed { continue }
+    if plain.has_stopped(farm, row[1]) or speed < lines[0].speed { continue }
     line = lines[direction * (lines.size / 360) + speed - lines[0].speed]
     unwaked_kw += lone_kw[speed] * F64(line.stops.count(is_stopped => not is_stopped))
     (facing_kw, gain_kw) = (facing_kw + line.facing_kw, gain_kw + line.gain_kw)
@@ -153,6 +153,32 @@ test "any farm's table keeps the rules, and earns what's printed" (size: u8) wit
 
     // The table's two powers are each rounded to a hundredth of a kW.
     check_saved_table(farm, 1e-3 * farm.peak_kw() * F64(farm.turbines.size) + 0.01)
+  })
+}
+
+// The readings are at and around each point of the curve, so they meet any zeros before the last.
+test "a wind in which any farm has stopped for good earns nothing" (size: u8) with scenarios {
+  set_time_limit(120s)
+  var farm = samples.any_farm(1 + size % 2)
+  for _ in 0..1 + Sim.below(4) {
+    tenths = farm.curve[farm.curve.size - 1].speed_ms.units + sim.one_of([1, 4, 5, 10, 33])
+    farm.curve.push(point(tenths, sim.one_of([0.0, 0.0, 0.0, 5000.0]), sim.one_of([0.0, 0.3])))
+  }
+
+  var record = "direction_deg,speed_ms\n"
+  for known in farm.curve {
+    for off in [-1, 0, 1, 30] {
+      speed_ms = F64(max(10 * known.speed_ms.units + off, 0)) / 100.0
+      record.add("{samples.any_direction()},{speed_ms.to_fixed(2)}\n")
+    }
+  }
+
+  trace((farm, record))
+  with_tool(farm, () => {
+    write_file("wind.csv", record)
+    outcome = run_command(command)
+    expect outcome.exit_code == 0 and saved_table().size == 360 * farm.speed_count()
+    check_year(farm, record, outcome.stdout)
   })
 }
 

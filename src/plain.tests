@@ -33,6 +33,13 @@ pub fn leveled_kw(farm: Farm, speed: F64) -> F64 {
   if 100.0 * given < (99.0 - 1e-7) * most { given } else { max(given, most) }
 }
 
+// Whether the turbines have stopped for good at this many hundredths of a m/s: the curve gives no
+// power there, or in any stronger wind.
+pub fn has_stopped(farm: Farm, reading: Int) -> Bool {
+  read_curve(farm, F64(reading) / 100.0, at => at.power_kw) < 1e-6
+    and farm.curve.all(at => 10 * at.speed_ms.units < reading or at.power_kw == 0.0)
+}
+
 pub fn hundredths(number: F64) -> Int { (100.0 * number).round().to_int_clamped() }
 
 // Goes through a row's readings a hundredth at a time, and returns the directions and the whole m/s
