@@ -26,6 +26,7 @@ None.
     least angle, so the powers and the yearly gain are those of the angles that were saved.
 14. A fall of 1% or less in the curve is never a reason to turn a rotor. Rules 3 to 5 go by the
     curve as I gave it.
+15. A wind in which the turbines have stopped for good earns nothing.
 
 ## Other rules
 - The model is the Gaussian wake of IEA Wind Task 37 with Jiménez's deflection, on a farm with one

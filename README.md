@@ -22,6 +22,10 @@ rotor's heading, so a positive one sends the wake to the left, looking downwind.
 The summary's year is reckoned at whole degrees and m/s. At its readings' own values, the example
 earns about 2% less gain than is printed, and a tight row with a steep cut-in can earn far less.
 
+A reading above the cut-out takes up its part of the year and earns nothing. If the curve ends in
+points with no power, so does one at or above the first of them. The table still has its lines there,
+and such a reading still calls for its nearest entry when restrictions are applied.
+
 If `--out` leads to standard output, as /dev/stdout does, the summary goes to standard error.
 
 It exits with 1 for a mistake in an input, 2 for a wrong command line or a file that can't be read,
@@ -182,7 +186,7 @@ model gives the right powers, with none from a stopped turbine and no wake behin
 
 **The year:**
 - Each reading that's counted takes up the same part of the year. It counts once toward its nearest
-  entry, or toward none in a calm or above the cut-out.
+  entry, or toward none in a calm, above the cut-out or from where the curve ends in zeros.
 - A plain record is read in parts, by a quick reader. If the file doesn't change, the parts cover all
   of its rows, and each row gives one reading. Handing the parts to the cores, and the numbers that
   they read, are only tested.

@@ -107,7 +107,21 @@ pub fn Farm.has_gap(self) -> Bool { @min_angle_deg > 1 }
 // In a stronger wind than this, the whole farm stops.
 pub fn Farm.cut_out_ms(self) -> F64 { @curve[@curve.size - 1].ms() }
 
-// The table has an entry for each whole m/s at which the turbines run.
+// If the curve ends in points with no power, the turbines have stopped for good from the first of
+// them on. Returns that speed, or infinity if the last point has power.
+pub fn Farm.zeros_from_ms(self) -> F64 {
+  claim if @curve[@curve.size - 1].power_kw != 0.0 { result == F64.infinity() }
+  claim every i, point in @curve {
+    if (i == 0 or @curve[i - 1].power_kw != 0.0) and @curve[i..].all(rest => rest.power_kw == 0.0) {
+      identical(result, point.ms())
+    }
+  }
+
+  first = 1 + (@curve.find_last_where(point => point.power_kw != 0.0) else -1)
+  if first < @curve.size { @curve[first].ms() } else { F64.infinity() }
+}
+
+// The table has an entry for each whole m/s that the curve spans.
 pub fn Farm.lowest_speed(self) -> Int { @curve[0].speed_ms.units / 10 + 1 }
 pub fn Farm.highest_speed(self) -> Int { @curve[@curve.size - 1].speed_ms.units / 10 }
 pub fn Farm.speed_count(self) -> Size { @highest_speed() - @lowest_speed() + 1 }

@@ -16,12 +16,13 @@ data Reading { direction_deg: Bearing, speed_ms: WindSpeed }
 
 Reading is csv.Csv
 
-// The whole m/s that the table has entries for, and the wind above which the farm stops.
-data Speeds { lowest: WholeSpeed, highest: WholeSpeed, cut_out_ms: WindSpeed }
+// The whole m/s that the table has entries for. The farm stands still above the cut-out, and from
+// where its curve ends in zeros.
+data Speeds { lowest: WholeSpeed, highest: WholeSpeed, cut_out_ms: WindSpeed, zeros_from_ms: F64 }
   where lowest <= highest
 
-// `counts` is by direction, and then by speed from the farm's lowest. Calms and winds above the
-// cut-out are in no count, but they're among the `readings`, since they take up part of the year.
+// `counts` is by direction, and then by speed from the farm's lowest. Calms and winds that stop the
+// farm are in no count, but they're among the `readings`, since they take up part of the year.
 pub type Wind {
   pub readonly counts: List<List<Int>>,
   pub readonly readings: Int = 0,
@@ -42,6 +43,7 @@ pub type Wind {
 spec fn is_nearest(reading: Reading, direction: Int, speed: Int, speeds: Speeds) -> Bool {
   is_nearest_direction(reading.direction_deg, direction)
     and speeds.is_nearest(reading.speed_ms, speed)
+    and reading.speed_ms < speeds.zeros_from_ms
 }
 
 spec fn is_nearest_direction(degrees: F64, direction: Int) -> Bool {
@@ -68,6 +70,7 @@ pub spec fn Wind.is_for(self, farm: Farm) -> Bool {
   @speeds.lowest == farm.lowest_speed()
     and @speeds.highest == farm.highest_speed()
     and identical(@speeds.cut_out_ms, farm.cut_out_ms())
+    and identical(@speeds.zeros_from_ms, farm.zeros_from_ms())
 }
 
 pub fn Wind.empty(farm: Farm) -> Wind {
@@ -106,9 +109,11 @@ pub inline fn Wind.add(edit self, direction_deg: Bearing, speed_ms: WindSpeed) {
   claim identical(@added, old @added + [Reading { direction_deg, speed_ms }])
   claim identical(@speeds, old @speeds)
 
-  // No hour in which the turbines run is lost or counted twice, and a calm or a wind above the
-  // cut-out earns nothing.
-  spec runs = reaches(speed_ms, old @speeds.lowest) and speed_ms <= old @speeds.cut_out_ms
+  // No hour in which the turbines run is lost or counted twice, and a calm or a wind in which
+  // they've stopped earns nothing.
+  spec runs = reaches(speed_ms, old @speeds.lowest)
+    and speed_ms <= old @speeds.cut_out_ms
+    and speed_ms < old @speeds.zeros_from_ms
   claim @counts.sum(row => row.sum()) == (old @counts).sum(row => row.sum()) + Int(runs)
 
   @readings += 1
@@ -158,7 +163,7 @@ pub data Winds {
   to_ms: WindSpeed = F64(max_wind_speed),
 } where from_ms <= to_ms
 
-// Whether this reading is in the ranges, and counts toward this entry of the farm's table.
+// Whether this reading is in the ranges, and calls for this entry of the farm's table.
 pub spec fn Winds.has_at_entry(
   self,
   degrees: F64,
@@ -221,14 +226,18 @@ fn Speeds.new(farm: Farm) -> Speeds {
     lowest: farm.lowest_speed(),
     highest: farm.highest_speed(),
     cut_out_ms: farm.cut_out_ms(),
+    zeros_from_ms: farm.zeros_from_ms(),
   }
 }
 
 // Returns which of the table's speeds is nearest, or none if the turbines stand still.
 fn Speeds.index(self, speed_ms: WindSpeed) -> Size? {
-  claim every s in 0..=@highest - @lowest { (result == s) == @is_nearest(speed_ms, @lowest + s) }
+  claim every s in 0..=@highest - @lowest {
+    (result == s) == (@is_nearest(speed_ms, @lowest + s) and speed_ms < @zeros_from_ms)
+  }
 
-  if speed_ms > @cut_out_ms { return none }
+  runs = speed_ms <= @cut_out_ms and speed_ms < @zeros_from_ms
+  if not runs { return none }
   Size.of(min(nearest_whole(speed_ms), @highest) - @lowest)
 }
 

@@ -1,3 +1,5 @@
+import ./plain
+
 const example: Str = embed "../examples/farm.json"
 
 fn read(rows: Str) -> Wind {
@@ -76,4 +78,11 @@ test "a range of speeds calls for no entry in a calm, or above the cut-out" {
   expect speeds_for(10.4, 11.5) == [10, 11, 12] and speeds_for(10.5, 11.49) == [11]
   expect speeds_for(0.0, 3.49) == [] and speeds_for(0.0, 3.5) == [4]
   expect speeds_for(25.8, 100.0) == [25] and speeds_for(25.81, 100.0) == []
+}
+
+test "a range still calls for its nearest entries where the curve has ended in zeros" {
+  var farm = Farm.parse(example)
+  farm.curve.extend([plain.point(251, 0.0, 0.0), plain.point(300, 0.0, 0.0)])
+  winds = Winds { from_ms: 25.2, to_ms: 26.0 }
+  expect List.filled_by(27, s => 4 + s).filter(ms => winds.calls_for(farm, 0, ms - 4)) == [25, 26]
 }
