@@ -502,6 +502,24 @@ test "if the better side has only angles that are too small, the other is used" 
   expect_restricted_year(pair_with_least(892.0, 5), "271,8\n", "T1,,,,,-4..25\n", mwh)
 }
 
+// Returns some of the example's turbines in a line from west to east.
+fn example_row(count: Int, spacing_m: F64, min_angle_deg: Int) -> Farm {
+  places = List.filled_by(count, i => (spacing_m * F64(i), 0.0))
+  Farm { ..plain.farm_at(places), min_angle_deg }
+}
+
+test "an entry takes the room that's left when its neighbor falls back" with scenarios {
+  with_tool(example_row(4, 1400.0, 5), () => {
+    write_file("wind.csv", example_record)
+    expect run_command(command).exit_code == 0
+    for direction in [269, 271] { expect saved_table()[22 * direction + 4].gain_kw >= 78.31 }
+  })
+
+  var farm = example_row(4, 1399.0, 5)
+  for edit turbine in farm.turbines { turbine.limit_deg = 5 }
+  expect_year(farm, "271,8\n", [109_078.4, 86_572.2, 87_259.0, 686.8])
+}
+
 test "a least angle of 0 or 1 changes nothing" with scenarios {
   with_tool(pair(), () => {
     write_file("farm.json", json.encode(pair()).replace(`"min_angle_deg":0,`, ""))
