@@ -520,6 +520,74 @@ test "an entry takes the room that's left when its neighbor falls back" with sce
   expect_year(farm, "271,8\n", [109_078.4, 86_572.2, 87_259.0, 686.8])
 }
 
+// Returns the most that one line of the saved table would gain by a change of one angle that keeps
+// to the limits, the least angle and the step.
+fn gain_left_kw(farm: Farm, allowed: Limits, lines: [Line], at: Size) -> F64 {
+  (line, speeds) = (lines[at], farm.speed_count())
+  own = allowed[line.direction][at % speeds]
+  var neighbors: List<Int> = [(at + speeds) % lines.size, (at - speeds).floor_mod(lines.size)]
+  if at % speeds > 0 { neighbors.push(at - 1) }
+  if at % speeds < speeds - 1 { neighbors.push(at + 1) }
+
+  saved_kw = plain.running_kw(farm, line.direction, line.speed, line.angles, own)
+  var best_kw = saved_kw
+  for t in 0..own.size {
+    var angles = copy line.angles
+    for angle in Int(own[t].low)..=Int(own[t].high) {
+      if angle == line.angles[t] or 0 < angle.abs() < farm.min_angle_deg { continue }
+      if neighbors.any(i => (angle - lines[i].angles[t]).abs() > farm.max_step_deg) { continue }
+      angles[t] = angle
+      best_kw = max(best_kw, plain.running_kw(farm, line.direction, line.speed, angles, own))
+    }
+  }
+
+  best_kw - saved_kw
+}
+
+// Checks the winds from the west. An entry that's within 8 kW of what its turbines would make
+// alone, square to the wind, has no more than that to gain.
+fn check_no_gain_is_left(farm: Farm, rows: [Restriction] = []) {
+  trace((farm, rows))
+  with_tool(farm, () => {
+    write_file("wind.csv", example_record)
+    write_file("rows.csv", columns + rows.map(row => row_text(farm, row)).join(""))
+    expect run_command(restricted).exit_code == 0
+    (lines, allowed) = (saved_table(), plain.limits(farm, rows))
+    lone_kw = List.filled_by(26, speed => plain.leveled_kw(farm, F64(speed)))
+    for at, line in lines {
+      unwaked_kw = F64(line.angles.size) * lone_kw[line.speed]
+      if line.direction < 180 or line.facing_kw + line.gain_kw + 8.0 >= unwaked_kw { continue }
+      expect gain_left_kw(farm, allowed, lines, at) <= 8.0
+    }
+  })
+}
+
+test "with a least angle, no change of one angle adds 8 kW to an entry of a row" with scenarios {
+  set_time_limit(120s)
+  (count, spacing_m, least, max_step_deg, direction_error_deg) = each(
+    (4, 1400.0, 5, 5, 3.0),
+    (2, 1000.0, 3, 5, 3.0),
+    (4, 1400.0, 2, 2, 3.0),
+    (4, 334.0, 8, 8, 1.0),
+    (4, 170.0, 8, 90, 2.0),
+  )
+
+  var farm = Farm { ..example_row(count, spacing_m, 0), max_step_deg, direction_error_deg }
+  farm.min_angle_deg = least
+  check_no_gain_is_left(farm)
+}
+
+test "with any least angle, no change of one angle adds 8 kW to an entry of any row" (size: u8)
+    with scenarios {
+  set_time_limit(120s)
+  spacing_m = F64(sim.one_of([1400, 1000, 170, 170 + Sim.below(2000)]))
+  var farm = example_row(4 - size % 3, spacing_m, 0)
+  least = sim.one_of([5, 2, 3, 8, 2 + Sim.below(24)])
+  farm.max_step_deg = sim.one_of([least, least + 1, 2 * least - 1, 2 * least, 90])
+  (farm.min_angle_deg, farm.direction_error_deg) = (least, sim.one_of([3.0, 2.0, 1.0, 0.0]))
+  check_no_gain_is_left(farm, if Sim.below(3) == 0 { samples.any_restrictions(farm) } else { [] })
+}
+
 test "a least angle of 0 or 1 changes nothing" with scenarios {
   with_tool(pair(), () => {
     write_file("farm.json", json.encode(pair()).replace(`"min_angle_deg":0,`, ""))
