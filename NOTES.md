@@ -34,7 +34,10 @@ None.
 - An entry is all the turbines' angles for one whole degree and one whole m/s. Its neighbors are a
   degree or one m/s away, and 359° is next to 0°.
 - The power that an entry mustn't lose is the whole farm's. A single turbine may lose some.
-- Falling back keeps the step: the neighbors turn less, and are judged again but not searched again.
+- Falling back keeps the step: the neighbors turn less, and are judged again. They're only searched
+  again if the least angle is 2° or more.
+- With such a least angle, on a row of up to four of the example's turbines, no change of one angle
+  that keeps every rule adds more than 8 kW to an entry.
 - An entry is judged just at its whole degree and m/s, for both its loss and the year.
 - Direction error turns the rotors as well as the wakes, since they're pointed by the measured
   direction.

@@ -56,6 +56,10 @@ The search chooses among the angles that are left, so in place of a small one it
 angle, 0 or the other side. A turbine whose `limit_deg` is below the least angle faces the wind. With
 a least angle of 5, a restriction of `-4..25` leaves 0, and 5 to 25.
 
+With a least angle of 2° or more, the search goes on after the losing entries have fallen back. It
+tries every angle that's left for each turbine, until it finds no change of one angle that adds 0.025%
+of a turbine's peak power to an entry. That's 2 kW in the example.
+
 The step always holds, and a rotor never jumps. So a farm whose `min_angle_deg` is more than its
 `max_step_deg` is refused, since no rotor could leave 0. If the step is less than twice the least
 angle, a rotor changes sides by way of an entry at 0.
@@ -224,9 +228,10 @@ tested.
 - How good the angles are with a least angle. With no direction error, a pair gets the best angle
   that's left and that its neighboring entries allow, for least angles of 2° to 22°, with and without
   restrictions. On 80 turbines with a least angle of 3°, twelve entries get at least 99.5% of a slow
-  climb's gain. A change of side that has to go through 0 can miss its best place, as above. That a
-  least angle of 0 or 1 changes nothing, and that one above the step is refused, are tested on a
-  pair.
+  climb's gain. On generated rows of up to four of the example's turbines, no change of one angle that
+  keeps the rules adds more than 8 kW to a saved entry. A change of side that has to go through 0 can
+  miss its best place, as above. That a least angle of 0 or 1 changes nothing, and that one above the
+  step is refused, are tested on a pair.
 - A wobble of up to exactly 1% changes no angle that the search proposes, on generated farms.
 - Storm speeds are those of a plain version, on generated curves and at falls of exactly 1%.
 - What a storm costs the other speeds. With a free step, the search's first angles for them are the

@@ -93,8 +93,22 @@ fn steering_table(farm: Farm, allowed: Limits, wind: Wind) -> Table {
     )
   }
 
+  var proposal = search.propose(farm, allowed, wind)
+
+  // With a least angle, an entry that falls back can leave its neighbors room for a whole turn.
+  if farm.has_gap() {
+    proposal = search.climbed(farm, allowed, wind, settled(farm, allowed, proposal).angles)
+  }
+
+  prove search.is_complete(proposal, farm)  // This spares the prover its longer search.
+  settled(farm, allowed, proposal)
+}
+
+fn settled(farm: Farm, allowed: Limits, take proposal: Angles) -> Table {
+  claim if search.is_complete(old proposal, farm) { search.is_complete(result.angles, farm) }
+
   rules.settle(
-    search.propose(farm, allowed, wind),
+    proposal,
     allowed,
     farm.max_step_deg,
     farm.min_angle_deg,

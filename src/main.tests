@@ -547,7 +547,6 @@ fn gain_left_kw(farm: Farm, allowed: Limits, lines: [Line], at: Size) -> F64 {
 // Checks the winds from the west. An entry that's within 8 kW of what its turbines would make
 // alone, square to the wind, has no more than that to gain.
 fn check_no_gain_is_left(farm: Farm, rows: [Restriction] = []) {
-  trace((farm, rows))
   with_tool(farm, () => {
     write_file("wind.csv", example_record)
     write_file("rows.csv", columns + rows.map(row => row_text(farm, row)).join(""))
@@ -564,7 +563,7 @@ fn check_no_gain_is_left(farm: Farm, rows: [Restriction] = []) {
 
 test "with a least angle, no change of one angle adds 8 kW to an entry of a row" with scenarios {
   set_time_limit(120s)
-  (count, spacing_m, least, max_step_deg, direction_error_deg) = each(
+  (count, spacing_m, min_angle_deg, max_step_deg, direction_error_deg) = each(
     (4, 1400.0, 5, 5, 3.0),
     (2, 1000.0, 3, 5, 3.0),
     (4, 1400.0, 2, 2, 3.0),
@@ -572,9 +571,8 @@ test "with a least angle, no change of one angle adds 8 kW to an entry of a row"
     (4, 170.0, 8, 90, 2.0),
   )
 
-  var farm = Farm { ..example_row(count, spacing_m, 0), max_step_deg, direction_error_deg }
-  farm.min_angle_deg = least
-  check_no_gain_is_left(farm)
+  row = example_row(count, spacing_m, 0)
+  check_no_gain_is_left(Farm { ..row, min_angle_deg, max_step_deg, direction_error_deg })
 }
 
 test "with any least angle, no change of one angle adds 8 kW to an entry of any row" (size: u8)
@@ -585,7 +583,9 @@ test "with any least angle, no change of one angle adds 8 kW to an entry of any 
   least = sim.one_of([5, 2, 3, 8, 2 + Sim.below(24)])
   farm.max_step_deg = sim.one_of([least, least + 1, 2 * least - 1, 2 * least, 90])
   (farm.min_angle_deg, farm.direction_error_deg) = (least, sim.one_of([3.0, 2.0, 1.0, 0.0]))
-  check_no_gain_is_left(farm, if Sim.below(3) == 0 { samples.any_restrictions(farm) } else { [] })
+  rows = if Sim.below(3) == 0 { samples.any_restrictions(farm) } else { [] }
+  trace((farm, rows))
+  check_no_gain_is_left(farm, rows)
 }
 
 test "a least angle of 0 or 1 changes nothing" with scenarios {

@@ -47,6 +47,12 @@ pub fn Model.rough(farm: Farm, directions: [Int]) -> Model {
   Model.sampled(farm, Machine.leveled(farm), directions, cutoff: 1e-3, error_spacing)
 }
 
+// The same with every degree of the error, and ten times fainter wakes. What a turn gains by this
+// is close enough to the truth to judge a single entry by.
+pub fn Model.fine(farm: Farm, directions: [Int]) -> Model {
+  Model.sampled(farm, Machine.leveled(farm), directions, cutoff: 1e-4, error_spacing: 1)
+}
+
 fn Model.sampled(
   farm: Farm,
   take machine: Machine,

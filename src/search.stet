@@ -22,6 +22,12 @@ const polish_rounds = 2
 // grid.
 const max_refit_rounds = 10
 
+// A climb leaves any change that gains less than this part of a turbine's peak power, which is a
+// quarter of the tolerance. So it ends by itself, and the limit is for a row that's so chaotic that
+// rounding passes for gain.
+const least_climb = 2.5e-4
+const max_climb_rounds = 100
+
 // Each degree has to earn this part of a turbine's peak power, so that no rotor is turned for the
 // sake of a rounding error.
 const price_per_degree = 2e-6
@@ -29,7 +35,12 @@ const price_per_degree = 2e-6
 // A speed that the record lacks still gets angles, as if it blew for this part of the year.
 const least_share = 1e-3
 
+// While it's proposing, the search lets one speed give something up for the next. While it's
+// climbing, an entry only changes for its own gain.
+type Stage = proposing | climbing
+
 type Search {
+  stage: Stage,
   model: Model,
   downwind: List<Downwind?>,      // by true direction
   lone_kw: List<F64>,             // by speed
@@ -38,6 +49,7 @@ type Search {
   limits: read Limits,
   widest_limit: Limit,
   price_kw: F64,  // of a degree
+  least_climb_kw: F64,
 }
 
 // A table has an angle for each direction, speed and turbine.
@@ -110,6 +122,41 @@ fn refitted(farm: Farm, limits: Limits, wind: Wind, take angles: Angles) -> Angl
   angles
 }
 
+// Improves a table that keeps the rules, until no entry gains much by a change of one angle. Every
+// angle is tried, and an entry is tried again whenever it or a neighbor has changed.
+pub fn climbed(farm: Farm, limits: Limits, wind: Wind, take angles: Angles) -> Angles {
+  claim if is_complete(old angles, farm) { is_complete(result, farm) }
+
+  reach = 2 * widest_limit(farm)
+  every_move = List.filled_by(reach, i => i + 1).flat_map(move => [-move, move])
+  var is_due = List.filled(direction_count, List.filled(farm.speed_count(), true))
+  for turn in 0..2 * max_climb_rounds {
+    directions = every_other(turn % 2).filter(d => is_due[d].has(true))
+    if directions.is_empty() { continue }
+    search = Search(farm, limits, wind, directions, stage: :climbing)
+    found = parallel.map(directions, d => {
+      moves = is_due[d].map(due => if due { copy every_move[..] } else { [] })
+      search.improved(d, angles[d], moves, both_sides(angles, d))
+    })
+
+    for i, entries in take found {
+      direction = directions[i]
+      is_due[direction].fill(false)
+      for speed, entry in entries {
+        if entry == angles[direction][speed] { continue }
+        for side in -1..=1 {
+          is_due[(direction + side).floor_mod(direction_count)][speed] = true
+          if 0 <= speed + side < entries.size { is_due[direction][speed + side] = true }
+        }
+      }
+
+      angles[direction] = entries
+    }
+  }
+
+  angles
+}
+
 // Returns the fine moves for each entry that's less than a full swing from a restricted one, and
 // none for the rest. It's by direction and then by speed.
 fn moves_near_restrictions(farm: Farm, limits: Limits) -> List<List<List<Int>>> {
@@ -148,12 +195,23 @@ fn for_half(
   parallel.map(directions, direction => find(search, direction))
 }
 
-fn Search.new(farm: Farm, limits: Limits, wind: Wind, directions: [Int]) -> Search {
+fn Search.new(
+  farm: Farm,
+  limits: Limits,
+  wind: Wind,
+  directions: [Int],
+  stage: Stage = :proposing,
+) -> Search {
   from limits
   claim identical(result.model.farm, farm)
 
-  model = Model.rough(farm, directions)
+  model = match stage {
+    :proposing => Model.rough(farm, directions)
+    :climbing => Model.fine(farm, directions)
+  }
+
   Search {
+    stage,
     downwind: parallel.map(model.layouts, layout => layout.map(found => Downwind(found))),
     lone_kw: model.lone_kw(),
     weights: List.filled_by(farm.speed_count(), s => max(wind.speed_share(s), least_share)),
@@ -161,6 +219,7 @@ fn Search.new(farm: Farm, limits: Limits, wind: Wind, directions: [Int]) -> Sear
     limits,
     widest_limit: widest_limit(farm),
     price_kw: price_per_degree * farm.peak_kw(),
+    least_climb_kw: least_climb * farm.peak_kw(),
     model,
   }
 }
@@ -324,11 +383,13 @@ fn Search.choose(self, tries: [Move], starts: [Size], powers: [Power], edit chai
   for speed, power in powers {
     chain.start_speed()
 
-    // An entry may give something up for the next speed's sake, but not so much that it loses.
-    (weight, least_kw) = (@weights[speed], min(-power.gain_kw, 0.0))
-    for move in tries[starts[speed]..starts[speed + 1]] {
+    // An entry never gives up so much that it loses. It may always keep its angle, which is its
+    // first try.
+    least_kw = if @stage == :climbing { @least_climb_kw } else { min(-power.gain_kw, 0.0) }
+    weight = @weights[speed]
+    for i, move in tries[starts[speed]..starts[speed + 1]] {
       score = weight * (move.gain_kw - @price_kw * F64(move.angle).abs())
-      chain.add(move.angle, if move.gain_kw >= least_kw { score } else { ruled_out })
+      chain.add(move.angle, if i == 0 or move.gain_kw >= least_kw { score } else { ruled_out })
     }
   }
 
