@@ -143,8 +143,13 @@ are for four cores with AVX-512 and 30 years of ten-minute readings:
 | 500 | 3° | 5° | 10 s | 87 MB |
 
 Entries at and near a restriction are searched for longer. With 1,000 rows all around the circle, a
-run takes about twice as long. With a least angle of 2° or more, every entry is, and a run takes up
-to about twice as long too.
+run takes about twice as long.
+
+With a least angle of 2° or more, every entry is searched for longer, and a run takes up to twice the
+memory. With a step of 5°, it takes **about 2.5 to 4 times as long** as it does without one: 3.5 times
+for 200 turbines in ten staggered rows of 20 at 550 by 500 m, with a least angle of 3°. A wider step
+leaves more angles to try, so that farm takes about 5 times as long with a step of 10°, and 9 times
+with one of 90°.
 
 A record that comes through a pipe, or whose rows have quotes or numbers such as `1e1`, is read
 whole. That takes its size in memory, and about 0.15 s more for 30 years.
