@@ -1,7 +1,10 @@
 # Notes
 
 ## Open questions about the spec
-None.
+- Should the search steer clear of an entry that only a wobble makes lose? The angles are chosen as if
+  the wobble weren't there, and the entry is judged with it. So one that's turned just to keep the
+  step can lose a few kW, fall back, and pull in the lighter winds. For now it does. With a step of 2°
+  and 7,995 kW at 14 m/s, the example gains 1,699.2 MWh a year, and 1,737.5 with a level curve.
 
 ## Rules that must always hold
 1. No turbine is told to turn past its own limit, and every angle is a whole degree.
