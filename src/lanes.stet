@@ -1,6 +1,5 @@
 // One turbine and one wake, in sixteen winds at once. Each lane of a row has its own wind speed and
 // its own choice of angles.
-import arrays
 import ./farm { Angle, Farm, max_limit, max_wind_speed, storm_fraction }
 import ./layout { Link }
 
@@ -91,8 +90,8 @@ pub fn Machine.leveled(farm: Farm) -> Machine {
 
   // Reading the peaks takes time, and a fall that only a storm reaches can't turn a rotor.
   if not farm.has_dip() { return machine }
-  var peaks = arrays.map(machine.segments, segment => segment.power)
-  for i in 1..peaks.size { peaks[i] = max(peaks[i], peaks[i - 1]) }
+  var peaks = [F32(0.0); last_segment + 1]
+  for i in 1..peaks.size { peaks[i] = max(peaks[i - 1], machine.segments[i].power) }
   Machine { ..machine, peaks }
 }
 
