@@ -93,7 +93,7 @@ The file is CSV with these six columns, in any order. Others are ignored.
 
 Both ends of a range are included, and may have decimals. A row applies to an entry if any reading
 in its ranges would call for that entry, so "from 10.4 m/s" applies at 10 m/s and "from 10.5" doesn't.
-A row that reaches no entry is fine, and a mistake is refused with its line.
+A row that narrows no entry changes nothing, and a mistake is refused with its line.
 
 Rows only narrow, and their order doesn't matter. Every row that applies holds, along with the
 turbine's own limit and the storm rule, and `stop` beats any range. The search works within them, so
@@ -119,6 +119,10 @@ The 1% is for measured curves, which wobble at full power. A fall of 1% or less 
 isn't a reason to turn a rotor either. Wherever the curve is that little below the most that it gives
 at a lower speed, the angles are chosen as if it gave that most. The powers and the year go by the
 curve as it's given, and an entry that loses power by that curve still falls back to facing the wind.
+
+That can cost gain with a small step, since an entry that falls back pulls in its neighbors. With
+7,995 kW at 14 m/s, the example gains 1,141.3 MWh in place of 1,292.5 at a step of 1°, and 1,987.0 in
+place of 1,987.1 at 5°. If your step is small, level the curve by hand to avoid that.
 
 ## The model
 A rotor at an angle γ to a wind of speed u reads both curves at u cos(γ)^(p/3), and its thrust T is
