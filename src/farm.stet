@@ -101,6 +101,10 @@ pub fn Farm.parse(source: [u8]) -> Farm {
 pub fn Farm.peak_kw(self) -> F64 { peak(@curve, point => point.power_kw) }
 pub fn Farm.peak_thrust(self) -> F64 { peak(@curve, point => point.thrust) }
 
+pub fn Farm.widest_limit(self) -> Limit {
+  @turbines.map(turbine => turbine.limit_deg).max() else panic("a farm has turbines")
+}
+
 // Whether any whole angle is too small to hold.
 pub fn Farm.has_gap(self) -> Bool { @min_angle_deg > 1 }
 

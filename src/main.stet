@@ -97,7 +97,8 @@ fn steering_table(farm: Farm, allowed: Limits, wind: Wind) -> Table {
 
   // With a least angle, an entry that falls back can leave its neighbors room for a whole turn.
   if farm.has_gap() {
-    proposal = search.climbed(farm, allowed, wind, settled(farm, allowed, proposal).angles)
+    proposal =
+      search.after_pass(:climb, farm, allowed, wind, settled(farm, allowed, proposal).angles)
   }
 
   prove search.is_complete(proposal, farm)  // This spares the prover its longer search.

@@ -113,6 +113,11 @@ test "a fall of 1% or less changes no angle that's proposed for any farm" (size:
   for direction, entries in found { expect entries == expected[direction] }
 }
 
+fn coarse_entries(farm: Farm, allowed: Limits, wind: Wind, direction: Direction) -> List<Entry> {
+  search = Search(:coarse, farm, allowed, wind, [direction])
+  search.improved(direction, facing(farm), List.filled(farm.speed_count(), true), [])
+}
+
 test "with a free step, a storm costs any farm's other speeds nothing" (size: u8) {
   set_time_limit(120s)
   farm = Farm { ..samples.any_farm(1 + size % 6), max_step_deg: 90 }
@@ -121,8 +126,8 @@ test "with a free step, a storm costs any farm's other speeds nothing" (size: u8
   wind = Wind.parse("direction_deg,speed_ms\n270,8\n", farm)
   own_limits = farm.turbines.map(turbine => limits.either_way(turbine.limit_deg))
   heedless = List.filled(360, List.filled(farm.speed_count(), own_limits))
-  expected = Search(farm, heedless, wind, [direction]).best_alone(direction)
-  for s, entry in Search(farm, limits.for_farm(farm, []), wind, [direction]).best_alone(direction) {
+  expected = coarse_entries(farm, heedless, wind, direction)
+  for s, entry in coarse_entries(farm, limits.for_farm(farm, []), wind, direction) {
     expect farm.is_storm(s) or entry == expected[s]
   }
 }
@@ -268,8 +273,9 @@ fn compared(
 ) -> List<Entry> {
   wind = Wind.parse("direction_deg,speed_ms\n270,8\n90,8\n10,11\n", farm)
   allowed = limits.for_farm(farm, rows)
-  search = Search(farm, allowed, wind, [direction])
-  found = search.improved(direction, entries, moves, beside, tries_ends)
+  pass: Pass = if tries_ends { :refit } else { :polish }
+  search = Search { ..Search(pass, farm, allowed, wind, [direction]), moves }
+  found = search.improved(direction, entries, moves.map(own => not own.is_empty()), beside)
   expected = stepwise.rough(farm, direction, allowed[direction])
   expect found == expected.improved(search.weights, entries, moves, beside, tries_ends)
   found
@@ -286,7 +292,7 @@ test "the example gets the stepwise version's angles" {
     [],
   )
   expect facing(farm) != coarse
-    and coarse != compared(farm, direction, coarse, at_each_speed(farm, fine_moves), [coarse])
+    and coarse != compared(farm, direction, coarse, at_each_speed(farm, [-1, 1, -2, 2]), [coarse])
 }
 
 // A turbine here has dozens of wakes, and what's downwind of it takes more than one word.
@@ -296,7 +302,7 @@ test "70 turbines get the stepwise version's angles" {
   farm = Farm { ..plain.farm_at(places), direction_error_deg: 0.3 }
   coarse = compared(farm, 266, facing(farm), at_each_speed(farm, [-5, 5, 10, 15]), [])
   expect coarse[4].count(angle => angle != 0) > 35
-  expect coarse != compared(farm, 266, coarse, at_each_speed(farm, fine_moves), [coarse])
+  expect coarse != compared(farm, 266, coarse, at_each_speed(farm, [-1, 1, -2, 2]), [coarse])
 }
 
 fn compare_any_moves(farm: Farm) {

@@ -7,6 +7,11 @@ pub const direction_count = 360
 // Where the wind comes from, in whole degrees clockwise from north.
 pub type Direction = Int where 0 <= it < direction_count
 
+// Returns the direction that's some degrees clockwise of another.
+pub fn turned(direction: Direction, degrees: Int) -> Direction {
+  (direction + degrees).floor_mod(direction_count)
+}
+
 pub type Bearing = F64 where 0.0 <= it <= 360.0, "must be 0 to 360"
 pub type WindSpeed = F64 where 0.0 <= it <= F64(max_wind_speed), "must be 0 to 100"
 
