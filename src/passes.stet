@@ -11,9 +11,10 @@ const fine_moves = [-1, 1, -2, 2]
 // How far a pass moves an angle: along a coarse grid, by a degree or two, or by any amount.
 pub type Stride = grid | fine | any_size
 
-// A pass that `heeds_sides` keeps within a step of the directions on either side. One that goes
-// `by_entry` only changes an entry for its own gain, while the others let one speed give something
-// up for the next.
+// A pass that `tries_ends` also tries 0, and the furthest that a rotor may turn to each side. One
+// that `heeds_sides` keeps within a step of the directions on either side. One that goes `by_entry`
+// only changes an entry for its own gain, while the others let one speed give something up for the
+// next.
 pub table Pass | stride: Stride | tries_ends: Bool | heeds_sides: Bool | by_entry: Bool
     | max_rounds: Int {
   // Finds each direction's angles to the nearest few degrees.
@@ -52,6 +53,22 @@ fn near_restrictions(farm: Farm, limits: Limits) -> Marks {
   // Smoothing by a degree turns each mark into its distance from the nearest 0.
   reach = min((2 * farm.widest_limit()).ceil_div(farm.max_step_deg), max_limit)
   smooth(marks, 1, least: 0).map(distances => distances.map(distance => distance[0] < reach))
+}
+
+// An angle to try: some degrees from the current one, a fixed one, or an end of those that the
+// limits and the step allow.
+pub type Aim = moved(Int) | fixed(Int) | lowest | highest
+
+// Returns all that the pass tries at a speed where its stride has these `moves`. Of angles that
+// tie, the first is taken.
+pub fn Pass.aims(self, farm: Farm, moves: [Int]) -> List<Aim> {
+  var aims = moves.map(move => Aim.moved(move))
+
+  // Moves can't be relied on to cross the angles that are too small, or to land beside them.
+  least = farm.min_angle_deg
+  if farm.has_gap() { aims.extend([:fixed(0), :fixed(-least), :fixed(least)]) }
+  if @tries_ends { aims.extend([:fixed(0), :lowest, :highest]) }
+  aims
 }
 
 // Returns the degrees that an angle may move by, at each speed.

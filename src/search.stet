@@ -11,7 +11,7 @@ import ./layout { Downwind }
 import ./limits { Limits }
 import ./model { Entry, Model, Power, facing, unwaked_kw }
 import ./moves { Moves }
-import ./passes { Marks, Pass }
+import ./passes { Aim, Marks, Pass }
 import ./rules { Angles, smooth }
 import ./trial { Move, Trial }
 import ./wind { Direction, Wind, direction_count, turned }
@@ -34,7 +34,7 @@ type Search {
   downwind: List<Downwind?>,  // by true direction
   lone_kw: List<F64>,         // by speed
   weights: List<F64>,         // by speed
-  moves: List<List<Int>>,     // by speed
+  aims: List<List<Aim>>,      // by speed
   limits: read Limits,
   widest_limit: Limit,
   price_kw: F64,  // of a degree
@@ -129,7 +129,7 @@ fn Search.new(pass: Pass, farm: Farm, limits: Limits, wind: Wind, directions: [I
     downwind: parallel.map(model.layouts, layout => layout.map(found => Downwind(found))),
     lone_kw: model.lone_kw(),
     weights: List.filled_by(farm.speed_count(), s => max(wind.speed_share(s), least_share)),
-    moves: pass.stride.moves(farm),
+    aims: pass.stride.moves(farm).map(moves => pass.aims(farm, moves)),
     limits,
     widest_limit: farm.widest_limit(),
     price_kw: price_per_degree * farm.peak_kw(),
@@ -157,36 +157,21 @@ fn Search.improved(
     Trial(@model, @downwind, direction, block * lane_count, entries, @limits[direction], order)
   })
 
-  // Moves can't be relied on to cross the angles that are too small, or to land beside them.
-  least = @model.farm.min_angle_deg
-  edges: List<Int> = if @model.farm.has_gap() { [0, -least, least] } else { [] }
-
-  tries_ends = @pass.tries_ends
-  max_tries = @moves.sum(own => own.size + edges.size + if tries_ends { 4 } else { 1 })
+  // A speed's tries are its current angle, and at most one for each of its aims.
+  max_tries = entries.size + @aims.sum(aims => aims.size)
   var packed = Moves(order.size), chain = Chain(max_tries)
   var tries = List.filled(max_tries, Move { speed: 0, angle: 0 })
   var starts = List.filled(entries.size + 1, Size(0))
   for turbine in order {
     for speed, entry in entries {
-      allowed = if speed < steered and is_due[speed] {
-        @moves[speed][..]
-      } else {
-        @moves[speed][..0]
+      tries[starts[speed]] = Move { speed, angle: entry[turbine] }
+      var end = starts[speed] + 1
+      if speed < steered and is_due[speed] {
+        room = @room(direction, speed, turbine, beside)
+        end += list_tries(speed, entry[turbine], @aims[speed], room, edit tries[end..])
       }
 
-      (low, high) = @allowed_angles(direction, speed, turbine, beside)
-      starts[speed + 1] = starts[speed]
-        + list_tries(speed, entry[turbine], allowed, low, high, least, edit tries[starts[speed]..])
-      if allowed.is_empty() { continue }
-      ends = [0, low, high]
-      for angles in [edges[..], ends[..if tries_ends { 3 } else { 0 }]] {
-        for angle in angles {
-          if angle < low or angle > high or not can_hold(angle, least) { continue }
-          if tries[starts[speed]..starts[speed + 1]].any(move => move.angle == angle) { continue }
-          tries[starts[speed + 1]] = Move { speed, angle: Angle(angle) }
-          starts[speed + 1] += 1
-        }
-      }
+      starts[speed + 1] = end
     }
 
     for edit trial in trials {
@@ -227,15 +212,20 @@ fn Search.costly_speeds(self, direction: Direction, steered: Size) -> Size {
   0
 }
 
-// Returns the lowest and highest angles that are within the turbine's limits at this entry, and
-// within a step of the directions in `beside`.
-fn Search.allowed_angles(
+// The angles from `low` to `high`, but for those that are short of the `least`.
+data Room { low: Int, high: Int, least: Limit }
+
+fn Room.has(self, angle: Int) -> Bool { @low <= angle <= @high and can_hold(angle, @least) }
+
+// Returns the angles that a turbine may take at this entry, within a step of the directions in
+// `beside`.
+fn Search.room(
   self,
   direction: Direction,
   speed: Size,
   turbine: Size,
   beside: [List<Entry>],
-) -> (Int, Int) {
+) -> Room {
   allowed = @limits[direction][speed][turbine]
   step = min(@model.farm.max_step_deg, 2 * max_limit)
   var low: Int = allowed.low, high: Int = allowed.high
@@ -244,25 +234,28 @@ fn Search.allowed_angles(
     (low, high) = (max(low, other - step), min(high, other + step))
   }
 
-  (low, high)
+  Room { low, high, least: @model.farm.min_angle_deg }
 }
 
-// Lists the current angle, and then each that a move reaches from `low` to `high`, if a drive can
-// hold it. Returns how many.
+// Lists each new angle in the room that an aim leads to, once. Returns how many.
 inline fn list_tries(
   speed: Size,
   current: Angle,
-  moves: [Int],
-  low: Int,
-  high: Int,
-  least: Limit,
+  aims: [Aim],
+  room: Room,
   edit tries: [Move],
 ) -> Size {
-  tries[0] = Move { speed, angle: current }
-  var count: Size = 1
-  for move in moves {
-    angle = Int(current) + move
-    if angle < low or angle > high or not can_hold(angle, least) { continue }
+  var count: Size = 0, is_listed = [false; 2 * max_limit + 1]
+  for aim in aims {
+    angle = match aim {
+      :moved(degrees) => Int(current) + degrees
+      :fixed(degrees) => degrees
+      :lowest => room.low
+      :highest => room.high
+    }
+
+    if angle == current or not room.has(angle) or is_listed[angle + max_limit] { continue }
+    is_listed[angle + max_limit] = true
     tries[count] = Move { speed, angle: Angle(angle) }
     count += 1
   }

@@ -274,7 +274,8 @@ fn compared(
   wind = Wind.parse("direction_deg,speed_ms\n270,8\n90,8\n10,11\n", farm)
   allowed = limits.for_farm(farm, rows)
   pass: Pass = if tries_ends { :refit } else { :polish }
-  search = Search { ..Search(pass, farm, allowed, wind, [direction]), moves }
+  aims = moves.map(own => pass.aims(farm, own))
+  search = Search { ..Search(pass, farm, allowed, wind, [direction]), aims }
   found = search.improved(direction, entries, moves.map(own => not own.is_empty()), beside)
   expected = stepwise.rough(farm, direction, allowed[direction])
   expect found == expected.improved(search.weights, entries, moves, beside, tries_ends)
