@@ -1,9 +1,8 @@
 // What each of the search's four passes tries, and at which entries.
 import parallel
-import ./farm { Angle, Farm, max_limit }
+import ./farm { Farm, max_limit }
 import ./limits { Limits, unrestricted }
-import ./rules { Angles, smooth }
-import ./wind { direction_count }
+import ./wind { direction_count, turned }
 
 const coarse_spacing = 5
 const fine_moves = [-1, 1, -2, 2]
@@ -43,16 +42,26 @@ pub fn Pass.scope(self, farm: Farm, limits: Limits) -> Marks {
   List.filled(direction_count, List.filled(farm.speed_count(), true))
 }
 
-// Marks each entry that's less than a full swing from a restricted one.
+// Marks each entry that's less than a full swing from a restricted one. Each degree and each m/s
+// between them counts as one step.
 fn near_restrictions(farm: Farm, limits: Limits) -> Marks {
+  swing_steps = min((2 * farm.widest_limit()).ceil_div(farm.max_step_deg), max_limit)
   own = unrestricted(farm)
-  marks: Angles = parallel.map(limits, entries => {
-    List.filled_by(own.size, s => [Angle(if entries[s] == own[s] { max_limit } else { 0 })])
+  restricted_speeds = parallel.map(limits, entries => {
+    List.filled_by(own.size, s => s).filter(s => entries[s] != own[s])
   })
 
-  // Smoothing by a degree turns each mark into its distance from the nearest 0.
-  reach = min((2 * farm.widest_limit()).ceil_div(farm.max_step_deg), max_limit)
-  smooth(marks, 1, least: 0).map(distances => distances.map(distance => distance[0] < reach))
+  parallel.filled_by(direction_count, direction => {
+    var is_near = List.filled(own.size, false)
+    for degrees in 1 - swing_steps..swing_steps {
+      steps_left = swing_steps - 1 - degrees.abs()
+      for speed in restricted_speeds[turned(direction, degrees)] {
+        is_near[max(speed - steps_left, 0)..min(speed + steps_left + 1, own.size)].fill(true)
+      }
+    }
+
+    is_near
+  })
 }
 
 // An angle to try: some degrees from the current one, a fixed one, or an end of those that the
