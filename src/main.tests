@@ -3,16 +3,13 @@ import csv
 import json
 import sim
 import server/scenarios { CommandResult, check_all_or_nothing, read_file, run_command, write_file }
-import ./farm { CurvePoint }
+import ./farm { Angle, CurvePoint }
+import ./farms { even_row, free_row, level, pair, rising, row_with }
 import ./plain { point }
 import ./samples
 
 const readings = "direction_deg,speed_ms\n265.2,8.3\n265,8\n86,10.6\n90,30\n"
 const command = "farm.json wind.csv --out table.csv"
-
-fn pair() -> Farm {
-  Farm { ..plain.farm_at([(0.0, 0.0), (900.0, 0.0)]), direction_error_deg: 1.0 }
-}
 
 fn with_tool(farm: Farm, scene: fn()) {
   files = [("farm.json", json.encode(farm)), ("wind.csv", "{readings}"), ("table.csv", "{"last"}")]
@@ -219,48 +216,34 @@ test "no rotor is turned to get around storm control" with scenarios {
   })
 }
 
-// Returns two turbines whose curves go on from 4 m/s through `points`.
-fn pair_with(points: [CurvePoint]) -> Farm {
-  var farm = plain.farm_at([(0.0, 0.0), (1000.0, 0.0)])
-  farm.curve = [point(30, 0.0, 0.0), point(40, 320.0, 0.85)] + points
-  farm
-}
-
-// The same with no direction error and a free step, and only the upwind turbine may turn.
-fn free_pair_with(points: [CurvePoint]) -> Farm {
-  var farm = Farm { ..pair_with(points), direction_error_deg: 0.0, max_step_deg: 90 }
-  farm.turbines[1].limit_deg = 0
-  farm
-}
-
-fn expect_year(farm: Farm, rows: Str, mwh: [F64]) {
+// Runs the command on a record of these readings, and with these `rows` of restrictions if any are
+// given. `mwh` is the summary's four figures.
+fn expect_year(farm: Farm, record: Str, mwh: [F64], rows: Str? = none) {
   with_tool(farm, () => {
-    write_file("wind.csv", "direction_deg,speed_ms\n{rows}")
-    outcome = run_command(command)
+    write_file("wind.csv", "direction_deg,speed_ms\n{record}")
+    if rows is some(text) { write_file("rows.csv", "{columns}{text}") }
+    outcome = run_command(if rows is none { command } else { restricted })
     expect outcome.exit_code == 0 and printed_mwh(outcome.stdout) == mwh
   })
 }
 
-fn rising() -> List<CurvePoint> {
-  [point(80, 3120.0, 0.8), point(110, 7320.0, 0.62), point(130, 8000.0, 0.34)]
-}
-
 test "a year of wind that stops the turbines has no gain" with scenarios {
   points = rising() + [point(250, 8000.0, 0.05), point(251, 0.0, 0.0), point(300, 0.0, 0.0)]
-  expect_year(Farm { ..pair_with(points), max_step_deg: 1 }, "286,26\n", [0.0, 0.0, 0.0, 0.0])
+  expect_year(Farm { ..row_with([0.0, 1000.0], points), max_step_deg: 1 }, "286,26\n", [
+    0.0, 0.0, 0.0, 0.0,
+  ])
 }
 
 test "a reading at or above where the curve's zeros begin earns nothing" with scenarios {
   points = rising() + [point(250, 8000.0, 0.05), point(251, 0.0, 0.0), point(500, 0.0, 0.0)]
-  var farm = free_pair_with(points)
-  farm.turbines.truncate(1)
-  (direction_error_deg, rows, mwh) = each(
+  farm = free_row([0.0], points)
+  (direction_error_deg, record, mwh) = each(
     (0.0, "0,25.4\n", 0.0),
     (0.0, "0,25\n0,25.05\n0,25.1\n0,25.4\n", 35_040.0),
     (15.0, "0,26\n0,9\n", 18_654.8),
   )
 
-  expect_year(Farm { ..farm, direction_error_deg }, rows, [mwh, mwh, mwh, 0.0])
+  expect_year(Farm { ..farm, direction_error_deg }, record, [mwh, mwh, mwh, 0.0])
 }
 
 test "zeros after the cut-out leave the example's year as it is" with scenarios {
@@ -276,15 +259,14 @@ test "zeros after the cut-out leave the example's year as it is" with scenarios 
 
 test "readings under storm control count toward the year, with no gain" with scenarios {
   points = rising() + [point(220, 8000.0, 0.07), point(280, 3000.0, 0.03)]
-  (step_1, step_2) =
-    (Farm { ..pair_with(points), max_step_deg: 1 }, Farm { ..pair_with(points), max_step_deg: 2 })
-  (farm, rows, mwh) = each(
-    (step_1, "281,28\n100,25\n", [74_787.0, 75_115.5, 75_115.5, 0.0]),
-    (step_2, "275,23\n", [125_843.8, 127_097.1, 127_097.1, 0.0]),
-    (free_pair_with(points), "267,8\n267,27\n", [60_911.2, 58_075.7, 59_098.9, 1023.2]),
+  stormy = row_with([0.0, 1000.0], points)
+  (farm, record, mwh) = each(
+    (Farm { ..stormy, max_step_deg: 1 }, "281,28\n100,25\n", [74_787.0, 75_115.5, 75_115.5, 0.0]),
+    (Farm { ..stormy, max_step_deg: 2 }, "275,23\n", [125_843.8, 127_097.1, 127_097.1, 0.0]),
+    (free_row([0.0, 1000.0], points), "267,8\n267,27\n", [60_911.2, 58_075.7, 59_098.9, 1023.2]),
   )
 
-  expect_year(farm, rows, mwh)
+  expect_year(farm, record, mwh)
 }
 
 test "a wobble at full power is steered, but a fall of more than 1% isn't" with scenarios {
@@ -294,7 +276,7 @@ test "a wobble at full power is steered, but a fall of more than 1% isn't" with 
   )
 
   points = [point(100, 8000.0, 0.8), point(110, level_kw, 0.75), point(140, level_kw, 0.4)]
-  expect_year(free_pair_with(points), "266,11\n", mwh)
+  expect_year(free_row([0.0, 1000.0], points), "266,11\n", mwh)
 }
 
 test "a curve that sags by under 1% turns no rotor in a gale" with scenarios {
@@ -317,25 +299,27 @@ test "a wobble earns no gain, and the year still goes by the curve that was give
     point(250, 7980.0, 0.05),
   ]
 
-  sagging = Farm { ..pair_with(sag), max_step_deg: 2 }
-  var (farm, east_m, rows, mwh) = each(
-    (sagging, 1010.0, "285,25\n", [138_938.8, 138_940.3, 138_940.3, 0.0]),
-    (pair_with(wobble), 1005.0, "280,25\n250,23\n", [139_816.7, 139_822.0, 139_822.0, 0.0]),
-    (free_pair_with(wobble), 1070.0, "267,8\n267,25\n", [97_236.0, 94_041.5, 95_025.6, 984.1]),
+  sagging = Farm { ..row_with([0.0, 1010.0], sag), max_step_deg: 2 }
+  (farm, record, mwh) = each(
+    (sagging, "285,25\n", [138_938.8, 138_940.3, 138_940.3, 0.0]),
+    (row_with([0.0, 1005.0], wobble), "280,25\n250,23\n", [139_816.7, 139_822.0, 139_822.0, 0.0]),
+    (free_row([0.0, 1070.0], wobble), "267,8\n267,25\n", [97_236.0, 94_041.5, 95_025.6, 984.1]),
   )
 
-  farm.turbines[1].east_m = east_m
-  expect_year(farm, rows, mwh)
+  expect_year(farm, record, mwh)
 }
 
 test "a dip in a light wind has no gain, and the speeds after it do" with scenarios {
-  farm = free_pair_with([
-    point(50, 900.0, 0.83),
-    point(60, 600.0, 0.82),
-    point(70, 2080.0, 0.81),
-    point(100, 5980.0, 0.73),
-    point(130, 8000.0, 0.34),
-  ])
+  farm = free_row(
+    [0.0, 1000.0],
+    [
+      point(50, 900.0, 0.83),
+      point(60, 600.0, 0.82),
+      point(70, 2080.0, 0.81),
+      point(100, 5980.0, 0.73),
+      point(130, 8000.0, 0.34),
+    ],
+  )
 
   expect_year(farm, "267,6\n267,10\n", [57_640.8, 51_630.9, 53_348.1, 1717.2])
 }
@@ -393,58 +377,39 @@ test "restrictions that narrow nothing change nothing" with scenarios {
   })
 }
 
-// Returns a farm in a line from west to east, like a free pair.
-fn free_row(places: [F64]) -> Farm {
-  var farm = free_pair_with(rising() + [point(250, 8000.0, 0.05)])
-  farm.turbines = plain.farm_at(places.map(east_m => (east_m, 0.0))).turbines
-  for edit turbine in farm.turbines[1..] { turbine.limit_deg = 0 }
-  farm
-}
-
-fn expect_restricted_year(farm: Farm, record: Str, rows: Str, mwh: [F64]) {
-  with_tool(farm, () => {
-    write_file("wind.csv", "direction_deg,speed_ms\n{record}")
-    write_file("rows.csv", "{columns}{rows}")
-    outcome = run_command(restricted)
-    expect outcome.exit_code == 0 and printed_mwh(outcome.stdout) == mwh
-  })
-}
-
 test "if the better side is forbidden, the other is used" with scenarios {
   mwh = [54_662.4, 47_219.1, 47_963.7, 744.6]
-  expect_restricted_year(free_row([0.0, 1055.0]), "271,8\n269,8\n", "T1,,,,,0..25\n", mwh)
+  expect_year(free_row([0.0, 1055.0], level()), "271,8\n269,8\n", mwh, rows: "T1,,,,,0..25\n")
 }
 
 test "every row holds at the speeds that it reaches" with scenarios {
   record = "268,7\n268,9.4\n268,9.5\n268,11\n272,11\n"
   rows = "T1,,,,,-45..45\n,,,10.4,,-2..8\nT1,,,11,11,-6..4\n"
-  expect_restricted_year(free_row([0.0, 1010.0]), record, rows, [
-    96_360.0, 83_202.4, 84_400.9, 1198.5,
-  ])
+  mwh = [96_360.0, 83_202.4, 84_400.9, 1198.5]
+  expect_year(free_row([0.0, 1010.0], level()), record, mwh, rows)
 }
 
 test "the speed beside a restricted one is steered by a step" with scenarios {
-  farm = Farm { ..free_row([0.0, 1010.0]), max_step_deg: 4 }
-  expect_restricted_year(farm, "267,8\n267,9\n", ",,,9,,0..0\n", [
-    66_926.4, 57_004.3, 57_336.3, 332.0,
-  ])
+  farm = Farm { ..free_row([0.0, 1010.0], level()), max_step_deg: 4 }
+  expect_year(farm, "267,8\n267,9\n", [66_926.4, 57_004.3, 57_336.3, 332.0], rows: ",,,9,,0..0\n")
 }
 
 test "the others are steered for the farm without its stopped turbines" with scenarios {
-  (farm, record) = (free_row([0.0, 810.0, 1520.0]), "269,8\n269,9\n269,10\n")
+  (farm, record) = (free_row([0.0, 810.0, 1520.0], level()), "269,8\n269,9\n269,10\n")
   rows = "T2,260,280,9,,stop\nT2,,,,,-5..5\nT3,,,10,,stop\n"
-  expect_restricted_year(farm, record, rows, [71_014.4, 60_477.3, 61_940.9, 1463.6])
+  expect_year(farm, record, [71_014.4, 60_477.3, 61_940.9, 1463.6], rows)
 }
 
 test "a stop goes by the entry, under direction error and in a storm" with scenarios {
-  var farm = free_pair_with(rising() + [point(200, 8000.0, 0.09), point(250, 4000.0, 0.03)])
+  var farm =
+    free_row([0.0, 1000.0], rising() + [point(200, 8000.0, 0.09), point(250, 4000.0, 0.03)])
   (farm.direction_error_deg, farm.turbines[0].limit_deg) = (3.0, 0)
   mwh = [41_353.1, 39_202.7, 39_202.7, 0.0]
-  expect_restricted_year(farm, "270,8\n271,8\n270,24\n", "T1,270,270,,,stop\n", mwh)
+  expect_year(farm, "270,8\n271,8\n270,24\n", mwh, rows: "T1,270,270,,,stop\n")
 }
 
 test "a row stops just the entries that its readings call for" with scenarios {
-  farm = Farm { ..free_row([0.0]), curve: [point(70, 0.0, 0.0), point(97, 2700.0, 0.8)] }
+  farm = Farm { ..free_row([0.0], level()), curve: [point(70, 0.0, 0.0), point(97, 2700.0, 0.8)] }
   var expected = "direction_deg,speed_ms,facing_kw,gain_kw,T1\n"
   for d in 0..360 {
     expected.add(if d == 91 { "91,8,0.00,0.00,stop\n" } else { "{d},8,1000.00,0.00,0\n" })
@@ -469,79 +434,46 @@ test "with any least angle, the table keeps the rules and earns what's printed" 
   check_with_any_restrictions(samples.with_any_least(samples.any_farm(1 + size % 3)))
 }
 
-fn pair_with_least(east_m: F64, min_angle_deg: Int) -> Farm {
-  Farm { ..free_row([0.0, east_m]), min_angle_deg }
-}
-
 test "where the best angle is too small, the least angle or 0 is used" with scenarios {
-  (least_10, least_1) = (pair_with_least(1169.0, 10), pair_with_least(1206.0, 1))
-  unsure = Farm { ..pair_with_least(1182.0, 8), direction_error_deg: 3.0 }
-  (farm, rows, mwh) = each(
+  least_10 = Farm { ..free_row([0.0, 1169.0], level()), min_angle_deg: 10 }
+  least_1 = Farm { ..free_row([0.0, 1206.0], level()), min_angle_deg: 1 }
+  unsure = Farm { ..free_row([0.0, 1182.0], level()), min_angle_deg: 8, direction_error_deg: 3.0 }
+  (farm, record, mwh) = each(
     (least_10, "279,8\n261,9\n", [66_926.4, 64_699.4, 65_243.3, 543.9]),
     (least_10, "275,8\n282,8\n", [54_662.4, 52_282.6, 53_067.1, 784.5]),
     (unsure, "282,8\n286,8\n", [54_579.5, 54_038.7, 54_092.4, 53.7]),
     (least_1, "282,8\n", [54_662.4, 54_294.7, 54_361.7, 67.0]),
   )
 
-  expect_year(farm, rows, mwh)
+  expect_year(farm, record, mwh)
 }
 
 test "a turbine turns if its limit is the least angle, and not if it's less" with scenarios {
-  (east_m, limit, rows, mwh) = each(
+  (east_m, limit, record, mwh) = each(
     (1174.0, 12, "273,8\n279,8\n", [54_662.4, 50_995.0, 51_980.0, 985.0]),
     (1171.0, 11, "273,8\n", [54_662.4, 48_748.6, 48_748.6, 0.0]),
   )
 
-  var farm = pair_with_least(east_m, 12)
+  var farm = Farm { ..free_row([0.0, east_m], level()), min_angle_deg: 12 }
   farm.turbines[0].limit_deg = limit
-  expect_year(farm, rows, mwh)
+  expect_year(farm, record, mwh)
 }
 
 test "if the better side has only angles that are too small, the other is used" with scenarios {
-  mwh = [54_662.4, 46_369.9, 46_567.9, 198.0]
-  expect_restricted_year(pair_with_least(892.0, 5), "271,8\n", "T1,,,,,-4..25\n", mwh)
-}
-
-// Returns some of the example's turbines in a line from west to east.
-fn example_row(count: Int, spacing_m: F64, min_angle_deg: Int) -> Farm {
-  places = List.filled_by(count, i => (spacing_m * F64(i), 0.0))
-  Farm { ..plain.farm_at(places), min_angle_deg }
+  farm = Farm { ..free_row([0.0, 892.0], level()), min_angle_deg: 5 }
+  expect_year(farm, "271,8\n", [54_662.4, 46_369.9, 46_567.9, 198.0], rows: "T1,,,,,-4..25\n")
 }
 
 test "an entry takes the room that's left when its neighbor falls back" with scenarios {
-  with_tool(example_row(4, 1400.0, 5), () => {
+  with_tool(Farm { ..even_row(4, 1400.0), min_angle_deg: 5 }, () => {
     write_file("wind.csv", example_record)
     expect run_command(command).exit_code == 0
     for direction in [269, 271] { expect saved_table()[22 * direction + 4].gain_kw >= 78.31 }
   })
 
-  var farm = example_row(4, 1399.0, 5)
+  var farm = Farm { ..even_row(4, 1399.0), min_angle_deg: 5 }
   for edit turbine in farm.turbines { turbine.limit_deg = 5 }
   expect_year(farm, "271,8\n", [109_078.4, 86_572.2, 87_259.0, 686.8])
-}
-
-// Returns the most that one line of the saved table would gain by a change of one angle that keeps
-// to the limits, the least angle and the step.
-fn gain_left_kw(farm: Farm, allowed: Limits, lines: [Line], at: Size) -> F64 {
-  (line, speeds) = (lines[at], farm.speed_count())
-  own = allowed[line.direction][at % speeds]
-  var neighbors: List<Int> = [(at + speeds) % lines.size, (at - speeds).floor_mod(lines.size)]
-  if at % speeds > 0 { neighbors.push(at - 1) }
-  if at % speeds < speeds - 1 { neighbors.push(at + 1) }
-
-  saved_kw = plain.running_kw(farm, line.direction, line.speed, line.angles, own)
-  var best_kw = saved_kw
-  for t in 0..own.size {
-    var angles = copy line.angles
-    for angle in Int(own[t].low)..=Int(own[t].high) {
-      if angle == line.angles[t] or 0 < angle.abs() < farm.min_angle_deg { continue }
-      if neighbors.any(i => (angle - lines[i].angles[t]).abs() > farm.max_step_deg) { continue }
-      angles[t] = angle
-      best_kw = max(best_kw, plain.running_kw(farm, line.direction, line.speed, angles, own))
-    }
-  }
-
-  best_kw - saved_kw
 }
 
 // Checks the winds from the west. An entry that's within 8 kW of what its turbines would make
@@ -552,11 +484,13 @@ fn check_no_gain_is_left(farm: Farm, rows: [Restriction] = []) {
     write_file("rows.csv", columns + rows.map(row => row_text(farm, row)).join(""))
     expect run_command(restricted).exit_code == 0
     (lines, allowed) = (saved_table(), plain.limits(farm, rows))
+    entries = lines.map(line => line.angles.map(angle => Angle(angle)))
+    angles = List.filled_by(360, d => copy entries[22 * d..][..22])
     lone_kw = List.filled_by(26, speed => plain.leveled_kw(farm, F64(speed)))
-    for at, line in lines {
+    for line in lines {
       unwaked_kw = F64(line.angles.size) * lone_kw[line.speed]
       if line.direction < 180 or line.facing_kw + line.gain_kw + 8.0 >= unwaked_kw { continue }
-      expect gain_left_kw(farm, allowed, lines, at) <= 8.0
+      expect plain.gain_left_kw(farm, allowed, angles, line.direction, line.speed - 4) <= 8.0
     }
   })
 }
@@ -571,7 +505,7 @@ test "with a least angle, no change of one angle adds 8 kW to an entry of a row"
     (4, 170.0, 8, 90, 2.0),
   )
 
-  row = example_row(count, spacing_m, 0)
+  row = even_row(count, spacing_m)
   check_no_gain_is_left(Farm { ..row, min_angle_deg, max_step_deg, direction_error_deg })
 }
 
@@ -579,7 +513,7 @@ test "with any least angle, no change of one angle adds 8 kW to an entry of any 
     with scenarios {
   set_time_limit(120s)
   spacing_m = F64(sim.one_of([1400, 1000, 170, 170 + Sim.below(2000)]))
-  var farm = example_row(4 - size % 3, spacing_m, 0)
+  var farm = even_row(4 - size % 3, spacing_m)
   least = sim.one_of([5, 2, 3, 8, 2 + Sim.below(24)])
   farm.max_step_deg = sim.one_of([least, least + 1, 2 * least - 1, 2 * least, 90])
   (farm.min_angle_deg, farm.direction_error_deg) = (least, sim.one_of([3.0, 2.0, 1.0, 0.0]))

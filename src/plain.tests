@@ -1,7 +1,7 @@
 // The plain version: one wind at a time, in F64, with every pair of turbines and no tables. It
 // shares nothing with the program but the inputs that it reads, and the tests judge the program by
 // it.
-import ./farm { CurvePoint, Farm, Tenths, Turbine, Wake }
+import ./farm { Angle, CurvePoint, Farm, Tenths, Turbine, Wake }
 import ./limits { Allowed, Highest, Limits, Lowest, Restriction }
 
 pub data PlainRotor { wind_ms: F64, power_kw: F64, thrust: F64 }
@@ -159,6 +159,36 @@ pub fn running_kw(
   if running.is_empty() { return 0.0 }
   standing = Farm { ..farm, turbines: running.map(t => farm.turbines[t]) }
   expected_kw(standing, direction, speed, running.map(t => angles[t]))
+}
+
+// Returns the most that one entry of a table would gain by a change of one angle that keeps to the
+// limits, the least angle and the step. `s` counts the table's speeds from the lowest.
+pub fn gain_left_kw(
+  farm: Farm,
+  allowed: Limits,
+  table: [List<List<Angle>>],
+  d: Int,
+  s: Int,
+) -> F64 {
+  (own, speed) = (allowed[d][s], farm.lowest_speed() + s)
+  var neighbors: List<List<Angle>> = [table[(d + 1) % 360][s], table[(d + 359) % 360][s]]
+  if s > 0 { neighbors.push(table[d][s - 1]) }
+  if s + 1 < table[d].size { neighbors.push(table[d][s + 1]) }
+
+  found = table[d][s].map(angle => Int(angle))
+  found_kw = running_kw(farm, d, speed, found, own)
+  var best_kw = found_kw
+  for t in 0..own.size {
+    var angles = copy found
+    for angle in Int(own[t].low)..=Int(own[t].high) {
+      if angle == found[t] or 0 < angle.abs() < farm.min_angle_deg { continue }
+      if neighbors.any(other => (angle - other[t]).abs() > farm.max_step_deg) { continue }
+      angles[t] = angle
+      best_kw = max(best_kw, running_kw(farm, d, speed, angles, own))
+    }
+  }
+
+  best_kw - found_kw
 }
 
 pub fn point(tenths: Int, power_kw: F64, thrust: F64) -> CurvePoint {

@@ -1,5 +1,6 @@
 import sim
 import ./farm { Angle }
+import ./farms { even_row }
 import ./lanes { free_wind, idle }
 import ./layout { Layout }
 import ./plain
@@ -53,14 +54,10 @@ fn differences(
   worst
 }
 
-fn row_of(count: Int, spacing: F64) -> Farm {
-  plain.farm_at(List.filled_by(count, i => (spacing * F64(i), 0.0)))
-}
-
 // Each of these was out by 30 kW or more, where the tolerance is 8.
 test "a long row stays within tolerance, though the lanes alone don't" {
   (count, spacing, cut_in) = each((20, 500.0, 34), (40, 334.0, 34), (40, 167.0, 30))
-  var farm = row_of(count, spacing)
+  var farm = even_row(count, spacing)
   farm.curve = [plain.point(cut_in, 0.0, 0.0)] + farm.curve[1..]
   found =
     List.filled_by(10, i => differences(farm, 262 + i, 0, (k, t) => (7 * k + 11 * t) % 51 - 25))
@@ -93,7 +90,7 @@ test "so is each turbine of any farm" (size: u8) {
 
 test "an ordinary row is left as the lanes found it" {
   worst =
-    differences(row_of(40, 800.0), each(265..276), each(0, 8, 16), (k, t) => (k + t) % 21 - 10)
+    differences(even_row(40, 800.0), each(265..276), each(0, 8, 16), (k, t) => (k + t) % 21 - 10)
   expect worst.rechecked == worst.lanes_alone and worst.rechecked < 1e-5
 }
 

@@ -1,6 +1,7 @@
 // Generated farms, which lean toward crowded rows and the ends of each setting's range.
 import sim
 import ./farm { Angle, CurvePoint, Farm, Turbine, Wake }
+import ./farms { even_row }
 import ./limits { Allowed, Highest, Lowest, Restriction, either_way, stop }
 import ./plain { example_farm, point }
 import ./wind { Winds }
@@ -77,7 +78,7 @@ pub fn any_row(count: Int) -> Farm {
 // Returns a tight row whose turbines go from rest to full thrust in a tenth of a m/s.
 pub fn touchy_row() -> Farm {
   Farm {
-    ..plain.farm_at(List.filled_by(30, i => (334.0 * F64(i), 0.0))),
+    ..even_row(30, 334.0),
     direction_error_deg: 0.0,
     curve: [point(30, 0.0, 0.0), point(31, 8000.0, 1.0), point(250, 8000.0, 1.0)],
   }

@@ -1,5 +1,6 @@
 import sim
 import ./farm { CurvePoint }
+import ./farms { even_row, pair }
 import ./limits { Allowed, Lowest, Restriction, stop }
 import ./plain
 import ./samples
@@ -8,10 +9,6 @@ import ./wind { Winds }
 
 fn proposal_for(farm: Farm, rows: [Restriction] = []) -> Angles {
   propose(farm, limits.for_farm(farm, rows), Wind.parse("direction_deg,speed_ms\n270,8\n", farm))
-}
-
-fn pair() -> Farm {
-  Farm { ..plain.farm_at([(0.0, 0.0), (900.0, 0.0)]), direction_error_deg: 1.0 }
 }
 
 test "with a free step, the upwind turbine of a pair gets the best angle that there is" {
@@ -36,8 +33,7 @@ test "a pair is steered to the nearer side, and only when a wake costs power" {
 }
 
 test "a row of three does nearly as well as the best of all its angles" {
-  places = [(0.0, 0.0), (800.0, 0.0), (1600.0, 0.0)]
-  farm = Farm { ..plain.farm_at(places), direction_error_deg: 0.0, max_step_deg: 90 }
+  farm = Farm { ..even_row(3, 800.0), direction_error_deg: 0.0, max_step_deg: 90 }
   facing_kw = plain.expected_kw(farm, 268, 8, [0, 0, 0])
   var best_kw = facing_kw
   for first in -25..=25 {
@@ -136,25 +132,9 @@ fn row(turbine: Size, winds: Winds, allowed: Allowed) -> Restriction {
   Restriction { turbine, winds, allowed }
 }
 
-// Returns the most that the pair would gain at an entry by another angle that its limits, its four
-// neighbors and the least angle allow.
-fn gain_left_kw(farm: Farm, allowed: Limits, angles: Angles, d: Direction, s: Size) -> F64 {
-  (own, found) = (allowed[d][s], Int(angles[d][s][0]))
-  neighbors = [angles[d - 1][s], angles[d + 1][s], angles[d][s - 1], angles[d][s + 1]]
-  found_kw = plain.running_kw(farm, d, 4 + s, [found, 0], own)
-  var best_kw = found_kw
-  for angle in Int(own[0].low)..=Int(own[0].high) {
-    if 0 < angle.abs() < farm.min_angle_deg { continue }
-    if neighbors.any(other => (angle - other[0]).abs() > farm.max_step_deg) { continue }
-    best_kw = max(best_kw, plain.running_kw(farm, d, 4 + s, [angle, 0], own))
-  }
-
-  best_kw - found_kw
-}
-
 test "at and beside a restricted entry, a pair gets the best angle that its neighbors allow" {
   set_time_limit(120s)
-  var farm = Farm { ..plain.farm_at([(0.0, 0.0), (1010.0, 0.0)]), direction_error_deg: 0.0 }
+  var farm = Farm { ..even_row(2, 1010.0), direction_error_deg: 0.0 }
   (farm.max_step_deg, farm.turbines[1].limit_deg) = (each(1, 4, 7, 9, 20, 90), 0)
   restriction = each(
     row(0, Winds {}, Allowed { low: -3, high: 18 }),
@@ -172,13 +152,15 @@ test "at and beside a restricted entry, a pair gets the best angle that its neig
   (allowed, angles) = (limits.for_farm(farm, [restriction]), proposal_for(farm, [restriction]))
   for d in 262..=278 {
     // The search's price for 25 degrees is 0.4 kW.
-    for s in 1..9 { expect gain_left_kw(farm, allowed, angles, d, s) <= 0.4 }
+    for s in 1..9 {
+      expect plain.gain_left_kw(farm, allowed, angles, d, s) <= 0.4
+    }
   }
 }
 
 test "with a least angle, a pair gets the best angle that's left and that its neighbors allow" {
   set_time_limit(120s)
-  var farm = Farm { ..plain.farm_at([(0.0, 0.0), (1010.0, 0.0)]), direction_error_deg: 0.0 }
+  var farm = Farm { ..even_row(2, 1010.0), direction_error_deg: 0.0 }
   farm.turbines[1].limit_deg = 0
   (farm.min_angle_deg, farm.max_step_deg) =
     each((2, 2), (2, 5), (3, 5), (5, 5), (4, 7), (7, 7), (12, 20), (3, 90), (12, 90), (22, 90))
@@ -191,7 +173,9 @@ test "with a least angle, a pair gets the best angle that's left and that its ne
 
   (allowed, angles) = (limits.for_farm(farm, rows), proposal_for(farm, rows))
   for d in 250..=290 {
-    for s in 1..10 { expect gain_left_kw(farm, allowed, angles, d, s) <= 0.4 }
+    for s in 1..10 {
+      expect plain.gain_left_kw(farm, allowed, angles, d, s) <= 0.4
+    }
   }
 }
 
