@@ -22,7 +22,7 @@ test "a reading that's a last bit short of halfway goes down" {
   expect wind.share(0, 3) == 0.5 and wind.share(359, 20) == 0.5
 }
 
-test "calms and storms take up time, but call for no entry" {
+test "calms and winds above the cut-out take up time, but call for no entry" {
   wind = read("90,0\n90,3.49\n90,25.01\n90,25\n")
   expect wind.readings == 4 and wind.counts.sum(row => row.sum()) == 1
   expect wind.share(90, 21) == 0.25

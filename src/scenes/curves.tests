@@ -52,7 +52,7 @@ test "a dip in a light wind has no gain, and the speeds after it do" with scenar
 
 // Wobbles
 
-test "a wobble at full power is steered, but a fall of more than 1% isn't" with scenarios {
+test "a wake is still steered at a speed that wobbles, but not at a storm speed" with scenarios {
   (level_kw, mwh) = each(
     (7960.0, [139_459.2, 136_749.4, 139_821.9, 3072.5]),
     (7900.0, [138_408.0, 136_223.8, 136_223.8, 0.0]),
