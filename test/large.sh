@@ -3,22 +3,7 @@
 # the whole table that it saves.
 set -eu
 
-awk 'BEGIN {
-  print "{\"rotor_diameter_m\": 167, \"direction_error_deg\": 3, \"max_step_deg\": 4,"
-  print "\"wake\": {\"expansion\": 0.03, \"deflection_decay\": 0.05, \"yaw_loss_exponent\": 1.88},"
-  print "\"curve\": [{\"speed_ms\": 3, \"power_kw\": 0, \"thrust\": 0}"
-  for (speed = 4; speed <= 25; speed++) {
-    power = speed < 11 ? 8000 * (speed / 11) ^ 3 : 8000
-    thrust = speed < 11 ? 0.8 : 0.8 * (11 / speed) ^ 3
-    printf ",{\"speed_ms\": %d, \"power_kw\": %f, \"thrust\": %f}\n", speed, power, thrust
-  }
-  print "], \"turbines\": ["
-  for (i = 0; i < 80; i++) {
-    printf "%s{\"name\": \"T%d\", \"east_m\": %d, \"north_m\": %d, \"limit_deg\": %d}\n", \
-      i ? "," : "", i, 1100 * (i % 10) + 15 * i, 1100 * int(i / 10), i % 2 ? 25 : 10
-  }
-  print "]}"
-}' > farm.json
+awk -v count=80 -v columns=10 -v even_limit=10 -f "$(dirname "$0")/grid_farm.awk" > farm.json
 
 awk 'BEGIN {
   print "direction_deg,speed_ms"
