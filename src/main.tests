@@ -1,12 +1,12 @@
 // The table and the year that a run gives. scenes/ has the runs with falling curves, restrictions,
 // a least angle or bad input.
 import server/scenarios { read_file, run_command, write_file }
-import ./farms { pair }
-import ./plain
+import ./farms { free_row, level, pair, rising }
+import ./plain { point }
 import ./samples
 import ./scenes/tool {
-  any_record, check_saved_table, check_year, command, example_record, printed_mwh, readings,
-  saved_table, with_tool,
+  any_record, check_saved_table, check_year, command, example_record, expect_year, printed_mwh,
+  readings, saved_table, with_tool,
 }
 
 test "the example's table keeps the rules, and earns what's printed" with scenarios {
@@ -85,4 +85,33 @@ test "a record that needs the full parser gives the same year" with scenarios {
     write_file("wind.csv", readings.replace("10.6", `"1.06e1"`))
     expect usual.exit_code == 0 and run_command(command) == usual
   })
+}
+
+test "a wake can be felt at the hub alone" with scenarios {
+  var farm = free_row([0.0, 1006.0], level())
+  farm.wake.rotor_average = false
+  expect_year(farm, "267,8\n274,10\n", [79_190.4, 67_888.1, 71_825.1, 3937.0])
+}
+
+test "a record may have other columns, quotes, calms and winds around north" with scenarios {
+  var farm = Farm { ..free_row([0.0, 60.0], level()), direction_error_deg: 2.0 }
+  farm.turbines[1].north_m = -1020.0
+  record = "time,speed_ms,direction_deg\r\n\"1 Jan, 00:00\",7.5,359.5\r\n00:10,8.4,360\r\n"
+    + "00:20,9,358.5\r\n00:30,3.49,0\r\n00:40,25.01,0\r\n"
+  with_tool(farm, () => {
+    write_file("wind.csv", record)
+    outcome = run_command(command)
+    expect outcome.exit_code == 0
+      and outcome.stdout.lines() == [
+        "Without wakes        37,671.6 MWh a year",
+        "Facing the wind      32,738.0 MWh a year",
+        "With the table       33,595.0 MWh a year",
+        "Gain                    857.0 MWh a year (2.62%)",
+      ]
+  })
+}
+
+test "the last entry earns up to a cut-out that isn't a whole m/s" with scenarios {
+  farm = free_row([0.0], rising() + [point(258, 8000.0, 0.05)])
+  expect_year(farm, "0,25.7\n0,25.8\n0,25.9\n0,3.5\n", [35_740.8, 35_740.8, 35_740.8, 0.0])
 }

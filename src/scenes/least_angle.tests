@@ -5,7 +5,7 @@ import server/scenarios { read_file, run_command, write_file }
 import ../farm { Angle, Farm }
 import ../farms { even_row, free_row, level, pair }
 import ../limits { Restriction }
-import ../plain
+import ../plain { point }
 import ../samples
 import ./tool {
   check_with_any_restrictions, columns, command, example_record, expect_year, restricted, row_text,
@@ -58,6 +58,12 @@ test "a turbine turns if its limit is the least angle, and not if it's less" wit
 test "if the better side has only angles that are too small, the other is used" with scenarios {
   farm = Farm { ..free_row([0.0, 892.0], level()), min_angle_deg: 5 }
   expect_year(farm, "271,8\n", [54_662.4, 46_369.9, 46_567.9, 198.0], rows: "T1,,,,,-4..25\n")
+}
+
+test "with a least angle, the speed beside a storm speed is still steered" with scenarios {
+  points = [point(80, 3120.0, 0.8), point(100, 5980.0, 0.73), point(110, 5800.0, 0.62)]
+  farm = Farm { ..free_row([0.0, 901.0], points), max_step_deg: 7, min_angle_deg: 4 }
+  expect_year(farm, "265,10\n265,11\n", [103_192.8, 97_046.4, 98_384.7, 1338.3])
 }
 
 test "an entry takes the room that's left when its neighbor falls back" with scenarios {

@@ -3,7 +3,7 @@ import json
 import sim
 import server/scenarios { CommandResult, check_all_or_nothing, read_file, run_command, write_file }
 import ../farm { CurvePoint, Farm }
-import ../farms { pair }
+import ../farms { free_row, level, pair }
 import ../plain { point }
 import ./tool { columns, command, readings, restricted, saved_table, with_tool }
 
@@ -21,6 +21,20 @@ test "bad input is refused with its place, and the last table is kept" with scen
     write_file("farm.json", json.encode(pair()).replace(`"T2"`, `"T1"`))
     expect run_command(command) == refusal(1, "farm.json: two turbines are named T1")
     expect read_file("table.csv") == "last"
+  })
+}
+
+test "a first run that fails saves no table" with scenarios {
+  (east_m, last_reading, out, expected) = each(
+    (1000.0, "270,-999", "new.csv", refusal(1, "wind.csv: speed_ms: must be 0 to 100, on line 3")),
+    (166.0, "", "new.csv", refusal(1, "farm.json: T1 and T2 are less than a rotor diameter apart")),
+    (1000.0, "", "missing/table.csv", refusal(3, `"missing/table.csv": no such file or folder`)),
+  )
+
+  with_tool(free_row([0.0, east_m], level()), () => {
+    write_file("wind.csv", "direction_deg,speed_ms\n270,8\n{last_reading}\n")
+    expect run_command("farm.json wind.csv --out {out}") == expected
+    expect read_file(out) is none
   })
 }
 

@@ -89,3 +89,9 @@ test "a row stops just the entries that its readings call for" with scenarios {
     expect run_command(restricted).exit_code == 0 and read_file("table.csv") == expected
   })
 }
+
+// No reading from 25.2 m/s up earns anything, but up to 25.5 it calls for the entry at 25.
+test "a row that begins in the curve's zeros still stops its nearest entry" with scenarios {
+  farm = free_row([0.0], level() + [point(251, 0.0, 0.0), point(300, 0.0, 0.0)])
+  expect_year(farm, "0,24\n0,25\n", [35_040.0, 35_040.0, 35_040.0, 0.0], rows: "T1,,,25.2,,stop\n")
+}
