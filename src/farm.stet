@@ -8,9 +8,6 @@ pub const max_direction_error = 15.0
 
 pub const max_wind_speed = 100
 
-// This is a hair under 99%, so that rounding can't make a storm of a fall of exactly 1%.
-pub const storm_fraction = 0.99 - 1e-14
-
 // Whole degrees clockwise from the measured direction, for a rotor or for the true wind.
 pub type Angle = i8 where -max_limit <= it <= max_limit
 
@@ -105,8 +102,8 @@ pub fn Farm.widest_limit(self) -> Limit {
   @turbines.map(turbine => turbine.limit_deg).max() else panic("a farm has turbines")
 }
 
-// Whether any whole angle is too small to hold.
-pub fn Farm.has_gap(self) -> Bool { @min_angle_deg > 1 }
+// A least angle of 0 or 1 rules out no whole angle, so it's the same as none.
+pub fn Farm.has_least_angle(self) -> Bool { @min_angle_deg > 1 }
 
 // In a stronger wind than this, the whole farm stops.
 pub fn Farm.cut_out_ms(self) -> F64 { @curve[@curve.size - 1].ms() }
@@ -130,49 +127,7 @@ pub fn Farm.lowest_speed(self) -> Int { @curve[0].speed_ms.units / 10 + 1 }
 pub fn Farm.highest_speed(self) -> Int { @curve[@curve.size - 1].speed_ms.units / 10 }
 pub fn Farm.speed_count(self) -> Size { @highest_speed() - @lowest_speed() + 1 }
 
-// A storm speed is one where the curve's power is under 99% of the most that it gives in any
-// lighter wind. `speed` counts the table's speeds from the lowest.
-pub fn Farm.is_storm(self, speed: Size) -> Bool {
-  require speed < @speed_count()
-  claim never panics
-  claim terminates
-
-  tenths = 10 * (@lowest_speed() + speed)
-  next = @curve.find_where(point => point.speed_ms.units >= tenths)
-    else panic("the table's speeds are on the curve")
-  (low, high) = (@curve[next - 1], @curve[next])
-  (past, left) = (tenths - low.speed_ms.units, high.speed_ms.units - tenths)
-  power_kw = (low.power_kw * F64(left) + high.power_kw * F64(past)) / F64(past + left)
-  power_kw < storm_fraction * peak(@curve[..next], point => point.power_kw)
-}
-
-// Whether the curve falls anywhere short of a speed that isn't a storm speed.
-pub fn Farm.has_dip(self) -> Bool {
-  speeds = List.filled_by(@speed_count(), s => s)
-  last = speeds.find_last_where(s => not @is_storm(s)) else return false
-  tenths = 10 * (@lowest_speed() + last)
-  not every i in 1..@curve.size {
-    @curve[i - 1].speed_ms.units >= tenths or @curve[i - 1].power_kw <= @curve[i].power_kw
-  }
-}
-
-// Returns how far a rotor may be turned either way, by speed and then by turbine. In a storm, a
-// maker lowers the curve to spare the machine, and a rotor that was turned would get around that.
-pub fn Farm.limits(self) -> List<List<Limit>> {
-  // A storm takes nothing from the limits at any other speed.
-  claim result.size == @speed_count() and every s, row in result {
-    row.size == @turbines.size and every t, limit in row {
-      limit == if @is_storm(s) { 0 } else { @turbines[t].limit_deg }
-    }
-  }
-
-  List.filled_by(@speed_count(), speed => {
-    is_storm = @is_storm(speed)
-    @turbines.map(turbine => if is_storm { 0 } else { turbine.limit_deg })
-  })
-}
-
-fn peak(curve: [CurvePoint], column: fn(CurvePoint) -> F64) -> F64 {
+pub fn peak(curve: [CurvePoint], column: fn(CurvePoint) -> F64) -> F64 {
   var highest = 0.0
   for point in curve { highest = max(highest, column(point)) }
   highest

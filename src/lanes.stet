@@ -1,6 +1,7 @@
 // One turbine and one wake, in sixteen winds at once. Each lane of a row has its own wind speed and
 // its own choice of angles.
-import ./farm { Angle, Farm, max_limit, max_wind_speed, storm_fraction }
+import ./falls { Leveler }
+import ./farm { Angle, Farm, max_limit, max_wind_speed }
 import ./layout { Link }
 
 pub const lane_count = 16
@@ -39,17 +40,11 @@ pub data Yaw { speed_factor: F32, thrust_factor: F32, skew_factor: F32, padding:
 const last_segment = 10 * max_wind_speed
 pub const max_yaw = 2 * max_limit
 
-// A power that's at least this part of an earlier peak is a wobble. The margin keeps a fall of
-// exactly 1% one, however the lanes round it.
-const wobble_fraction = F32(storm_fraction - 1e-6)
-
 // The farm's model of turbine, as tables that the lanes can read.
 pub type Machine {
   pub readonly segments: [Segment; last_segment + 1],
   pub readonly yaws: [Yaw; 2 * max_yaw + 1],  // from -max_yaw
-
-  // By segment: the most power up to its start. With these, a wobble is read as that much.
-  peaks: [F32; last_segment + 1]? = none,
+  leveler: Leveler? = none,
 }
 
 pub fn Machine.new(farm: Farm) -> Machine {
@@ -83,16 +78,11 @@ pub fn Machine.new(farm: Farm) -> Machine {
   Machine { segments, yaws }
 }
 
-// Returns the machine that angles are chosen for. Wherever its curve is 1% or less below the most
-// that it gives at a lower speed, it gives that most.
+// Returns the machine that angles are chosen for, whose curve has no wobbles.
 pub fn Machine.leveled(farm: Farm) -> Machine {
   machine = Machine(farm)
-
-  // Reading the peaks takes time, and a fall that only a storm reaches can't turn a rotor.
-  if not farm.has_dip() { return machine }
-  var peaks = [F32(0.0); last_segment + 1]
-  for i in 1..peaks.size { peaks[i] = max(peaks[i - 1], machine.segments[i].power) }
-  Machine { ..machine, peaks }
+  leveler = Leveler.if_needed(farm, tenths => machine.segments[tenths].power)
+  Machine { ..machine, leveler }
 }
 
 // Returns the free wind in tenths of a m/s, where `speed_of` picks one of the table's speeds for
@@ -187,14 +177,9 @@ pub inline fn Machine.rotor(self, stance: Stance, felt: Felt) -> Rotor {
     skew[k] = thrust[k] * stance.skew_factor[k]
   }
 
-  if @peaks is some(peaks) {
+  if @leveler is some(leveler) {
     for k in 0..lane_count {
-      peak = peaks[Int(felt.segment_at[k])]
-      power[k] = if wobble_fraction * peak <= power[k] and power[k] < peak {
-        peak
-      } else {
-        power[k]
-      }
+      power[k] = leveler.leveled(Int(felt.segment_at[k]), power[k])
     }
   }
 

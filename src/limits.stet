@@ -1,5 +1,6 @@
 // What each turbine may do at each entry of the table.
 import parallel
+import ./falls { is_storm }
 import ./farm { Farm, max_limit }
 import ./wind { Direction, Winds, direction_count }
 
@@ -31,14 +32,18 @@ fn Allowed.narrowed(self, other: Allowed) -> Allowed {
 
 // Returns the limits that every direction has if there are no restrictions.
 pub fn unrestricted(farm: Farm) -> List<List<Allowed>> {
+  // No rotor may turn in a storm, and a storm takes nothing from the limits at any other speed.
   claim result.size == farm.speed_count() and every s, entry in result {
     entry.size == farm.turbines.size and every t, allowed in entry {
-      limit = if farm.is_storm(s) { 0 } else { farm.turbines[t].limit_deg }
+      limit = if is_storm(farm, s) { 0 } else { farm.turbines[t].limit_deg }
       allowed.low == -limit and allowed.high == limit and not allowed.is_stopped
     }
   }
 
-  farm.limits().map(row => row.map(limit => either_way(limit)))
+  List.filled_by(farm.speed_count(), speed => {
+    can_turn = not is_storm(farm, speed)
+    farm.turbines.map(turbine => either_way(if can_turn { turbine.limit_deg } else { 0 }))
+  })
 }
 
 // Returns the farm's own limits, narrowed by each row that applies.

@@ -5,6 +5,7 @@
 import cli
 import io
 import system
+import ./falls { is_storm }
 import ./farm { Farm }
 import ./limits { Limits, Restriction }
 import ./model { Model }
@@ -96,7 +97,7 @@ fn steering_table(farm: Farm, allowed: Limits, wind: Wind) -> Table {
   var proposal = search.propose(farm, allowed, wind)
 
   // With a least angle, an entry that falls back can leave its neighbors room for a whole turn.
-  if farm.has_gap() {
+  if farm.has_least_angle() {
     proposal =
       search.after_pass(:climb, farm, allowed, wind, settled(farm, allowed, proposal).angles)
   }
@@ -139,7 +140,7 @@ spec fn within_own_limits(angles: Angles, farm: Farm) -> Bool {
 
 spec fn faces_storms(angles: Angles, farm: Farm) -> Bool {
   every s in 0..farm.speed_count() {
-    not farm.is_storm(s) or every entries in angles {
+    not is_storm(farm, s) or every entries in angles {
       s < entries.size and every angle in entries[s] { angle == 0 }
     }
   }
@@ -149,7 +150,7 @@ spec fn is_within_farm(allowed: Limits, farm: Farm) -> Bool {
   every entries in allowed {
     entries.size == farm.speed_count() and every s, entry in entries {
       entry.size == farm.turbines.size and every t, own in entry {
-        limit = if farm.is_storm(s) { 0 } else { farm.turbines[t].limit_deg }
+        limit = if is_storm(farm, s) { 0 } else { farm.turbines[t].limit_deg }
         -limit <= own.low and own.high <= limit
       }
     }

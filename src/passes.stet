@@ -1,5 +1,6 @@
 // What each of the search's four passes tries, and at which entries.
 import parallel
+import ./falls { is_storm }
 import ./farm { Farm, max_limit }
 import ./limits { Limits, unrestricted }
 import ./wind { direction_count, turned }
@@ -38,7 +39,7 @@ pub type Marks = List<List<Bool>>
 // Returns the entries that the pass works on. The refit is only for those that a restriction or the
 // least angle could hold, and the least angle could hold any.
 pub fn Pass.scope(self, farm: Farm, limits: Limits) -> Marks {
-  if self == :refit and not farm.has_gap() { return near_restrictions(farm, limits) }
+  if self == :refit and not farm.has_least_angle() { return near_restrictions(farm, limits) }
   List.filled(direction_count, List.filled(farm.speed_count(), true))
 }
 
@@ -75,7 +76,7 @@ pub fn Pass.aims(self, farm: Farm, moves: [Int]) -> List<Aim> {
 
   // Moves can't be relied on to cross the angles that are too small, or to land beside them.
   least = farm.min_angle_deg
-  if farm.has_gap() { aims.extend([:fixed(0), :fixed(-least), :fixed(least)]) }
+  if farm.has_least_angle() { aims.extend([:fixed(0), :fixed(-least), :fixed(least)]) }
   if @tries_ends { aims.extend([:fixed(0), :lowest, :highest]) }
   aims
 }
@@ -97,7 +98,7 @@ fn grid_moves(farm: Farm) -> List<List<Int>> {
   // On that grid alone, angles could rise from a storm speed's 0 by less than the step allows, and
   // by too much less for the polish to make up.
   step = min(farm.max_step_deg, 2 * max_limit)
-  storms = List.filled_by(farm.speed_count(), s => s).filter(s => farm.is_storm(s))
+  storms = List.filled_by(farm.speed_count(), s => s).filter(s => is_storm(farm, s))
   List.filled_by(farm.speed_count(), speed => {
     reach = storms.map(storm => step * (speed - storm).abs()).min() else return grid
     if reach % spacing == 0 { grid } else { grid + [-reach, reach] }

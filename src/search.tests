@@ -1,4 +1,5 @@
 import sim
+import ./falls { is_storm }
 import ./farm { CurvePoint }
 import ./farms { even_row, pair }
 import ./limits { Allowed, Lowest, Restriction, stop }
@@ -124,7 +125,7 @@ test "with a free step, a storm costs any farm's other speeds nothing" (size: u8
   heedless = List.filled(360, List.filled(farm.speed_count(), own_limits))
   expected = coarse_entries(farm, heedless, wind, direction)
   for s, entry in coarse_entries(farm, limits.for_farm(farm, []), wind, direction) {
-    expect farm.is_storm(s) or entry == expected[s]
+    expect is_storm(farm, s) or entry == expected[s]
   }
 }
 
@@ -236,7 +237,7 @@ test "a proposal for any farm already keeps to the limits and the step" (size: u
   for entries in angles {
     for s, entry in entries {
       for t, angle in entry { expect angle.abs() <= farm.turbines[t].limit_deg }
-      expect not farm.is_storm(s) or entry.all(angle => angle == 0)
+      expect not is_storm(farm, s) or entry.all(angle => angle == 0)
     }
   }
 }

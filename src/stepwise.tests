@@ -1,6 +1,7 @@
 // The search and the powers with no shortcuts: one speed and one angle at a time, and every flow
 // from the first turbine. Unlike plain.tests it rounds as the lanes do, so the program has to match
 // it to the last bit. That matters because a last bit can decide between two angles.
+import ./falls
 import ./farm { Angle, Farm }
 import ./limits { Allowed }
 import ./plain
@@ -28,7 +29,7 @@ pub fn rough(farm: Farm, direction: Int, allowed: [List<Allowed>]) -> Stepwise {
   // At a storm speed, the powers only decide how many speeds are tried. The program doesn't level
   // a curve just for that.
   is_leveled = List.filled_by(farm.speed_count(), s => {
-    farm.has_dip() or not plain.is_storm(farm, farm.lowest_speed() + s)
+    falls.can_meet_wobble(farm) or not plain.is_storm(farm, farm.lowest_speed() + s)
   })
 
   spacing = if farm.direction_error_deg < 2.0 { 1 } else { 2 }
