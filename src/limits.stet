@@ -1,8 +1,9 @@
 // What each turbine may do at each entry of the table.
 import parallel
+import ./axes { Direction, direction_count }
 import ./falls { is_storm }
 import ./farm { Farm, max_limit }
-import ./wind { Direction, Winds, direction_count }
+import ./ranges { WindRange }
 
 // Facing the wind is always allowed, so a table can keep any limits.
 pub type Lowest = i8 where -max_limit <= it <= 0
@@ -18,7 +19,7 @@ pub const stop = Allowed { low: 0, high: 0, is_stopped: true }
 pub type Limits = List<List<List<Allowed>>>
 
 // One row of the restrictions. With no turbine, it's for all of them.
-pub data Restriction { turbine: Size?, winds: Winds, allowed: Allowed }
+pub data Restriction { turbine: Size?, range: WindRange, allowed: Allowed }
 
 pub fn either_way(limit: Int) -> Allowed { Allowed { low: Lowest(-limit), high: Highest(limit) } }
 
@@ -82,7 +83,7 @@ fn at_entry(
       is_narrowed(allowed.narrowed(for_all), (old entry)[t], farm, rows[..at], direction, speed, t)
     }
 
-    if not row.winds.calls_for(farm, direction, speed) { continue }
+    if not row.range.calls_for(farm, direction, speed) { continue }
     if row.turbine is some(turbine) {
       entry[turbine] = entry[turbine].narrowed(row.allowed)
     } else {
@@ -102,7 +103,7 @@ pub spec fn obeys(limits: Limits, farm: Farm, rows: [Restriction]) -> Bool {
       every t, allowed in entry {
         every row in rows {
           every degrees: F64, speed_ms: F64 {
-            if is_for(row, t) and row.winds.has_at_entry(degrees, speed_ms, farm, d, s) {
+            if is_for(row, t) and row.range.has_at_entry(degrees, speed_ms, farm, d, s) {
               keeps_to(allowed, row.allowed)
             }
           }
@@ -141,7 +142,7 @@ spec fn keeps_rows(
 }
 
 spec fn applies(row: Restriction, farm: Farm, d: Direction, s: Size, t: Int) -> Bool {
-  is_for(row, t) and s < farm.speed_count() and row.winds.calls_for(farm, d, s)
+  is_for(row, t) and s < farm.speed_count() and row.range.calls_for(farm, d, s)
 }
 
 spec fn is_for(row: Restriction, t: Int) -> Bool { row.turbine is none or row.turbine == t }

@@ -7,12 +7,12 @@ test "every row that applies holds, along with the turbine's own limit" {
   found = for_farm(farm, [
     Restriction {
       turbine: none,
-      winds: Winds { from_ms: 10.0 },
+      range: WindRange { from_ms: 10.0 },
       allowed: Allowed { low: -5, high: 20 },
     },
     Restriction {
       turbine: 5,
-      winds: Winds { from_deg: 350.0, to_deg: 20.0 },
+      range: WindRange { from_deg: 350.0, to_deg: 20.0 },
       allowed: Allowed { low: 0, high: 25 },
     },
   ])
@@ -26,7 +26,8 @@ test "every row that applies holds, along with the turbine's own limit" {
 test "a stop beats any range, and holds at a storm speed" {
   var farm = plain.farm_at([(0.0, 0.0), (900.0, 0.0)])
   farm.curve.push(plain.point(260, 0.0, 0.0))
-  rows = [stop, either_way(45)].map(allowed => Restriction { turbine: 1, winds: Winds {}, allowed })
+  rows =
+    [stop, either_way(45)].map(allowed => Restriction { turbine: 1, range: WindRange {}, allowed })
   expect for_farm(farm, rows)[0][21..] == [[either_way(25), stop], [either_way(0), stop]]
 }
 

@@ -1,5 +1,6 @@
 // The farm's power on average, when the true wind may not come from the measured direction.
 import parallel
+import ./axes { Direction, direction_count }
 import ./farm { Angle, Farm, max_limit }
 import ./flow { Inflow }
 import ./lanes {
@@ -9,7 +10,6 @@ import ./layout { Layout }
 import ./limits { Allowed }
 import ./plateau { Plateau }
 import ./recheck { Recheck, max_doubt }
-import ./wind { Direction, direction_count }
 
 // Powers are worked out for this many speeds at once, facing the wind and with their angles.
 const block_size = lane_count / 2

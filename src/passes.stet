@@ -1,9 +1,9 @@
 // What each of the search's four passes tries, and at which entries.
 import parallel
+import ./axes { direction_count, turned }
 import ./falls { is_storm }
 import ./farm { Farm, max_limit }
 import ./limits { Limits, unrestricted }
-import ./wind { direction_count, turned }
 
 const coarse_spacing = 5
 const fine_moves = [-1, 1, -2, 2]

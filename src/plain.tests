@@ -45,15 +45,15 @@ pub fn hundredths(number: F64) -> Int { (100.0 * number).round().to_int_clamped(
 // Goes through a row's readings a hundredth at a time, and returns the directions and the whole m/s
 // that they call for. The row's numbers have two decimal places at most.
 fn called_for(farm: Farm, row: Restriction) -> (List<Int>, List<Int>) {
-  var directions = List<Int>(), speeds = List<Int>(), at = hundredths(row.winds.from_deg)
+  var directions = List<Int>(), speeds = List<Int>(), at = hundredths(row.range.from_deg)
   loop {
     directions.push((at + 50) / 100 % 360)
-    if at == hundredths(row.winds.to_deg) { break }
+    if at == hundredths(row.range.to_deg) { break }
     at = (at + 1) % 36_001
   }
 
   cut_out = 10 * farm.curve[farm.curve.size - 1].speed_ms.units
-  for reading in hundredths(row.winds.from_ms)..=hundredths(row.winds.to_ms) {
+  for reading in hundredths(row.range.from_ms)..=hundredths(row.range.to_ms) {
     speed = min((reading + 50) / 100, cut_out / 100)
     if farm.lowest_speed() <= speed and reading <= cut_out { speeds.push_unique(speed) }
   }

@@ -3,7 +3,7 @@ import sim
 import ./farm { Angle }
 import ./limits { Restriction, stop }
 import ./plain
-import ./wind { Winds }
+import ./ranges { WindRange }
 
 test "the summary has the gain as a part of what facing the wind makes" {
   summary =
@@ -36,7 +36,9 @@ fn csv_for(farm: Farm, direction_count: Int, rows: [Restriction] = []) -> Text {
 }
 
 test "a stopped turbine's cell reads stop, in just the entries where it's stopped" {
-  rows = [Restriction { turbine: 1, winds: Winds { from_deg: 1.0, to_deg: 1.0 }, allowed: stop }]
+  rows = [
+    Restriction { turbine: 1, range: WindRange { from_deg: 1.0, to_deg: 1.0 }, allowed: stop },
+  ]
   expect csv_for(plain.farm_at([(0.0, 0.0), (900.0, 0.0)]), 3, rows).lines()[1..]
     == ["0,4,0.00,0.50,0,7", "1,4,1.00,0.50,1,stop", "2,4,2.00,0.50,2,9"]
 }

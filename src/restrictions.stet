@@ -1,8 +1,9 @@
 // Reads the maker's and the site's restrictions.
 import csv
+import ./axes { Bearing, WindSpeed }
 import ./farm { Farm, max_wind_speed }
 import ./limits { Allowed, Highest, Lowest, Restriction, stop }
-import ./wind { Bearing, WindSpeed, Winds }
+import ./ranges { WindRange }
 
 const blanks = ascii_set(" \t")
 
@@ -40,7 +41,7 @@ pub fn parse(source: Str, farm: Farm) -> List<Restriction> {
     (row, line) = (reader.decode<Row>(csv.RecordOptions { trim_cells: true }), reader.line)
     rows.push(Restriction {
       turbine: find_turbine(reader.row[name_column], farm, line),
-      winds: row.winds(line),
+      range: row.range(line),
       allowed: parse_allowed(row.allow) else fail Mistake {
         message: "allow: must be stop, or whole degrees from -45 to 45 that include 0, such as -5..15",
         line,
@@ -61,13 +62,13 @@ fn find_turbine(cell: Str, farm: Farm, line: Size) -> Size? {
   found
 }
 
-fn Row.winds(self, line: Size) -> Winds {
+fn Row.range(self, line: Size) -> WindRange {
   (from_ms, to_ms) = (@from_ms else 0.0, @to_ms else F64(max_wind_speed))
   if from_ms > to_ms {
     fail Mistake { message: "from_ms: can't be above to_ms", line }
   }
 
-  Winds { from_deg: @from_deg else 0.0, to_deg: @to_deg else 360.0, from_ms, to_ms }
+  WindRange { from_deg: @from_deg else 0.0, to_deg: @to_deg else 360.0, from_ms, to_ms }
 }
 
 fn parse_allowed(cell: Str) -> Allowed? {

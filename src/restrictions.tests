@@ -13,17 +13,17 @@ test "a blank is all the turbines, or its column's extreme" {
   expect read("{header},,,10.4,,-5..15\nB2,350,20,,,0..25\nA4,,280.5,12,12,stop\n") == [
     Restriction {
       turbine: none,
-      winds: Winds { from_deg: 0.0, to_deg: 360.0, from_ms: 10.4, to_ms: 100.0 },
+      range: WindRange { from_deg: 0.0, to_deg: 360.0, from_ms: 10.4, to_ms: 100.0 },
       allowed: Allowed { low: -5, high: 15 },
     },
     Restriction {
       turbine: 5,
-      winds: Winds { from_deg: 350.0, to_deg: 20.0, from_ms: 0.0, to_ms: 100.0 },
+      range: WindRange { from_deg: 350.0, to_deg: 20.0, from_ms: 0.0, to_ms: 100.0 },
       allowed: Allowed { low: 0, high: 25 },
     },
     Restriction {
       turbine: 3,
-      winds: Winds { from_deg: 0.0, to_deg: 280.5, from_ms: 12.0, to_ms: 12.0 },
+      range: WindRange { from_deg: 0.0, to_deg: 280.5, from_ms: 12.0, to_ms: 12.0 },
       allowed: stop,
     },
   ]

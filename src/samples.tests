@@ -4,7 +4,7 @@ import ./farm { Angle, CurvePoint, Farm, Turbine, Wake }
 import ./farms { even_row }
 import ./limits { Allowed, Highest, Lowest, Restriction, either_way, stop }
 import ./plain { example_farm, point }
-import ./wind { Winds }
+import ./ranges { WindRange }
 
 fn any_curve() -> List<CurvePoint> {
   if Sim.below(2) == 0 { return example_farm().curve }
@@ -125,7 +125,7 @@ pub fn any_restrictions(farm: Farm) -> List<Restriction> {
 
     Restriction {
       turbine: if Sim.below(3) == 0 { none } else { Size(Sim.below(farm.turbines.size)) },
-      winds: Winds {
+      range: WindRange {
         from_deg: F64(degrees[0]) / 100.0,
         to_deg: F64(degrees[1]) / 100.0,
         from_ms: F64(speeds[0]) / 100.0,

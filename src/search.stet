@@ -4,6 +4,7 @@
 // All four work in the same way. In each direction a pass goes through the turbines from upwind,
 // and gives each the angles that do most for the whole farm while the others stay as they are.
 import parallel
+import ./axes { Direction, direction_count, turned }
 import ./chain { Chain, ruled_out }
 import ./farm { Angle, Farm, Limit, can_hold, max_limit }
 import ./lanes { lane_count }
@@ -14,7 +15,7 @@ import ./moves { Moves }
 import ./passes { Aim, Marks, Pass }
 import ./rules { Angles, smooth }
 import ./trial { Move, Trial }
-import ./wind { Direction, Wind, direction_count, turned }
+import ./wind { Wind }
 
 // A climb leaves any change that gains less than this part of a turbine's peak power, which is a
 // quarter of the tolerance.

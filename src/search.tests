@@ -4,9 +4,9 @@ import ./farm { CurvePoint }
 import ./farms { even_row, pair }
 import ./limits { Allowed, Lowest, Restriction, stop }
 import ./plain
+import ./ranges { WindRange }
 import ./samples
 import ./stepwise
-import ./wind { Winds }
 
 fn proposal_for(farm: Farm, rows: [Restriction] = []) -> Angles {
   propose(farm, limits.for_farm(farm, rows), Wind.parse("direction_deg,speed_ms\n270,8\n", farm))
@@ -129,8 +129,8 @@ test "with a free step, a storm costs any farm's other speeds nothing" (size: u8
   }
 }
 
-fn row(turbine: Size, winds: Winds, allowed: Allowed) -> Restriction {
-  Restriction { turbine, winds, allowed }
+fn row(turbine: Size, range: WindRange, allowed: Allowed) -> Restriction {
+  Restriction { turbine, range, allowed }
 }
 
 test "at and beside a restricted entry, a pair gets the best angle that its neighbors allow" {
@@ -138,16 +138,16 @@ test "at and beside a restricted entry, a pair gets the best angle that its neig
   var farm = Farm { ..even_row(2, 1010.0), direction_error_deg: 0.0 }
   (farm.max_step_deg, farm.turbines[1].limit_deg) = (each(1, 4, 7, 9, 20, 90), 0)
   restriction = each(
-    row(0, Winds {}, Allowed { low: -3, high: 18 }),
-    row(0, Winds { from_ms: 10.0 }, Allowed { low: -2, high: 8 }),
-    row(0, Winds { from_deg: 260.0, to_deg: 271.0 }, Allowed { low: 0, high: 25 }),
+    row(0, WindRange {}, Allowed { low: -3, high: 18 }),
+    row(0, WindRange { from_ms: 10.0 }, Allowed { low: -2, high: 8 }),
+    row(0, WindRange { from_deg: 260.0, to_deg: 271.0 }, Allowed { low: 0, high: 25 }),
     row(
       0,
-      Winds { from_deg: 267.0, to_deg: 267.0, from_ms: 8.0, to_ms: 8.0 },
+      WindRange { from_deg: 267.0, to_deg: 267.0, from_ms: 8.0, to_ms: 8.0 },
       Allowed { low: -25, high: 3 },
     ),
-    row(0, Winds { from_deg: 267.0, to_deg: 267.0 }, stop),
-    row(1, Winds { from_ms: 10.0 }, stop),
+    row(0, WindRange { from_deg: 267.0, to_deg: 267.0 }, stop),
+    row(1, WindRange { from_ms: 10.0 }, stop),
   )
 
   (allowed, angles) = (limits.for_farm(farm, [restriction]), proposal_for(farm, [restriction]))
@@ -167,9 +167,9 @@ test "with a least angle, a pair gets the best angle that's left and that its ne
     each((2, 2), (2, 5), (3, 5), (5, 5), (4, 7), (7, 7), (12, 20), (3, 90), (12, 90), (22, 90))
   rows: List<Restriction> = match each(0..4) {
     0 => []
-    1 => [row(0, Winds {}, Allowed { low: Lowest(1 - farm.min_angle_deg), high: 25 })]
-    2 => [row(0, Winds { from_ms: 10.0 }, Allowed { low: -2, high: 8 })]
-    else => [row(0, Winds { from_deg: 267.0, to_deg: 267.0 }, stop)]
+    1 => [row(0, WindRange {}, Allowed { low: Lowest(1 - farm.min_angle_deg), high: 25 })]
+    2 => [row(0, WindRange { from_ms: 10.0 }, Allowed { low: -2, high: 8 })]
+    else => [row(0, WindRange { from_deg: 267.0, to_deg: 267.0 }, stop)]
   }
 
   (allowed, angles) = (limits.for_farm(farm, rows), proposal_for(farm, rows))
@@ -193,7 +193,7 @@ test "with a least angle, a pair rises from a storm speed as far as the step all
 
 test "a restriction changes no angle in directions that are far from it" {
   farm = Farm { ..pair(), max_step_deg: each(1, 5, 90) }
-  restriction = row(1, Winds { from_deg: 80.0, to_deg: 100.0 }, Allowed { low: -3, high: 8 })
+  restriction = row(1, WindRange { from_deg: 80.0, to_deg: 100.0 }, Allowed { low: -3, high: 8 })
   (free, found) = (proposal_for(farm), proposal_for(farm, [restriction]))
   expect found[180..] == free[180..] and found[..180] != free[..180]
 }

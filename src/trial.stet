@@ -1,5 +1,6 @@
 // Tries other angles for one turbine at a time. It keeps the flow for the current angles under each
 // direction error, so that a try only has to follow the turbines that are downwind of the change.
+import ./axes { Direction }
 import ./farm { Angle }
 import ./flow { Flow }
 import ./lanes {
@@ -10,7 +11,6 @@ import ./layout { Downwind, Layout }
 import ./limits { Allowed }
 import ./model { Entry, Model, stop_rows, true_direction, widest_angle }
 import ./moves { Moves, Visit }
-import ./wind { Direction }
 
 // An angle for one turbine at one speed, and what the farm gains by it on average.
 pub data Move { speed: Size, angle: Angle, gain_kw: F64 = 0.0 }

@@ -27,9 +27,9 @@ pub fn with_tool(farm: Farm, scene: fn()) {
 
 pub fn row_text(farm: Farm, row: Restriction) -> Text {
   name = if row.turbine is some(t) { farm.turbines[t].name[..] } else { "" }
-  (winds, allowed) = (row.winds, row.allowed)
+  (range, allowed) = (row.range, row.allowed)
   allow = if allowed.is_stopped { "stop" } else { "{allowed.low}..{allowed.high}" }
-  "{name},{winds.from_deg},{winds.to_deg},{winds.from_ms},{winds.to_ms},{allow}\n"
+  "{name},{range.from_deg},{range.to_deg},{range.from_ms},{range.to_ms},{allow}\n"
 }
 
 // A stopped turbine's angle is 0.
