@@ -5,15 +5,15 @@
 import cli
 import io
 import system
-import ./falls { is_storm }
 import ./farm { Farm }
-import ./limits { Limits, Restriction }
+import ./limits { Restriction }
 import ./model { Model }
 import ./record
 import ./report { Yearly }
 import ./restrictions
-import ./rules { Angles, Table, sector_size }
+import ./rules
 import ./search
+import ./steering
 import ./wind { Wind }
 
 // The one save below is the only way that the program changes a file.
@@ -80,83 +80,6 @@ fn print_summary(summary: Str, is_stdout_taken: Bool) {
   }
 }
 
-fn directions_in(sector: Int) -> List<Int> {
-  List.filled_by(sector_size, i => sector * sector_size + i)
-}
-
-fn steering_table(farm: Farm, allowed: Limits, wind: Wind) -> Table {
-  proved require is_within_farm(allowed, farm)
-  claim keeps_rules(result, farm) and rules.within_limits(result.angles, allowed)
-  claim every d, entries in result.angles {
-    identical(
-      result.powers[d],
-      Model.exact(farm, directions_in(d / sector_size)).powers(d, entries, allowed[d]),
-    )
-  }
-
-  var proposal = search.propose(farm, allowed, wind)
-
-  // With a least angle, an entry that falls back can leave its neighbors room for a whole turn.
-  if farm.has_least_angle() {
-    proposal =
-      search.after_pass(:climb, farm, allowed, wind, settled(farm, allowed, proposal).angles)
-  }
-
-  prove search.is_complete(proposal, farm)  // This spares the prover its longer search.
-  settled(farm, allowed, proposal)
-}
-
-fn settled(farm: Farm, allowed: Limits, take proposal: Angles) -> Table {
-  claim if search.is_complete(old proposal, farm) { search.is_complete(result.angles, farm) }
-
-  rules.settle(
-    proposal,
-    allowed,
-    farm.max_step_deg,
-    farm.min_angle_deg,
-    sector => Model.exact(farm, directions_in(sector)),
-    (model, direction, entries) => model.powers(direction, entries, allowed[direction]),
-  )
-}
-
-spec fn keeps_rules(table: Table, farm: Farm) -> Bool {
-  search.is_complete(table.angles, farm)
-    and within_own_limits(table.angles, farm)
-    and rules.within_step(table.angles, farm.max_step_deg)
-    and rules.no_small_turns(table.angles, farm.min_angle_deg)
-    and rules.never_loses(table.angles, table.powers)
-    and faces_storms(table.angles, farm)
-}
-
-spec fn within_own_limits(angles: Angles, farm: Farm) -> Bool {
-  every entries in angles {
-    every entry in entries {
-      every t, angle in entry {
-        t < farm.turbines.size and Int(angle).abs() <= farm.turbines[t].limit_deg
-      }
-    }
-  }
-}
-
-spec fn faces_storms(angles: Angles, farm: Farm) -> Bool {
-  every s in 0..farm.speed_count() {
-    not is_storm(farm, s) or every entries in angles {
-      s < entries.size and every angle in entries[s] { angle == 0 }
-    }
-  }
-}
-
-spec fn is_within_farm(allowed: Limits, farm: Farm) -> Bool {
-  every entries in allowed {
-    entries.size == farm.speed_count() and every s, entry in entries {
-      entry.size == farm.turbines.size and every t, own in entry {
-        limit = if is_storm(farm, s) { 0 } else { farm.turbines[t].limit_deg }
-        -limit <= own.low and own.high <= limit
-      }
-    }
-  }
-}
-
 fn run(options: Options) {
   // A run that ends well has saved the table and printed the year.
   claim if succeeds { io.save_or_print returned _ and print_summary returned _ }
@@ -184,18 +107,14 @@ fn run(options: Options) {
       and named == options.restrictions
       and identical(read_for, given)
       and kept == limits.for_farm(given, rows)
-      and keeps_rules(written, given)
+      and steering.keeps_rules(written, given)
       and rules.within_limits(written.angles, kept)
       and limits.obeys(kept, given, rows)
-      and every d, entries in written.angles {
-        identical(
-          written.powers[d],
-          Model.exact(given, directions_in(d / sector_size)).powers(d, entries, kept[d]),
-        )
-      }
+      and steering.has_exact_powers(written, given, kept)
   }
 
-  // The year that's printed is that same table's, in the wind that was read.
+  // The year that's printed is that same table's, in the wind that was read. What a lone turbine
+  // makes is the exact model's too.
   claim before print_summary(printed, _) {
     last read_farm returned given
       and last read_wind(file, counted_for) returned recorded
@@ -215,12 +134,12 @@ fn run(options: Options) {
   if options.restrictions is some(file) { refuse_to_overwrite(file, options.out) }
 
   allowed = limits.for_farm(farm, rows)
-  table = steering_table(farm, allowed, wind)
+  table = steering.settled(farm, allowed, search.find_angles(farm, allowed, wind))
   {
     // This is asked first, since saving replaces the file.
     is_stdout_taken = io.is_same_file("/dev/stdout", options.out.path())
     io.save_or_print(options.out.path(), add => report.table_csv(table, allowed, farm, add))
-    year = Yearly(table, allowed, Model.exact(farm, []).lone_kw(), wind)
+    year = Yearly(table, allowed, model.exact_lone_kw(farm), wind)
     print_summary(year.summary(), is_stdout_taken)
   } catch e {
     fail Failure.write_failed("{e}")

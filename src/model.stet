@@ -1,6 +1,6 @@
 // The farm's power on average, when the true wind may not come from the measured direction.
 import parallel
-import ./axes { Direction, direction_count }
+import ./axes { Direction, direction_count, turned }
 import ./farm { Angle, Farm, max_limit }
 import ./flow { Inflow }
 import ./lanes {
@@ -123,6 +123,10 @@ pub fn Model.lone_kw(self) -> List<F64> {
   )
 }
 
+// The same by the exact model, so that the year without wakes is reckoned as the table's powers
+// are. A lone turbine meets no wakes, so the model needs no direction's layout.
+pub fn exact_lone_kw(farm: Farm) -> List<F64> { Model.exact(farm, directions: []).lone_kw() }
+
 // Returns what the turbines that run at an entry would make, if they left no wakes.
 pub fn unwaked_kw(lone_kw: F64, entry: [Allowed]) -> F64 {
   lone_kw * F64(entry.count(allowed => not allowed.is_stopped))
@@ -176,9 +180,7 @@ pub fn Model.inflow(
   Inflow { layout: @layout(true_direction(direction, error)), free, stops, error }
 }
 
-pub fn true_direction(measured: Direction, error: Angle) -> Direction {
-  (measured + error).floor_mod(direction_count)
-}
+pub fn true_direction(measured: Direction, error: Angle) -> Direction { turned(measured, error) }
 
 // Returns the power of each of one direction's entries, which are in order of speed. These are
 // what's reported and what decides a fallback, so every wind is followed, even on the plateau.

@@ -19,7 +19,7 @@ test "facing the wind gains exactly nothing" {
 
 test "without wakes, each turbine makes what it would alone" {
   farm = plain.example_farm()
-  found_kw = unwaked_kw(Model.exact(farm, []).lone_kw()[4], samples.no_stops(farm)[4])
+  found_kw = unwaked_kw(exact_lone_kw(farm)[4], samples.no_stops(farm)[4])
   expect (found_kw - 12.0 * plain.expected_kw(plain.farm_at([(0.0, 0.0)]), 0, 8, [0])).abs() < 0.1
 }
 

@@ -14,6 +14,7 @@ import ./model { Entry, Model, Power, facing, unwaked_kw }
 import ./moves { Moves }
 import ./passes { Aim, Marks, Pass }
 import ./rules { Angles, smooth }
+import ./steering { is_complete, is_within_farm, settled }
 import ./trial { Move, Trial }
 import ./wind { Wind }
 
@@ -42,16 +43,19 @@ type Search {
   least_climb_kw: F64,
 }
 
-// A table has an angle for each direction, speed and turbine.
-pub spec fn is_complete(angles: Angles, farm: Farm) -> Bool {
-  angles.size == 360 and every entries in angles { has_every_entry(entries, farm) }
+pub fn find_angles(farm: Farm, limits: Limits, wind: Wind) -> Angles {
+  proved require is_within_farm(limits, farm)
+  claim is_complete(result, farm)
+
+  proposal = propose(farm, limits, wind)
+  if not farm.has_least_angle() { return proposal }
+
+  // With a least angle, an entry that falls back can leave its neighbors room for a whole turn.
+  after_pass(:climb, farm, limits, wind, settled(farm, limits, proposal).angles)
 }
 
-spec fn has_every_entry(entries: [Entry], farm: Farm) -> Bool {
-  entries.size == farm.speed_count() and every entry in entries { entry.size == farm.turbines.size }
-}
-
-pub fn propose(farm: Farm, limits: Limits, wind: Wind) -> Angles {
+// The passes that come before any entry has fallen back.
+fn propose(farm: Farm, limits: Limits, wind: Wind) -> Angles {
   claim is_complete(result, farm)
 
   var angles = List.filled(direction_count, facing(farm))
@@ -65,13 +69,7 @@ pub fn propose(farm: Farm, limits: Limits, wind: Wind) -> Angles {
 
 // Each round takes the even directions and then the odd ones, so that a direction's neighbors hold
 // still while it's searched. With a wide error, each half also needs only half of the layouts.
-pub fn after_pass(
-  pass: Pass,
-  farm: Farm,
-  limits: Limits,
-  wind: Wind,
-  take angles: Angles,
-) -> Angles {
+fn after_pass(pass: Pass, farm: Farm, limits: Limits, wind: Wind, take angles: Angles) -> Angles {
   claim if is_complete(old angles, farm) { is_complete(result, farm) }
 
   scope = pass.scope(farm, limits)
