@@ -121,6 +121,7 @@ fn both_sides(angles: Angles, direction: Direction) -> Angles {
 
 fn Search.new(pass: Pass, farm: Farm, limits: Limits, wind: Wind, directions: [Int]) -> Search {
   from limits
+  claim identical(result.model.farm, farm)
 
   model = if pass.by_entry { Model.fine(farm, directions) } else { Model.rough(farm, directions) }
   Search {
