@@ -71,6 +71,7 @@ fn find_cuts(file: io.File, first: Size, buffer_size: Size) -> List<Int> {
   part_size = max(size / max_parts, 4 * buffer_size)
   var cuts: List<Int> = [first], end: Int = first
   while end + part_size + buffer_size < size {
+    // The cuts so far run from the first row up to `end`.
     invariant cuts.first() == first and cuts.last() == end
 
     end += part_size + read_line(file, end + part_size, buffer_size).size
@@ -185,6 +186,8 @@ fn count_lines(lines: [u8], columns: Columns, edit wind: Wind) {
     }
 
     at += line_ending_size(lines[at..]) else fail Unusual {}
+
+    // No other row begins inside this line, so it adds just one.
     prove rows_in(lines, start + 1, at) == 0
     prove rows_in(lines, start, at) == 1
     if direction_deg > 360.0 or speed_ms > F64(max_wind_speed) { fail Unusual {} }
