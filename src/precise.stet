@@ -1,4 +1,4 @@
-// One wind through the farm in F64, by the README's formulas, with no wake left out. It's hundreds
+// One wind through the farm in F64, by MODEL.md's formulas, with no wake left out. It's hundreds
 // of times slower than a lane, and is for the few winds that the lanes can't be trusted with.
 import ./farm { CurvePoint, Farm, Wake }
 import ./layout { abreast }
