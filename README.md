@@ -89,7 +89,7 @@ there, but the powers and the year go by the curve that you gave.
 - An entry that only a wobble makes lose still falls back, and pulls in its neighbors. With 7,995 kW
   at 14 m/s, the example gains 1,141.3 MWh in place of 1,292.5 at a step of 1°, and 1,987.0 in place
   of 1,987.1 at 5°. If your step is small, level the curve by hand to avoid that.
-- On four cores, 80 turbines usually take under a second, and 500 take about 10 s. A least angle of 2°
+- On four cores, 80 turbines usually take under a second, and 500 take 10 to 20 s. A least angle of 2°
   or more takes about 2.5 to 4 times as long with a step of 5°, and longer with a wider one.
 
 MODEL.md has the wake model and more timings, and NOTES.md has the finer rules.
